@@ -1,0 +1,54 @@
+// Stretches of time, and how long something stays available when some of them open it and others
+// block it.
+
+// Includes its start but not its end, so a visit may end just as the doors close.
+pub data Span { start: Moment, end: Moment }
+
+pub fn Span.covers(self, moment: Moment) -> Bool { @start <= moment < @end }
+
+// The spans of each list may overlap, and be in any order.
+pub data Timeline { open: List<Span>, blocked: List<Span> }
+
+pub spec fn is_within(spans: [Span], moment: Moment) -> Bool {
+  spans.any(span => span.start <= moment < span.end)
+}
+
+pub spec fn Timeline.is_available(self, moment: Moment) -> Bool {
+  is_within(@open, moment) and not is_within(@blocked, moment)
+}
+
+// Returns the first moment from `start` on that no span covers.
+pub fn covered_until(spans: [Span], start: Moment) -> Moment {
+  claim result >= start and not is_within(spans, result)
+  claim every moment: Moment {
+    if start <= moment < result { is_within(spans, moment) }
+  }
+
+  var end = start
+  while spans.first_where(span => span.covers(end)) is some(current) {
+    invariant end >= start
+    invariant every moment: Moment {
+      if start <= moment < end { is_within(spans, moment) }
+    }
+
+    end = current.end
+  }
+
+  end
+}
+
+// Returns the first moment from `start` on that isn't available, which may be `start` itself.
+pub fn Timeline.available_until(self, start: Moment) -> Moment {
+  claim result >= start and not @is_available(result)
+  claim every moment: Moment {
+    if start <= moment < result { @is_available(moment) }
+  }
+
+  var end = covered_until(@open, start)
+  for block in @blocked {
+    first_blocked = max(block.start, start)
+    if block.covers(first_blocked) { end = min(end, first_blocked) }
+  }
+
+  end
+}
