@@ -6,6 +6,12 @@ pub data Span { start: Moment, end: Moment }
 
 pub fn Span.covers(self, moment: Moment) -> Bool { @start <= moment < @end }
 
+// Returns the first moment from `start` up to `end` that this span covers, or else `end`.
+pub fn Span.cuts_short(self, start: Moment, end: Moment) -> Moment {
+  first_covered = max(@start, start)
+  if @covers(first_covered) { min(first_covered, end) } else { end }
+}
+
 // The spans of each list may overlap, and be in any order.
 pub data Timeline { open: List<Span>, blocked: List<Span> }
 
@@ -45,10 +51,7 @@ pub fn Timeline.available_until(self, start: Moment) -> Moment {
   }
 
   var end = covered_until(@open, start)
-  for block in @blocked {
-    first_blocked = max(block.start, start)
-    if block.covers(first_blocked) { end = min(end, first_blocked) }
-  }
+  for block in @blocked { end = block.cuts_short(start, end) }
 
   end
 }
