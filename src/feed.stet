@@ -1,0 +1,105 @@
+// The changes feed's API, which has short-notice changes, and says when pharmacies last confirmed
+// their hours.
+import json { Json, RawJson }
+import time
+import web
+import ./availability { Change, Disruption }
+import ./timeline { Span }
+
+pub type Feed { api: web.Client }
+
+// An unconfirmed answer soon is more use than a long wait, so the feed gets little time.
+pub fn at(url: Url) -> Feed {
+  retry = web.Retry { max_attempts: 3, time_limit: 6s }
+  Feed { api: web.Client { site: web.site(url), timeout: 3s, retry } }
+}
+
+// The ids go in the URL, so this keeps it to a length that servers accept.
+pub const batch_size = 25
+
+pub data Confirmation is Json { pharmacy_id: Text, at: Moment }
+
+// If there's a `problem`, some or all of the reply couldn't be read, and the rest is still here.
+pub data Report {
+  changes: List<(Text, Change)> = [],
+  confirmations: List<Confirmation> = [],
+  problem: Text? = none,
+}
+
+pub fn Report.changes_to(self, id: Str) -> List<Change> {
+  @changes.filter(entry => entry.0 == id).map(entry => entry.1)
+}
+
+pub fn Report.confirmations_of(self, id: Str) -> List<Moment> {
+  @confirmations.filter(entry => entry.pharmacy_id == id).map(entry => entry.at)
+}
+
+// Each part is decoded by itself, so that damage to one can't hide a closure in another. `changes`
+// has no default, or any JSON object would pass for "nothing has changed".
+data Reply is Json { changes: List<RawJson>, confirmations: RawJson? = none }
+
+// Asks about these pharmacies' changes that haven't ended by `since`.
+pub fn Feed.report(self, ids: [Text], since: Moment) -> Report {
+  claim if web.Client.get_json failed _ { result.problem is not none }
+
+  var path: Url = "/changes?since={since}"
+  for id in ids { path = path.add_query_param("pharmacy", id) }
+  reply = @api.get_json<Reply>(path) catch e { return Report { problem: e.operator_message() } }
+  read_reply(reply, since)
+}
+
+fn read_reply(reply: Reply, since: Moment) -> Report {
+  var report = Report {}
+  for entry in reply.changes { report.add_change(entry, since) }
+
+  if reply.confirmations is some(list) {
+    report.confirmations = list.decode<List<Confirmation>?>() catch e {
+      report.problem = "a confirmation is damaged: {e}"
+      none
+    } else []
+  }
+
+  report
+}
+
+data Entry {
+  pharmacy_id: Text,
+  kind: Text,
+  service: Text? = none,
+  from: Moment,
+  until: Moment? = none,
+} where not (until is some(end) and end <= from), "must end after it begins"
+
+Entry is Json { kind as "type" }
+
+// The end of a change that has none. It's later than any time that can be written.
+const further_notice = Moment.from_ms(time.max_millis) + 24h
+
+data Identified is Json { pharmacy_id: Text }
+
+fn Report.add_change(edit self, raw: RawJson, since: Moment) {
+  entry = raw.decode<Entry>() catch e {
+    @problem = "a change is damaged: {e}"
+
+    // Something is wrong at this pharmacy, and we can't tell what or when.
+    if json.try_decode<Identified>(raw.text()) is some(named) {
+      span = Span { start: since, end: further_notice }
+      @changes.push((named.pharmacy_id, Change { disruption: :closure, span }))
+    }
+
+    return
+  }
+
+  span = Span { start: entry.from, end: entry.until else further_notice }
+  @changes.push((entry.pharmacy_id, Change { disruption: entry.disruption(), span }))
+}
+
+// A type that we don't know counts as a closure, as does a suspension that names no service.
+fn Entry.disruption(self) -> Disruption {
+  if @kind == "pharmacist_absence" { return :pharmacist_absence }
+  if @kind == "suspension" and @service is some(name) and not name.is_blank() {
+    return :suspension(name)
+  }
+
+  :closure
+}
