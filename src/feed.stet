@@ -14,7 +14,7 @@ pub fn at(url: Url) -> Feed {
   Feed { api: web.Client { site: web.site(url), timeout: 3s, retry } }
 }
 
-// The ids go in the URL, so this keeps it to a length that servers accept.
+// How many pharmacies to ask about in one call.
 pub const batch_size = 25
 
 pub data Confirmation is Json { pharmacy_id: Text, at: Moment }
@@ -34,17 +34,21 @@ pub fn Report.confirmations_of(self, id: Str) -> List<Moment> {
   @confirmations.filter(entry => entry.pharmacy_id == id).map(entry => entry.at)
 }
 
+pub data Question is Json { pharmacy_ids: List<Text>, since: Moment }
+
 // Each part is decoded by itself, so that damage to one can't hide a closure in another. `changes`
 // has no default, or any JSON object would pass for "nothing has changed".
 data Reply is Json { changes: List<RawJson>, confirmations: RawJson? = none }
 
 // Asks about these pharmacies' changes that haven't ended by `since`.
 pub fn Feed.report(self, ids: [Text], since: Moment) -> Report {
-  claim if web.Client.get_json failed _ { result.problem is not none }
+  claim if web.Client.post_json failed _ { result.problem is not none }
 
-  var path: Url = "/changes?since={since}"
-  for id in ids { path = path.add_query_param("pharmacy", id) }
-  reply = @api.get_json<Reply>(path) catch e { return Report { problem: e.operator_message() } }
+  body = json.encode(Question { pharmacy_ids: ids, since })
+  reply = @api.post_json<Reply>("/changes/search", body, effect: :reads) catch e {
+    return Report { problem: e.operator_message() }
+  }
+
   read_reply(reply, since)
 }
 

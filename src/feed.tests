@@ -26,8 +26,9 @@ test "the request names the time and each pharmacy" {
     expect at("https://changes.example").report(["a", "b&c"], hour(1)) == Report {}
   }
 
-  expect Str(http.sent[0].url)
-    == "https://changes.example/changes?since=1970-01-01T01%3A00%3A00.000Z&pharmacy=a&pharmacy=b%26c"
+  expect Str(http.sent[0].url) == "https://changes.example/changes/search"
+  expect http.sent[0].body
+    == `{"pharmacy_ids":["a","b&c"],"since":"1970-01-01T01:00:00.000Z"}`.bytes
 }
 
 test "a change belongs to the pharmacy that it names" {

@@ -24,3 +24,10 @@ pub data Pharmacy is Json {
 pub fn Pharmacy.local_zone(self) -> Zone {
   tzdata.load(@time_zone) else panic("a ZoneName names a zone")
 }
+
+// If a service is listed twice, it needs a pharmacist if either entry says so.
+pub fn Pharmacy.service_named(self, name: Str) -> Service? {
+  entries = @services.filter(service => service.is_named(name))
+  if entries.is_empty() { return none }
+  Service { name, needs_pharmacist: entries.any(service => service.needs_pharmacist) }
+}

@@ -1,0 +1,94 @@
+// A fake directory and a fake changes feed, for a town whose pharmacies are all due north of 0,0.
+import json
+import server/scenarios { FakeResponse, PeerRequest, Peers, peer_address }
+import ./feed
+
+// `fields` is the rest of its listing, and `changes` are its entries in the feed.
+pub data Shop {
+  id: Text,
+  meters: Int,
+  fields: Text = always_open,
+  services: Text = `[{"name": "prescriptions"}]`,
+  changes: List<Text> = [],
+  confirmed_in_feed: Text? = none,
+}
+
+pub const every_day = `["mon", "tue", "wed", "thu", "fri", "sat", "sun"]`
+pub const always_open: Text = daily("00:00", "24:00")
+
+pub fn daily(from: Str, to: Str) -> Text {
+  "\"hours\": \{\"weekly\": [\{\"days\": {every_day}, \"from\": \"{from}\", \"to\": \"{to}\"\}]\}"
+}
+
+pub fn change(kind: Str, from: Str, until: Str) -> Text {
+  "\"type\": \"{kind}\", \"from\": \"{from}\", \"until\": \"{until}\""
+}
+
+fn Shop.listing(self) -> Text {
+  """
+    \{"id": "{@id}", "name": "{@id} Pharmacy", "address": "{@meters} North Road",
+     "location": \{"lat": {F64(@meters) / 111_195.08}, "lon": 0\}, "time_zone": "Europe/Paris",
+     "services": {@services}, {@fields}\}
+    """
+}
+
+pub fn addresses() -> List<Text> {
+  ["DIRECTORY_URL={peer_address("directory")}", "CHANGES_URL={peer_address("feed")}"]
+}
+
+const page_size = 4
+
+pub shared type Town {
+  pub shops: List<Shop> = [],
+  pub radii_asked: List<Int> = [],
+  pub ids_asked: List<Text> = [],
+  pub directory_fails_beyond: Int? = none,  // a radius
+  pub feed_fails_for: Text? = none,         // an id
+}
+
+pub Town is Peers {
+  fn respond(edit self, request: PeerRequest) -> FakeResponse {
+    match request.route {
+      ["GET", "pharmacies"] if request.peer == "directory" => @directory_page(request)
+      ["POST", "changes", "search"] if request.peer == "feed" => @feed_reply(request)
+      else => FakeResponse { status: 404 }
+    }
+  }
+}
+
+fn Town.directory_page(edit self, request: PeerRequest) -> FakeResponse {
+  radius = request.query.get("radius_m")?.to_int() else return FakeResponse { status: 400 }
+  first = request.query.get("cursor")?.to_int() else 0
+  if first == 0 { @radii_asked.push(radius) }
+  if @directory_fails_beyond is some(limit) and radius > limit {
+    return FakeResponse { status: 500 }
+  }
+
+  rest = @shops.filter(shop => shop.meters <= radius).map(shop => shop.listing())[first..]
+  next = if rest.size > page_size { "\"{first + page_size}\"" } else { "null" }
+  FakeResponse {
+    body: "\{\"pharmacies\": [{rest.first_items(page_size).join(",")}], \"next_cursor\": {next}\}",
+  }
+}
+
+fn Town.feed_reply(edit self, request: PeerRequest) -> FakeResponse {
+  ids = json.try_decode<feed.Question>(request.body)?.pharmacy_ids
+    else return FakeResponse { status: 400 }
+  @ids_asked.extend(ids)
+  if @feed_fails_for is some(id) and ids.has(id) { return FakeResponse { status: 500 } }
+
+  var changes = List<Text>(), confirmations = List<Text>()
+  for shop in @shops.filter(each => ids.has(each.id)) {
+    for fields in shop.changes { changes.push("\{\"pharmacy_id\": \"{shop.id}\", {fields}\}") }
+    if shop.confirmed_in_feed is some(at) {
+      confirmations.push(json.object().put("pharmacy_id", shop.id).put("at", at).finish())
+    }
+  }
+
+  FakeResponse {
+    body: json.object()
+      .raw_list("changes", changes)
+      .raw_list("confirmations", confirmations)
+      .finish(),
+  }
+}

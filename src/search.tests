@@ -1,0 +1,97 @@
+import settings
+import time
+import server/scenarios { Peers, run_command }
+import ./fakes { Shop, Town, change, daily }
+
+with scenarios
+with Peers = Town {}
+
+// Looks for three pharmacies, walking from 0,0 at 22:00 local time for a visit of 15 minutes.
+fn print_search() -> u8 {
+  query = Query {
+    place: Place { lat: 0.0, lon: 0.0 },
+    departure: time.parse("2027-03-05T22:00:00+01:00") else panic("not a time"),
+    service: "Prescriptions",
+    visit_length: 15m,
+    mode: :walk,
+    max_distance: 10_000,
+    count: 3,
+  }
+
+  findings = find(
+    directory.at(settings.url("DIRECTORY_URL") else return 2),
+    feed.at(settings.url("CHANGES_URL") else return 2),
+    query,
+  ) catch _ {
+    return 2
+  }
+
+  var words = findings.choices.map(choice => Text(choice.pharmacy.id))
+  if not findings.service_is_listed { words.push("(not listed)") }
+  if findings.feed_problem is not none { words.push("(feed failed)") }
+  if findings.directory_problem is not none { words.push("(only {findings.searched} m)") }
+  Console.print(words.join(" "))
+  0
+}
+
+fn search(take shops: List<Shop>) -> Text {
+  Peers.shops = shops
+  var printed = ""
+  scenarios.run(
+    print_search,
+    autostart: false,
+    settings: fakes.addresses().map(line => line[..]),
+    () => { printed = run_command("").stdout.trim() },
+  )
+
+  printed
+}
+
+fn shop(id: Str, meters: Int) -> Shop { Shop { id, meters } }
+
+fn closed_shop(id: Str, meters: Int) -> Shop {
+  Shop { id, meters, changes: [change("closure", "2027-03-05T00:00:00Z", "2027-03-07T00:00:00Z")] }
+}
+
+test "the circles widen until there are enough choices, and no further" {
+  expect search([shop("d", 7_000), shop("c", 3_000), shop("a", 500), shop("b", 900)]) == "a b c"
+  expect Peers.radii_asked == [1_010, 2_020, 4_040]
+  expect Peers.ids_asked == ["a", "b", "c"]
+}
+
+test "the search ends at the limit" {
+  expect search([shop("outside", 10_001), shop("edge", 10_000)]) == "edge"
+  expect Peers.radii_asked == [1_010, 2_020, 4_040, 8_080, 10_100]
+}
+
+test "a tie goes by id, and a pharmacy that's listed twice is suggested once" {
+  expect search(["d", "c", "a", "a", "b"].map(id => shop(id, 500))) == "a b c"
+}
+
+test "travel time counts against the closing time" {
+  // The walks take 26 and 27 minutes.
+  fields = daily("09:00", "22:41")
+  shops = [Shop { id: "a", meters: 1_500, fields }, Shop { id: "b", meters: 1_501, fields }]
+  expect search(shops) == "a"
+}
+
+test "a pharmacy without the service is passed over" {
+  expect search([Shop { id: "a", meters: 500, services: `[{"name": "flu"}]` }]) == "(not listed)"
+}
+
+test "closures send the search on to later batches and wider circles" {
+  shops = List.filled_by(60, i => closed_shop("closed-{i}", 100 + i))
+  expect search(shops + [shop("b", 5_000), shop("a", 900)]) == "a b"
+}
+
+test "a failure of the feed is remembered, and closures from its other replies still count" {
+  Peers.feed_fails_for = "b"
+  closed = [closed_shop("x", 100), closed_shop("y", 2_500)]
+  expect search(closed + [shop("a", 500), shop("b", 1_500), shop("c", 3_000)])
+    == "a b c (feed failed)"
+}
+
+test "if a wider circle fails, the choices so far are kept" {
+  Peers.directory_fails_beyond = 3_000
+  expect search([shop("a", 500), shop("b", 3_500)]) == "a (only 2000 m)"
+}
