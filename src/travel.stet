@@ -22,6 +22,10 @@ pub fn Place.meters_to(self, other: Place) -> Meters {
   (angle * earth_radius_meters).round().to_int(0, max_meters) else panic("a distance is on Earth")
 }
 
+pub fn describe(distance: Meters) -> Text {
+  if distance < 1_000 { "{distance} m" } else { "{(F64(distance) / 1000.0).to_fixed(1)} km" }
+}
+
 // `overhead` is for getting under way and parking. `usual_range_km` is how far to search by
 // default.
 pub table Mode | meters_per_minute: Int | overhead: Duration | usual_range_km: Int {

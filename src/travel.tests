@@ -23,3 +23,9 @@ test "travel time allows for streets and parking, and is rounded up" {
   expect Mode.bike.time_for(5_000) == 28m
   expect Mode.drive.time_for(10_000) == 31m
 }
+
+test describe {
+  999    => "999 m"
+  1_000  => "1.0 km"
+  12_360 => "12.4 km"
+}

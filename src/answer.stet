@@ -1,0 +1,126 @@
+// Turns a search's findings into what the user is told, including how far it can be trusted.
+import ./pharmacy { ZoneName }
+import ./search { Choice, Findings, Query }
+import ./travel { Meters, Place }
+
+pub type Status = confirmed | unconfirmed
+
+// `closes_at` and `service_until` are none if they're beyond the search's lookahead.
+pub data Suggestion {
+  id: Text,
+  name: Text,
+  address: Text,
+  phone: Text?,
+  location: Place,
+  time_zone: ZoneName,
+  distance_m: Meters,
+  travel_minutes: Int,
+  arrives_at: Moment,
+  closes_at: Moment?,
+  service_until: Moment?,
+  status: Status,
+  last_confirmed_at: Moment?,
+}
+
+// `unknown` means that nothing was found, but that something may have been missed.
+pub type Outcome = found | none_available | unknown
+
+pub data Answer {
+  outcome: Outcome,
+  suggestions: List<Suggestion>,
+  searched_m: Meters,
+  warnings: List<Text>,
+}
+
+pub fn of(findings: Findings, query: Query, now: Moment) -> Answer {
+  claim result.suggestions.size == findings.choices.size
+  claim every i, suggestion in result.suggestions {
+    suggestion.id == findings.choices[i].pharmacy.id
+      and suggestion.distance_m == findings.choices[i].distance
+  }
+
+  claim if findings.feed_problem is not none {
+    every suggestion in result.suggestions { suggestion.status == :unconfirmed }
+  }
+
+  claim if findings.directory_problem is not none or not findings.damaged_listings.is_empty() {
+    result.outcome != :none_available
+  }
+
+  feed_was_read = findings.feed_problem is none
+  suggestions = findings.choices.map(choice => suggest(choice, query, feed_was_read, now))
+  all_was_read =
+    feed_was_read and findings.directory_problem is none and findings.damaged_listings.is_empty()
+  outcome: Outcome = if not suggestions.is_empty() {
+    :found
+  } else if all_was_read {
+    :none_available
+  } else {
+    :unknown
+  }
+
+  Answer {
+    outcome,
+    suggestions,
+    searched_m: findings.searched,
+    warnings: warnings(findings, query),
+  }
+}
+
+fn suggest(choice: Choice, query: Query, feed_was_read: Bool, now: Moment) -> Suggestion {
+  claim (result.status == :confirmed) == (feed_was_read and result.last_confirmed_at is not none)
+
+  listed = choice.pharmacy
+  last_confirmed_at = last_confirmed(choice, now)
+  Suggestion {
+    id: listed.id,
+    name: listed.name,
+    address: listed.address,
+    phone: listed.phone,
+    location: listed.location,
+    time_zone: listed.time_zone,
+    distance_m: choice.distance,
+    travel_minutes: (choice.arrival - query.departure) / 1m,
+    arrives_at: choice.arrival,
+    closes_at: within_lookahead(choice.opening.closes, choice.arrival),
+    service_until: within_lookahead(choice.opening.service_ends, choice.arrival),
+    status: if feed_was_read and last_confirmed_at is not none { :confirmed } else { :unconfirmed },
+    last_confirmed_at,
+  }
+}
+
+fn within_lookahead(moment: Moment, arrival: Moment) -> Moment? {
+  if moment < arrival + search.lookahead { moment } else { none }
+}
+
+// A confirmation from further in the future is a mistake, which would look fresh until that day.
+const clock_skew: Duration = 5m
+
+fn last_confirmed(choice: Choice, now: Moment) -> Moment? {
+  var moments = copy choice.feed_confirmations
+  if choice.pharmacy.confirmed_at is some(moment) { moments.push(moment) }
+  moments.filter(moment => moment <= now + clock_skew).max()
+}
+
+fn warnings(findings: Findings, query: Query) -> List<Text> {
+  var lines = List<Text>()
+  if findings.feed_problem is some(problem) {
+    lines.push("The changes feed couldn't be read, so call before you go ({problem}).")
+  }
+
+  if findings.directory_problem is some(problem) {
+    reach = if findings.searched == 0 { "" } else { " beyond {travel.describe(findings.searched)}" }
+    lines.push("The directory couldn't be searched{reach} ({problem}).")
+  }
+
+  if findings.damaged_listings.keys().first() is some(example) {
+    count = findings.damaged_listings.size.with_noun("listing", "listings")
+    lines.push("Left out {count} that couldn't be read ({example}).")
+  }
+
+  if findings.searched > 0 and not findings.service_is_listed {
+    lines.push("No pharmacy within {travel.describe(findings.searched)} lists \"{query.service}\".")
+  }
+
+  lines
+}

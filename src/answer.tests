@@ -1,0 +1,85 @@
+import ./availability { Opening }
+import ./hours { Hours }
+import ./pharmacy { Pharmacy }
+
+const now = Moment.epoch() + 1000h
+const here = Place { lat: 0.0, lon: 0.0 }
+
+fn answer_to(findings: Findings) -> Answer {
+  query = Query {
+    place: here,
+    departure: now,
+    service: "flu",
+    visit_length: 15m,
+    mode: :walk,
+    max_distance: 5_000,
+    count: 3,
+  }
+
+  of(findings, query, now)
+}
+
+fn choice(listed: Moment? = none, in_feed: [Moment] = [], open_for: Duration = 1h) -> Choice {
+  pharmacy = Pharmacy {
+    id: "a",
+    name: "Quay",
+    address: "1 Quay Street",
+    location: here,
+    time_zone: "UTC",
+    services: [],
+    hours: Hours { weekly: [] },
+    confirmed_at: listed,
+  }
+
+  opening = Opening { closes: now + open_for, service_ends: now + 30m }
+  Choice { pharmacy, distance: 0, arrival: now, opening, feed_confirmations: in_feed }
+}
+
+fn suggested(take only: Choice) -> Suggestion {
+  answer_to(Findings { choices: [only] }).suggestions[0]
+}
+
+test "the latest confirmation counts, from either server" {
+  expect suggested(choice(now - 9h, [now - 2h, now - 5h])).last_confirmed_at == now - 2h
+  expect suggested(choice(now - 1h, [now - 2h])).last_confirmed_at == now - 1h
+  expect suggested(choice(now - 1h)).status == :confirmed
+}
+
+test "a confirmation from the future doesn't count" {
+  expect suggested(choice(now - 9h, [now + 6m])).last_confirmed_at == now - 9h
+  expect suggested(choice(now + 5m)).status == :confirmed
+  expect suggested(choice(each(none, now + 6m))).status == :unconfirmed
+}
+
+test "without the feed, even a fresh confirmation is labeled unconfirmed" {
+  findings = Findings { choices: [choice(now, [now])], feed_problem: "timed out" }
+  answer = answer_to(findings)
+  expect answer.suggestions[0].status == :unconfirmed
+  expect answer.warnings
+    == ["The changes feed couldn't be read, so call before you go (timed out)."]
+}
+
+test "a closing time beyond the lookahead isn't given" {
+  expect suggested(choice(open_for: 167h)).closes_at == now + 167h
+  expect suggested(choice(open_for: 168h)).closes_at is none
+  expect suggested(choice(open_for: 168h)).service_until == now + 30m
+}
+
+test "only a complete search can say that nothing is available" {
+  complete = Findings { searched: 2_000, service_is_listed: true }
+  expect answer_to(complete)
+    == Answer { outcome: :none_available, suggestions: [], searched_m: 2_000, warnings: [] }
+
+  cut_short = answer_to(Findings { ..complete, directory_problem: "timed out" })
+  expect cut_short.outcome == :unknown
+  expect cut_short.warnings == ["The directory couldn't be searched beyond 2.0 km (timed out)."]
+
+  damaged = answer_to(Findings { ..complete, damaged_listings: Set.of([Text("a: no zone")]) })
+  expect damaged.outcome == :unknown
+  expect damaged.warnings == ["Left out 1 listing that couldn't be read (a: no zone)."]
+}
+
+test "a service that nobody lists is pointed out, since it may be misspelled" {
+  expect answer_to(Findings { searched: 5_000 }).warnings
+    == [`No pharmacy within 5.0 km lists "flu".`]
+}
