@@ -28,10 +28,10 @@ pub fn describe(distance: Meters) -> Text {
 
 // `overhead` is for getting under way and parking. `usual_range_km` is how far to search by
 // default.
-pub table Mode | meters_per_minute: Int | overhead: Duration | usual_range_km: Int {
-  walk         | 75                     | 0m                 | 5
-  bike         | 250                    | 2m                 | 15
-  drive        | 500                    | 5m                 | 50
+pub table Mode | meters_per_minute: Int | overhead: Duration | usual_range_km: Int | phrase: Str {
+  walk         | 75                     | 0m                 | 5                   | "on foot"
+  bike         | 250                    | 2m                 | 15                  | "by bike"
+  drive        | 500                    | 5m                 | 50                  | "by car"
 }
 
 // Streets make a journey longer than the straight line.

@@ -1,0 +1,79 @@
+// Writes an answer for a person to read. Times are on each pharmacy's own clock.
+import printf
+import tzdata
+import ./answer { Answer, Suggestion }
+import ./search
+import ./travel { Mode }
+
+pub fn text(shown: Answer, mode: Mode, now: Moment) -> Text {
+  var lines = List<Text>()
+  match shown.outcome {
+    :found => for index, suggestion in shown.suggestions {
+      if index > 0 { lines.push("") }
+      lines.append(suggestion_lines(index + 1, suggestion, mode, now))
+    }
+    :none_available => lines.push(
+      "No pharmacy within {travel.describe(shown.searched_m)} has that service for the whole visit."
+    )
+    :unknown => lines.push("No pharmacy was found, but the search was incomplete. One may be open.")
+  }
+
+  if not shown.warnings.is_empty() { lines.push("") }
+  lines.extend(shown.warnings)
+
+  // The servers' text mustn't be able to forge a line or steer the terminal.
+  lines.map(line => printf.replace_control_chars(line) + "\n").join("")
+}
+
+fn suggestion_lines(rank: Int, suggestion: Suggestion, mode: Mode, now: Moment) -> List<Text> {
+  phone = suggestion.phone.map(number => ", tel. {number}") else ""
+  journey =
+    "{travel.describe(suggestion.distance_m)}, about {suggestion.travel_minutes} min {mode.phrase}"
+  [
+    "{rank}. {suggestion.name}, {suggestion.address}{phone}",
+    "   {journey}. Arrive {local_time(suggestion, suggestion.arrives_at)}.",
+    "   {closing(suggestion)}",
+    "   {confirmation(suggestion, now)}",
+  ]
+}
+
+fn local_time(suggestion: Suggestion, moment: Moment) -> Text {
+  local_zone = tzdata.load(suggestion.time_zone) else panic("a ZoneName names a zone")
+  local_zone.format("%a %-d %b %H:%M %Z", moment)
+}
+
+fn closing(suggestion: Suggestion) -> Text {
+  doors = suggestion.closes_at.map(moment => "Closes {local_time(suggestion, moment)}")
+    else "Open for at least {search.lookahead / 24h} days"
+  if suggestion.service_until is some(end) and suggestion.service_until != suggestion.closes_at {
+    return "{doors}, but this service stops {local_time(suggestion, end)}."
+  }
+
+  "{doors}."
+}
+
+fn confirmation(suggestion: Suggestion, now: Moment) -> Text {
+  claim if suggestion.status == :unconfirmed { result.starts_with("UNCONFIRMED") }
+
+  at = suggestion.last_confirmed_at else return "UNCONFIRMED. No confirmation is on record."
+  match suggestion.status {
+    :confirmed => "Confirmed {ago(now - at)}."
+    :unconfirmed => "UNCONFIRMED. Its hours were last checked {ago(now - at)}."
+  }
+}
+
+fn ago(age: Duration) -> Text {
+  if age < 1m { return "just now" }
+  if age < 1h { return "{(age / 1m).with_noun("minute", "minutes")} ago" }
+  if age < 48h { return "{(age / 1h).with_noun("hour", "hours")} ago" }
+  "{age / 24h} days ago"
+}
+
+test ago {
+  -2m => "just now"
+  1m  => "1 minute ago"
+  59m => "59 minutes ago"
+  1h  => "1 hour ago"
+  47h => "47 hours ago"
+  48h => "2 days ago"
+}
