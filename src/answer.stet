@@ -1,4 +1,5 @@
 // Turns a search's findings into what the user is told, including how far it can be trusted.
+import json { Json }
 import ./pharmacy { ZoneName }
 import ./search { Choice, Findings, Query }
 import ./travel { Meters, Place }
@@ -31,6 +32,9 @@ pub data Answer {
   searched_m: Meters,
   warnings: List<Text>,
 }
+
+pub Suggestion is Json { writes_null = true }
+pub Answer is Json
 
 pub fn of(findings: Findings, query: Query, now: Moment) -> Answer {
   claim result.suggestions.size == findings.choices.size

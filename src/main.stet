@@ -4,6 +4,7 @@
 import cli
 import error
 import io
+import json
 import settings
 import time
 import ./answer { Outcome }
@@ -23,6 +24,7 @@ data Options {
   visit: search.VisitLength = 15m,  // how long you need there, such as 20m
   within: Kilometers?,              // how far to search, if not 5 on foot, 15 by bike or 50 by car
   count: search.Count = 3,          // how many pharmacies to suggest
+  json: Bool,                       // print JSON, for an app to read
 }
 
 Options is cli.Cli {
@@ -78,7 +80,13 @@ fn main() -> u8 {
   now = Clock.now()
   reply = answer.of(findings, query, now)
 
-  io.write_stdout(display.text(reply, query.mode, now)) catch e {
+  output = if options.json {
+    json.encode(reply) + "\n"
+  } else {
+    display.text(reply, query.mode, now)
+  }
+
+  io.write_stdout(output) catch e {
     return io.report(4, "open-when-you-arrive: the answer was lost: {e}")
   }
 

@@ -52,6 +52,24 @@ test "it shows the journey, the closing time and the last confirmation" {
   })
 }
 
+test "--json gives an app the same answer" {
+  shop = Shop { id: "a", meters: 0, fields: daily("09:00", "18:00") }
+  in_town([shop], () => {
+    stdout = `{"outcome":"found","suggestions":[{"id":"a","name":"a Pharmacy",`
+      + `"address":"0 North Road","phone":null,"location":{"lat":0,"lon":0},`
+      + `"time_zone":"Europe/Paris","distance_m":0,"travel_minutes":5,`
+      + `"arrives_at":"2027-03-01T11:05:00.000Z","closes_at":"2027-03-01T17:00:00.000Z",`
+      + `"service_until":"2027-03-01T17:00:00.000Z","status":"unconfirmed",`
+      + `"last_confirmed_at":null}],"searched_m":50000,"warnings":[]}`
+      + "\n"
+    expect ask("--json --at 2027-03-01T12:00:00+01:00") == CommandResult { stdout }
+
+    set_peer("directory", :down)
+    run = ask("--json")
+    expect run.exit_code == 3 and run.stdout.starts_with(`{"outcome":"unknown","suggestions":[]`)
+  })
+}
+
 test "a closure overrides hours that run past midnight" {
   closure = change("closure", "2027-03-02T00:30:00+01:00", "2027-03-02T01:00:00+01:00")
   in_town(
