@@ -2,6 +2,7 @@
 // begins on Monday 2027-03-01 at 10:00 there.
 import server/scenarios { CommandResult, Peers, run_command, set_peer }
 import ./fakes { Shop, Town, change, daily }
+import ./model
 
 with scenarios
 with Peers = Town {}
@@ -151,5 +152,65 @@ test "wrong options and settings are refused before any call" {
     expect run_command("--lat 0 --lon 0 --service ' '").exit_code == 2
     expect run_command("CHANGES_URL= --lat 0 --lon 0 --service flu").exit_code == 2
     expect Peers.radii_asked.is_empty()
+  })
+}
+
+type Minutes = Int where 0 <= it <= 180
+type Few = Int where 1 <= it <= 4
+
+test "matches a minute-by-minute model" (
+  plans: List<model.Plan>,
+  day: model.Day,
+  slot: model.Slot,
+  delay: Minutes,
+  visit: Minutes,
+  count: Few,
+) {
+  departure = model.minute_at(day, slot) + delay
+  expected = model.usable(plans, departure, visit + 1).first_items(count)
+  in_town(model.shops(plans), () => {
+    run = ask(
+      "--json --by walk --within 10 --count {count} --visit {visit + 1}m --at {model.moment(departure)}"
+    )
+    reply = json.decode<answer.Answer>(run.stdout)
+    actual = reply.suggestions.map(each => model.Expected {
+      id: each.id,
+      arrives_at: each.arrives_at,
+      closes_at: each.closes_at,
+      service_until: each.service_until,
+    })
+
+    expect actual == expected
+    expect run.exit_code == if expected.is_empty() { 1 } else { 0 }
+  })
+}
+
+test "whatever calls fail, a closed pharmacy is never shown as confirmed" {
+  fields = fakes.always_open + `, "confirmed_at": "2027-03-01T07:00:00Z"`
+  changes: List<Text> = [change("closure", "2027-03-01T00:00:00Z", "2027-03-02T00:00:00Z")]
+  shops = [
+    Shop { id: "a", meters: 500, fields },
+    Shop { id: "closed", meters: 1_500, fields, changes },
+    Shop { id: "b", meters: 3_000, fields },
+  ]
+  in_town(shops, () => {
+    run = simulate(() => ask("--json --count 2"))
+    if run.exit_code == 137 {  // The simulation killed it.
+      expect run.stdout.is_empty()
+      return
+    }
+
+    if run.exit_code == 4 {  // The simulation broke standard output.
+      expect run.stderr.contains("the answer was lost")
+      return
+    }
+
+    reply = json.decode<answer.Answer>(run.stdout)
+    ids = reply.suggestions.map(each => each.id)
+    feed_failed = reply.warnings.any(line => line.contains("changes feed"))
+    expect reply.outcome != :none_available
+    expect reply.suggestions.all(each => (each.status == :unconfirmed) == feed_failed)
+    expect feed_failed or not ids.has("closed")
+    if reply.warnings.is_empty() { expect ids == ["a", "b"] }
   })
 }

@@ -79,6 +79,11 @@ test "a pharmacy without the service is passed over" {
   expect search([Shop { id: "a", meters: 500, services: `[{"name": "flu"}]` }]) == "(not listed)"
 }
 
+test "in a crowded circle, the feed is asked only about the nearest batch" {
+  expect search(List.filled_by(60, i => shop("{i}", 900 - i))) == "59 58 57"
+  expect Peers.ids_asked.size == feed.batch_size
+}
+
 test "closures send the search on to later batches and wider circles" {
   shops = List.filled_by(60, i => closed_shop("closed-{i}", 100 + i))
   expect search(shops + [shop("b", 5_000), shop("a", 900)]) == "a b"
