@@ -1,0 +1,50 @@
+#!/usr/bin/env python3
+# Runs the built program, $PROGRAM, against the demo's servers over real sockets.
+import json
+import os
+import pathlib
+import subprocess
+import sys
+
+sys.dont_write_bytecode = True
+sys.path.insert(0, str(pathlib.Path(__file__).resolve().parent.parent / "demo"))
+import servers
+
+pharmacies = list(servers.PHARMACIES)
+changes = list(servers.CHANGES)
+server = servers.serve(int(os.environ["PORT"]), pharmacies, changes)
+url = f"http://127.0.0.1:{server.server_port}"
+
+
+def ask(service, *options, changes_url=url):
+    place_and_time = ["--lat", "53.7997", "--lon", "-1.5492", "--at", "2027-03-05T22:00:00Z"]
+    run = subprocess.run(
+        [os.environ["PROGRAM"], "--json", "--service", service, *place_and_time, *options],
+        env={**os.environ, "DIRECTORY_URL": url, "CHANGES_URL": changes_url},
+        stdout=subprocess.PIPE,
+        timeout=120,
+    )
+    return run.returncode, json.loads(run.stdout)
+
+
+def expect(result, exit_code, suggestions):
+    actual = (result[0], [(each["id"], each["status"]) for each in result[1]["suggestions"]])
+    assert actual == (exit_code, suggestions), result
+
+
+expect(ask("prescriptions"), 0, [("p3", "confirmed"), ("p4", "confirmed")])
+
+# A long visit runs into p3's pharmacist's absence, which matters only to a service that needs one.
+expect(ask("prescriptions", "--visit", "2h"), 0, [("p4", "confirmed")])
+expect(ask("self-care", "--visit", "2h"), 0, [("p3", "confirmed"), ("p4", "confirmed")])
+
+without_feed = ask("prescriptions", changes_url=url + "/missing")
+expect(without_feed, 0, [("p2", "unconfirmed"), ("p3", "unconfirmed"), ("p4", "unconfirmed")])
+
+# A large country's worth of pharmacies, all closed but the furthest, so that every one is checked.
+pharmacies[:] = [
+    servers.listing(f"n{i}", "Pharmacy", "Street", 53.7997 + i / 10_000, -1.5492, weekly=servers.daily("00:00", "24:00"))
+    for i in range(20_000)
+]
+changes[:] = [{"pharmacy_id": each["id"], "type": "closure", "from": "2027-01-01T00:00:00Z"} for each in pharmacies[:-1]]
+expect(ask("prescriptions", "--within", "300"), 0, [("n19999", "confirmed")])
