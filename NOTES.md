@@ -1,13 +1,14 @@
 # Notes
 
 ## Open questions
-- **What do the two servers speak?** The spec names no API, so this program defines one for each.
-  To use real ones, change src/directory.stet and src/feed.stet.
+- **What do the two servers speak?** The spec names no API, so this program defines one for each, in
+  API.md. To use real ones, change src/directory.stet and src/feed.stet.
 - **Does a holiday cut short the night before it?** We assume so, since that never sends anyone to a
   locked door. Weekly hours of 20:00 to 02:00 end at midnight if the next date is a holiday. A
   holiday's own hours do run past midnight.
 - **Do lunch breaks apply on holidays?** We assume so, for the same reason.
 - **Is "time" when the person leaves?** We assume so, and add the travel time to it.
+- **How old may a confirmation be?** We set no limit, and show its age.
 
 ## Rules that must always hold
 1. I'm never sent to a pharmacy during a closure that the feed has reported, whatever its regular
@@ -15,5 +16,25 @@
 2. The service that I need is available from the moment I arrive until my visit is over.
 3. If the changes feed can't be read, every suggestion tells me that it's unconfirmed.
 4. I get the nearest usable pharmacies, nearest first, and none of them twice.
-5. The closing time that I'm given is never later than the real one.
+5. The closing time that I'm given is never later than the hours and the reported changes allow.
 6. I'm never told that nothing is open when the truth is that the directory couldn't be searched.
+
+## Other rules
+- Circles begin at 1 km and double, until there are enough choices or `--within` is reached.
+- Nearest means in a straight line. A tie goes by id.
+- A journey is taken to be 30% longer than that line, at 4.5, 15 or 30 km/h, plus 2 minutes for a bike
+  or 5 for a car, rounded up to a minute. With no `--at`, it begins when the command starts.
+- A visit may end just as the pharmacy closes. Nobody is sent to wait for one to open.
+- A break closes the whole pharmacy. The feed can only take hours away, and never adds any.
+- Where the clocks repeat an hour, opening and closing times take the reading that's open for less
+  time. A time that the clocks skip comes as they jump. Zones come from a database built into the program.
+- Service names are matched whole, ignoring ASCII case. The service is never sent to either server.
+- A change of an unknown type counts as a closure, and so does a suspension that names no service.
+- If any call to the feed fails, or any part of a reply is damaged, the feed "can't be read". The changes
+  that could be read still apply, and a pharmacy that a damaged change names is left out.
+- A pharmacy with no confirmation on record is unconfirmed, even if the feed was read. A confirmation
+  that's more than 5 minutes in the future is ignored.
+- A damaged listing is left out, with a warning. If the directory fails at a wider circle, the choices
+  found so far are given, with a warning.
+- A call is tried up to three times, within 6 seconds for the feed or 15 for the directory. One circle's
+  pages get about a minute in all.
