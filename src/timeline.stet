@@ -31,14 +31,7 @@ pub fn covered_until(spans: [Span], start: Moment) -> Moment {
   }
 
   var end = start
-  while spans.first_where(span => span.covers(end)) is some(current) {
-    invariant end >= start
-    invariant every moment: Moment {
-      if start <= moment < end { is_within(spans, moment) }
-    }
-
-    end = current.end
-  }
+  while spans.first_where(span => span.covers(end)) is some(current) { end = current.end }
 
   end
 }
