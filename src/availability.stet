@@ -1,12 +1,16 @@
 // Decides whether one visit to one pharmacy will work, from its regular hours and temporary
 // changes.
 import json { Json }
+import unicode
 import ./timeline { Span, Timeline }
 
 // Unless the directory says otherwise, a service stops when the pharmacist is away.
 pub data Service is Json { name: Text, needs_pharmacist: Bool = true }
 
-pub fn Service.is_named(self, name: Str) -> Bool { @name.equals_no_case_ascii(name) }
+// People type these names, so case and the spaces around them don't count.
+pub fn Service.is_named(self, name: Str) -> Bool {
+  unicode.name_key(@name) == unicode.name_key(name)
+}
 
 pub type Disruption = closure | pharmacist_absence | suspension(service: Text)
 

@@ -39,10 +39,11 @@ test "a change belongs to the pharmacy that it names" {
 }
 
 test disruption_of {
-  `"type": "pharmacist_absence"`           => :pharmacist_absence
-  `"type": "suspension", "service": "flu"` => :suspension("flu")
-  `"type": "suspension"`                   => :closure
-  `"type": "flood"`                        => :closure
+  `"type": "pharmacist_absence"`               => :pharmacist_absence
+  `"type": "suspension", "service": "flu"`     => :suspension("flu")
+  `"type": "suspension"`                       => :closure
+  `"type": "suspension", "service": " \u00a0"` => :closure
+  `"type": "flood"`                            => :closure
 }
 
 test "a change with no end lasts until further notice" {

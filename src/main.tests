@@ -90,6 +90,25 @@ test "a closure overrides hours that run past midnight" {
   )
 }
 
+// Each is JSON for the same name: as it is, with spaces, in capitals, and with a separate accent.
+fn any_spelling() -> Str {
+  each(`médic`, `médic `, `\tmédic\u00a0`, `MÉDIC`, `me\u0301dic`)
+}
+
+test "a service is found, and its suspension counts, however each side spells it" {
+  services = "[\{\"name\": \"{any_spelling()}\"\}]"
+  suspension = change("suspension", "2027-03-01T00:00:00Z", "2027-03-02T00:00:00Z")
+    + ", \"service\": \"{any_spelling()}\""
+  shops = [
+    Shop { id: "suspended", meters: 100, services, changes: [suspension] },
+    Shop { id: "serving", meters: 200, services },
+  ]
+  in_town(shops, () => {
+    run = run_command("--json --lat 0 --lon 0 --within 1 --service ' Médic'")
+    expect json.decode<answer.Answer>(run.stdout).suggestions.map(each => each.id) == ["serving"]
+  })
+}
+
 test "however the feed fails, every suggestion is unconfirmed, and comes soon" {
   fields = fakes.always_open + `, "confirmed_at": "2027-03-01T07:00:00Z"`
   in_town([Shop { id: "a", meters: 100, fields }, Shop { id: "b", meters: 200, fields }], () => {
