@@ -39,3 +39,5 @@
   found so far are given, with a warning.
 - A call is tried up to three times, within 6 seconds for the feed or 15 for the directory. One circle's
   pages get about a minute in all.
+- Calls to the feed that fail get 6.5 seconds between them in one search. After that it isn't asked
+  again. Calls that it answers don't count toward that, however many there are.

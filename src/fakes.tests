@@ -11,6 +11,7 @@ pub data Shop {
   services: Text = `[{"name": "prescriptions"}]`,
   changes: List<Text> = [],
   confirmed_in_feed: Text? = none,
+  feed_delay: Duration = 0s,  // how long the feed takes when it's asked about this shop
 }
 
 pub const every_day = `["mon", "tue", "wed", "thu", "fri", "sat", "sun"]`
@@ -77,8 +78,9 @@ fn Town.feed_reply(edit self, request: PeerRequest) -> FakeResponse {
   @ids_asked.extend(ids)
   if @feed_fails_for is some(id) and ids.has(id) { return FakeResponse { status: 500 } }
 
-  var changes = List<Text>(), confirmations = List<Text>()
+  var changes = List<Text>(), confirmations = List<Text>(), delay = 0s
   for shop in @shops.filter(each => ids.has(each.id)) {
+    delay = max(delay, shop.feed_delay)
     for fields in shop.changes { changes.push("\{\"pharmacy_id\": \"{shop.id}\", {fields}\}") }
     if shop.confirmed_in_feed is some(at) {
       confirmations.push(json.object().put("pharmacy_id", shop.id).put("at", at).finish())
@@ -90,5 +92,6 @@ fn Town.feed_reply(edit self, request: PeerRequest) -> FakeResponse {
       .raw_list("changes", changes)
       .raw_list("confirmations", confirmations)
       .finish(),
+    delay_ms: delay.ms(),
   }
 }

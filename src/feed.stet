@@ -6,12 +6,15 @@ import web
 import ./availability { Change, Disruption }
 import ./timeline { Span }
 
-pub type Feed { api: web.Client }
-
 // An unconfirmed answer soon is more use than a long wait, so the feed gets little time.
+const call_time_limit: Duration = 6s
+
+// `patience` is how much more time may be lost to calls that fail. It starts a little over one
+// call's limit, so that a feed that stalls once can still report a closure if it recovers.
+pub type Feed { api: web.Client, patience: Duration = call_time_limit + 500ms }
+
 pub fn at(url: Url) -> Feed {
-  retry = web.Retry { max_attempts: 3, time_limit: 6s }
-  Feed { api: web.Client { site: web.site(url), timeout: 3s, retry } }
+  Feed { api: web.Client { site: web.site(url), timeout: 3s } }
 }
 
 // How many pharmacies to ask about in one call.
@@ -41,11 +44,18 @@ pub data Question is Json { pharmacy_ids: List<Text>, since: Moment }
 data Reply is Json { changes: List<RawJson>, confirmations: RawJson? = none }
 
 // Asks about these pharmacies' changes that haven't ended by `since`.
-pub fn Feed.report(self, ids: [Text], since: Moment) -> Report {
+pub fn Feed.report(edit self, ids: [Text], since: Moment) -> Report {
   claim if web.Client.post_json failed _ { result.problem is not none }
 
+  if @patience <= 0s {
+    return Report { problem: "it has been failing for too long" }
+  }
+
+  @api.retry = web.Retry { max_attempts: 3, time_limit: min(call_time_limit, @patience) }
+  started = Clock.monotonic()
   body = json.encode(Question { pharmacy_ids: ids, since })
   reply = @api.post_json<Reply>("/changes/search", body, effect: :reads) catch e {
+    @patience -= Clock.monotonic() - started
     return Report { problem: e.operator_message() }
   }
 

@@ -2,7 +2,8 @@ fn hour(number: Int) -> Moment { Moment.epoch() + 1h * number }
 
 fn ask(body: Str, status: u16 = 200) -> Report {
   with Http = web.FakeHttp { replies: [web.reply(status, body)] } {
-    at("https://changes.example").report(["a", "b"], hour(0))
+    var feed = at("https://changes.example")
+    feed.report(["a", "b"], hour(0))
   }
 }
 
@@ -23,7 +24,8 @@ fn disruption_of(fields: Str) -> Disruption {
 test "the request names the time and each pharmacy" {
   var http = web.FakeHttp { replies: [web.reply(200, reply_of([]))] }
   with Http = edit http {
-    expect at("https://changes.example").report(["a", "b&c"], hour(1)) == Report {}
+    var feed = at("https://changes.example")
+    expect feed.report(["a", "b&c"], hour(1)) == Report {}
   }
 
   expect Str(http.sent[0].url) == "https://changes.example/changes/search"

@@ -105,20 +105,49 @@ test "a service is found, and its suspension counts, however each side spells it
   ]
   in_town(shops, () => {
     run = run_command("--json --lat 0 --lon 0 --within 1 --service ' Médic'")
-    expect json.decode<answer.Answer>(run.stdout).suggestions.map(each => each.id) == ["serving"]
+    expect ids_in(run) == ["serving"]
   })
 }
 
 test "however the feed fails, every suggestion is unconfirmed, and comes soon" {
   fields = fakes.always_open + `, "confirmed_at": "2027-03-01T07:00:00Z"`
-  in_town([Shop { id: "a", meters: 100, fields }, Shop { id: "b", meters: 200, fields }], () => {
+  distances = each([100, 200, 300], [500, 1_500, 3_000])  // one circle, or three
+  in_town(distances.map(meters => Shop { id: "{meters}", meters, fields }), () => {
     set_peer("feed", each(:down, :stall, :drop, :status(404), :status(500), :status(503)))
     started = Clock.now()
     run = ask()
     expect run.exit_code == 0 and Clock.now() - started < 7s
-    expect run.stdout.count("UNCONFIRMED. Its hours were last checked 2 hours ago.") == 2
+    expect run.stdout.count("UNCONFIRMED. Its hours were last checked 2 hours ago.") == 3
     expect run.stdout.contains("The changes feed couldn't be read")
   })
+}
+
+fn closed_today() -> List<Text> {
+  [change("closure", "2027-03-01T00:00:00Z", "2027-03-02T00:00:00Z")]
+}
+
+fn ids_in(run: CommandResult) -> List<Text> {
+  json.decode<answer.Answer>(run.stdout).suggestions.map(each => each.id)
+}
+
+test "a feed that stalls and then recovers is still heard" {
+  shops = [
+    Shop { id: "a", meters: 500, feed_delay: 1m },
+    Shop { id: "closed", meters: 1_500, changes: closed_today() },
+  ]
+  in_town(shops, () => { expect ids_in(ask("--json")) == ["a"] })
+}
+
+test "a slow feed is asked for as long as it replies, even with damage" {
+  changes = closed_today() + each(List<Text>(), [`"type": 7`])
+  shops = [500, 1_500, 3_000, 6_000, 12_000].map(meters => Shop {
+    id: "{meters}",
+    meters,
+    changes,
+    feed_delay: 2.5s,
+  })
+
+  in_town(shops, () => { expect ids_in(ask("--json")).is_empty() })
 }
 
 test "a directory that fails isn't taken to mean that nothing is open" {
@@ -206,10 +235,9 @@ test "matches a minute-by-minute model" (
 
 test "whatever calls fail, a closed pharmacy is never shown as confirmed" {
   fields = fakes.always_open + `, "confirmed_at": "2027-03-01T07:00:00Z"`
-  changes: List<Text> = [change("closure", "2027-03-01T00:00:00Z", "2027-03-02T00:00:00Z")]
   shops = [
     Shop { id: "a", meters: 500, fields },
-    Shop { id: "closed", meters: 1_500, fields, changes },
+    Shop { id: "closed", meters: 1_500, fields, changes: closed_today() },
     Shop { id: "b", meters: 3_000, fields },
   ]
   in_town(shops, () => {

@@ -53,7 +53,7 @@ fn radii(limit: Meters) -> List<Meters> {
   all
 }
 
-pub fn find(listings: Directory, changes: Feed, query: Query) -> Findings {
+pub fn find(listings: Directory, take changes: Feed, query: Query) -> Findings {
   claim result.choices.size <= query.count
   claim every i in 1..result.choices.size {
     result.choices[i - 1].distance <= result.choices[i].distance
