@@ -29,6 +29,7 @@ circle, in any order. While `next_cursor` has a value, the call is made again wi
 - Hours are local. A `to` that's before its `from` is on the next day. All day is `00:00` to `24:00`,
   and equal times aren't allowed.
 - `days` are those on which a period begins, so a 01:00 break in Friday night's shift is on `sat`.
+- An `id` may be listed again, but only with the same `location`, `time_zone`, `services` and `hours`.
 - A holiday replaces that date's weekly hours, and is closed if it has none. List each date once.
 
 ## The changes feed, at CHANGES_URL

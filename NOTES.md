@@ -8,6 +8,8 @@
   holiday's own hours do run past midnight.
 - **Do lunch breaks apply on holidays?** We assume so, for the same reason.
 - **Is "time" when the person leaves?** We assume so, and add the travel time to it.
+- **Which listing is right, if the directory has two for one pharmacy that disagree?** We can't tell,
+  so we leave it out and say so.
 - **How old may a confirmation be?** We set no limit, and show its age.
 
 ## Rules that must always hold
@@ -35,8 +37,10 @@
   that could be read still apply, and a pharmacy that a damaged change names is left out.
 - A pharmacy with no confirmation on record is unconfirmed, even if the feed was read. A confirmation
   that's more than 5 minutes in the future is ignored.
-- A damaged listing is left out, with a warning. If the directory fails at a wider circle, the choices
-  found so far are given, with a warning.
+- A pharmacy is left out, with a warning, if any of its listings in a search is damaged, or if two
+  disagree on its place, zone, services or hours. If they differ only in other details, those come
+  from the first circle that lists it, and there from the listing with the oldest confirmation, or none.
+- If the directory fails at a wider circle, the choices found so far are given, with a warning.
 - A call is tried up to three times, within 6 seconds for the feed or 15 for the directory. One circle's
   pages get about a minute in all.
 - Calls to the feed that fail get 6.5 seconds between them in one search. After that it isn't asked

@@ -47,14 +47,14 @@ pub fn of(findings: Findings, query: Query, now: Moment) -> Answer {
     every suggestion in result.suggestions { suggestion.status == :unconfirmed }
   }
 
-  claim if findings.directory_problem is not none or not findings.damaged_listings.is_empty() {
+  claim if findings.directory_problem is not none or not findings.listed.problems.is_empty() {
     result.outcome != :none_available
   }
 
   feed_was_read = findings.feed_problem is none
   suggestions = findings.choices.map(choice => suggest(choice, query, feed_was_read, now))
   all_was_read =
-    feed_was_read and findings.directory_problem is none and findings.damaged_listings.is_empty()
+    feed_was_read and findings.directory_problem is none and findings.listed.problems.is_empty()
   outcome: Outcome = if not suggestions.is_empty() {
     :found
   } else if all_was_read {
@@ -117,13 +117,16 @@ fn warnings(findings: Findings, query: Query) -> List<Text> {
     lines.push("The directory couldn't be searched{reach} ({problem}).")
   }
 
-  if findings.damaged_listings.keys().first() is some(example) {
-    count = findings.damaged_listings.size.with_noun("listing", "listings")
+  if findings.listed.problems.keys().min() is some(example) {
+    count = findings.listed.problems.size.with_noun("listing", "listings")
     lines.push("Left out {count} that couldn't be read ({example}).")
   }
 
   if findings.searched > 0 and not findings.service_is_listed {
-    lines.push("No pharmacy within {travel.describe(findings.searched)} lists \"{query.service}\".")
+    other = if findings.listed.problems.is_empty() { "" } else { " other" }
+    lines.push(
+      "No{other} pharmacy within {travel.describe(findings.searched)} lists \"{query.service}\"."
+    )
   }
 
   lines

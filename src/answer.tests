@@ -1,4 +1,6 @@
 import ./availability { Opening }
+import ./catalog { Catalog }
+import ./directory { Circle, Damage }
 import ./hours { Hours }
 import ./pharmacy { Pharmacy }
 
@@ -74,7 +76,9 @@ test "only a complete search can say that nothing is available" {
   expect cut_short.outcome == :unknown
   expect cut_short.warnings == ["The directory couldn't be searched beyond 2.0 km (timed out)."]
 
-  damaged = answer_to(Findings { ..complete, damaged_listings: Set.of([Text("a: no zone")]) })
+  var listed = Catalog()
+  listed.add_circle(Circle { damaged: [Damage { id: "a", reason: "no zone" }] })
+  damaged = answer_to(Findings { ..complete, listed })
   expect damaged.outcome == :unknown
   expect damaged.warnings == ["Left out 1 listing that couldn't be read (a: no zone)."]
 }

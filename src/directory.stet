@@ -15,8 +15,10 @@ pub fn at(url: Url) -> Directory {
 // Listings are decoded one by one, so that a damaged one doesn't hide the others.
 data Page is Json { pharmacies: List<RawJson>, next_cursor: Text? = none }
 
-// `damaged` has a description of each listing that couldn't be read.
-pub data Circle { pharmacies: List<Pharmacy> = [], damaged: List<Text> = [] }
+// A listing that couldn't be read.
+pub data Damage { id: Text?, reason: Text }
+
+pub data Circle { pharmacies: List<Pharmacy> = [], damaged: List<Damage> = [] }
 
 // Someone is waiting for the answer, so a directory can't go on paging forever.
 const paging_time_limit: Duration = 1m
@@ -45,8 +47,8 @@ data Identified is Json { id: Text }
 
 fn Circle.add(edit self, listing: RawJson) {
   pharmacy = listing.decode<Pharmacy>() catch e {
-    id = json.try_decode<Identified>(listing.text())?.id else "a listing with no id"
-    return @damaged.push("{id}: {e}")
+    id = json.try_decode<Identified>(listing.text())?.id
+    return @damaged.push(Damage { id, reason: "{e}" })
   }
 
   @pharmacies.push(pharmacy)

@@ -33,7 +33,7 @@ test "a damaged listing is reported, and the others are kept" {
   circle = ask(edit http)
   expect circle.pharmacies.map(pharmacy => pharmacy.id) == ["c"]
   expect circle.damaged.size == 3
-  expect circle.damaged[0] == `a: "time_zone": must be an IANA time zone`
+  expect circle.damaged[0] == Damage { id: "a", reason: `"time_zone": must be an IANA time zone` }
 }
 
 test "a page that can't be read fails the whole circle" {

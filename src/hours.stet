@@ -49,6 +49,22 @@ pub data Hours is Json {
   where Set.of(holidays.map(holiday => holiday.date)).size == holidays.size,
     "must list each holiday once"
 
+// Whether both have the same periods on the same days, however they're ordered or grouped.
+pub fn Hours.agrees_with(self, other: Hours) -> Bool {
+  self == other
+    or (by_weekday(@weekly) == by_weekday(other.weekly)
+      and by_weekday(@breaks) == by_weekday(other.breaks)
+      and by_date(@holidays) == by_date(other.holidays))
+}
+
+fn by_weekday(periods: [WeeklyPeriod]) -> Set<(Weekday, ClockTime, ClockTime)> {
+  Set.of(periods.flat_map(period => period.days.map(day => (day, period.from, period.to))))
+}
+
+fn by_date(holidays: [Holiday]) -> Map<Date, Set<Period>> {
+  Map.of(holidays, holiday => (holiday.date, Set.of(holiday.hours)))
+}
+
 // Returns when the doors are regularly open. It's only complete inside `window`.
 pub fn Hours.timeline(self, local_zone: Zone, window: Span) -> Timeline {
   // Hours that begin on the day before the window may run into it.

@@ -93,3 +93,22 @@ test "hours that could be read in two ways, or in none, are refused" {
   twice = friday_night_except(`{"date": "2027-03-05"}, {"date": "2027-03-05"}`)
   expect json.try_decode<Hours>(twice) is none
 }
+
+test "hours agree however they're ordered or grouped, but not if any part differs" {
+  written = `{"weekly": [{"days": ["mon", "tue"], "from": "09:00", "to": "18:00"}], `
+    + `"breaks": [{"days": ["wed"], "from": "13:00", "to": "14:00"}], `
+    + `"holidays": [{"date": "2027-12-25"}, {"date": "2027-12-26"}]}`
+  hours = json.decode<Hours>(written)
+  for (part, replacement, agrees) in [
+    (`"mon", "tue"`, `"tue", "mon"`, true),
+    (`"mon", "tue"`, `"tue"], "from": "09:00", "to": "18:00"}, {"days": ["mon"`, true),
+    (`25"}, {"date": "2027-12-26`, `26"}, {"date": "2027-12-25`, true),
+    ("tue", "fri", false),
+    ("09:00", "10:00", false),
+    ("14:00", "15:00", false),
+    ("12-26", "12-27", false),
+    (`12-26"`, `12-26", "hours": [{"from": "10:00", "to": "12:00"}]`, false),
+  ] {
+    expect hours.agrees_with(json.decode<Hours>(written.replace(part, replacement))) == agrees
+  }
+}

@@ -158,6 +158,48 @@ test "a directory that fails isn't taken to mean that nothing is open" {
   })
 }
 
+test "a pharmacy whose listings disagree is left out with a warning, in either order" {
+  open = Shop { id: "a", meters: 100 }
+  other = each(
+    Shop { ..open, fields: `"hours": {"weekly": []}` },
+    Shop { ..open, fields: daily("09:00", "18:00") },
+    Shop { ..open, services: "[]" },
+    Shop { ..open, services: `[{"name": "prescriptions", "needs_pharmacist": false}]` },
+    Shop { ..open, time_zone: "Europe/London" },
+    Shop { ..open, meters: 200 },
+    Shop { ..open, meters: 3_000 },  // This one only turns up after the first has been chosen.
+  )
+  in_town(each([open, other], [other, open], [open, other, open]), () => {
+    stdout = """
+      No pharmacy was found, but the search was incomplete. One may be open.
+
+      Left out 1 listing that couldn't be read (a: its listings disagree).
+      No other pharmacy within 50.0 km lists "prescriptions".
+
+      """
+    expect ask() == CommandResult { exit_code: 3, stdout }
+  })
+}
+
+test "a pharmacy with one damaged listing is left out, in either order" {
+  open = Shop { id: "a", meters: 100 }
+  damaged = Shop { ..open, fields: `"hours": "closed for good"` }
+  in_town(each([open, damaged], [damaged, open]), () => { expect ask().exit_code == 3 })
+}
+
+test "listings that differ only in their details give one suggestion, the same in either order" {
+  plain = Shop { id: "a", meters: 100 }
+  detail = each(`"phone": "555 0101"`, `"confirmed_at": "2027-02-20T12:00:00Z"`)
+  detailed = Shop { ..plain, fields: "{plain.fields}, {detail}" }
+  in_town([plain, detailed], () => {
+    first = ask()
+    expect first.stdout.lines().size == 4 and first.exit_code == 0
+
+    Peers.shops = [detailed, plain]
+    expect ask() == first
+  })
+}
+
 test "--count and --within limit the suggestions" {
   in_town([Shop { id: "a", meters: 100 }, Shop { id: "b", meters: 600 }], () => {
     expect ask().stdout.count("Pharmacy") == 2

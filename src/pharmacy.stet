@@ -31,3 +31,11 @@ pub fn Pharmacy.service_named(self, name: Str) -> Service? {
   if entries.is_empty() { return none }
   Service { name, needs_pharmacist: entries.any(service => service.needs_pharmacist) }
 }
+
+// Whether two listings give the same place, services and hours, in whatever order.
+pub fn Pharmacy.agrees_with(self, other: Pharmacy) -> Bool {
+  @location == other.location
+    and @time_zone == other.time_zone
+    and (@services == other.services or Set.of(@services) == Set.of(other.services))
+    and @hours.agrees_with(other.hours)
+}

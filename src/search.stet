@@ -1,5 +1,6 @@
 // Searches the directory in widening circles, and checks the candidates against the changes feed.
 import ./availability { Change, Opening }
+import ./catalog { Catalog }
 import ./directory { Directory }
 import ./feed { Feed }
 import ./pharmacy { Pharmacy }
@@ -34,7 +35,7 @@ pub data Findings {
   choices: List<Choice> = [],
   searched: Meters = 0,             // the radius of the widest circle that was read in full
   service_is_listed: Bool = false,  // whether any pharmacy in it offers the service at all
-  damaged_listings: Set<Text> = Set(),
+  listed: Catalog = Catalog(),
   directory_problem: Text? = none,
   feed_problem: Text? = none,
 }
@@ -75,14 +76,14 @@ pub fn find(listings: Directory, take changes: Feed, query: Query) -> Findings {
     }
 
     findings.searched = radius
-    findings.damaged_listings.extend(circle.damaged)
+    findings.listed.add_circle(circle)
+    findings.choices.retain(choice => findings.listed.pharmacies.has(choice.pharmacy.id))
 
     var candidates = List<Choice>()
-    for pharmacy in circle.pharmacies {
+    for _, pharmacy in findings.listed.pharmacies {
       // One that's outside this circle has to wait, since a nearer one may not be listed yet.
       distance = query.place.meters_to(pharmacy.location)
       if distance > radius or not seen.add(pharmacy.id) { continue }
-      if pharmacy.service_named(query.service) is not none { findings.service_is_listed = true }
 
       // Changes only take time away, so the feed needn't be asked about one that's shut anyway.
       if choice_at(pharmacy, distance, [], query) is some(candidate) { candidates.push(candidate) }
@@ -100,6 +101,11 @@ pub fn find(listings: Directory, take changes: Feed, query: Query) -> Findings {
 
     if findings.choices.size >= query.count { break }
   }
+
+  findings.service_is_listed = findings.listed.pharmacies.any((_, pharmacy) => {
+    query.place.meters_to(pharmacy.location) <= findings.searched
+      and pharmacy.service_named(query.service) is not none
+  })
 
   sort_nearest_first(edit findings.choices)
   findings.choices.truncate(query.count)
