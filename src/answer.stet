@@ -1,8 +1,9 @@
 // Turns a search's findings into what the user is told, including how far it can be trusted.
 import json { Json }
 import ./pharmacy { ZoneName }
-import ./search { Choice, Findings, Query }
+import ./search { Findings }
 import ./travel { Meters, Place }
+import ./trip { Choice, Query }
 
 pub type Status = confirmed | unconfirmed
 
@@ -43,7 +44,7 @@ pub fn of(findings: Findings, query: Query, now: Moment) -> Answer {
       and suggestion.distance_m == findings.choices[i].distance
   }
 
-  claim if findings.feed_problem is not none {
+  claim if findings.reported.problem is not none {
     every suggestion in result.suggestions { suggestion.status == :unconfirmed }
   }
 
@@ -51,7 +52,7 @@ pub fn of(findings: Findings, query: Query, now: Moment) -> Answer {
     result.outcome != :none_available
   }
 
-  feed_was_read = findings.feed_problem is none
+  feed_was_read = findings.reported.problem is none
   suggestions = findings.choices.map(choice => suggest(choice, query, feed_was_read, now))
   all_was_read =
     feed_was_read and findings.directory_problem is none and findings.listed.problems.is_empty()
@@ -94,7 +95,7 @@ fn suggest(choice: Choice, query: Query, feed_was_read: Bool, now: Moment) -> Su
 }
 
 fn within_lookahead(moment: Moment, arrival: Moment) -> Moment? {
-  if moment < arrival + search.lookahead { moment } else { none }
+  if moment < arrival + trip.lookahead { moment } else { none }
 }
 
 // A confirmation from further in the future is a mistake, which would look fresh until that day.
@@ -108,7 +109,7 @@ fn last_confirmed(choice: Choice, now: Moment) -> Moment? {
 
 fn warnings(findings: Findings, query: Query) -> List<Text> {
   var lines = List<Text>()
-  if findings.feed_problem is some(problem) {
+  if findings.reported.problem is some(problem) {
     lines.push("The changes feed couldn't be read, so call before you go ({problem}).")
   }
 

@@ -1,6 +1,7 @@
 import ./availability { Opening }
 import ./catalog { Catalog }
 import ./directory { Circle, Damage }
+import ./feed { Report }
 import ./hours { Hours }
 import ./pharmacy { Pharmacy }
 
@@ -54,7 +55,7 @@ test "a confirmation from the future doesn't count" {
 }
 
 test "without the feed, even a fresh confirmation is labeled unconfirmed" {
-  findings = Findings { choices: [choice(now, [now])], feed_problem: "timed out" }
+  findings = Findings { choices: [choice(now, [now])], reported: Report { problem: "timed out" } }
   answer = answer_to(findings)
   expect answer.suggestions[0].status == :unconfirmed
   expect answer.warnings

@@ -2,8 +2,8 @@
 import printf
 import tzdata
 import ./answer { Answer, Suggestion }
-import ./search
 import ./travel { Mode }
+import ./trip
 
 pub fn text(shown: Answer, mode: Mode, now: Moment) -> Text {
   var lines = List<Text>()
@@ -44,7 +44,7 @@ fn local_time(suggestion: Suggestion, moment: Moment) -> Text {
 
 fn closing(suggestion: Suggestion) -> Text {
   doors = suggestion.closes_at.map(moment => "Closes {local_time(suggestion, moment)}")
-    else "Open for at least {search.lookahead / 24h} days"
+    else "Open for at least {trip.lookahead / 24h} days"
   if suggestion.service_until is some(end) and suggestion.service_until != suggestion.closes_at {
     return "{doors}, but this service stops {local_time(suggestion, end)}."
   }

@@ -12,6 +12,7 @@ pub data Shop {
   services: Text = `[{"name": "prescriptions"}]`,
   changes: List<Text> = [],
   confirmed_in_feed: Text? = none,
+  unlisted_below: Int = 0,    // the directory wrongly leaves it out of smaller circles
   feed_delay: Duration = 0s,  // how long the feed takes when it's asked about this shop
 }
 
@@ -46,6 +47,7 @@ pub shared type Town {
   pub ids_asked: List<Text> = [],
   pub directory_fails_beyond: Int? = none,  // a radius
   pub feed_fails_for: Text? = none,         // an id
+  pub feed_tells_all: Bool = false,         // whether each reply covers every shop
 }
 
 pub Town is Peers {
@@ -66,7 +68,9 @@ fn Town.directory_page(edit self, request: PeerRequest) -> FakeResponse {
     return FakeResponse { status: 500 }
   }
 
-  rest = @shops.filter(shop => shop.meters <= radius).map(shop => shop.listing())[first..]
+  rest = @shops
+    .filter(shop => max(shop.meters, shop.unlisted_below) <= radius)
+    .map(shop => shop.listing())[first..]
   next = if rest.size > page_size { "\"{first + page_size}\"" } else { "null" }
   FakeResponse {
     body: "\{\"pharmacies\": [{rest.first_items(page_size).join(",")}], \"next_cursor\": {next}\}",
@@ -80,7 +84,7 @@ fn Town.feed_reply(edit self, request: PeerRequest) -> FakeResponse {
   if @feed_fails_for is some(id) and ids.has(id) { return FakeResponse { status: 500 } }
 
   var changes = List<Text>(), confirmations = List<Text>(), delay = 0s
-  for shop in @shops.filter(each => ids.has(each.id)) {
+  for shop in @shops.filter(each => @feed_tells_all or ids.has(each.id)) {
     delay = max(delay, shop.feed_delay)
     for fields in shop.changes { changes.push("\{\"pharmacy_id\": \"{shop.id}\", {fields}\}") }
     if shop.confirmed_in_feed is some(at) {

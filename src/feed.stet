@@ -20,21 +20,37 @@ pub fn at(url: Url) -> Feed {
 // How many pharmacies to ask about in one call.
 pub const batch_size = 25
 
-pub data Confirmation is Json { pharmacy_id: Text, at: Moment }
+data Confirmation is Json { pharmacy_id: Text, at: Moment }
 
 // If there's a `problem`, some or all of the reply couldn't be read, and the rest is still here.
+// The keys are pharmacies' ids.
 pub data Report {
-  changes: List<(Text, Change)> = [],
-  confirmations: List<Confirmation> = [],
+  changes: Map<Text, List<Change>> = Map(),
+  confirmations: Map<Text, List<Moment>> = Map(),
   problem: Text? = none,
 }
 
-pub fn Report.changes_to(self, id: Str) -> List<Change> {
-  @changes.filter(entry => entry.0 == id).map(entry => entry.1)
+pub fn Report.changes_to(self, id: Str) -> [Change] { @changes.get(id) else [] }
+pub fn Report.confirmations_of(self, id: Str) -> [Moment] { @confirmations.get(id) else [] }
+
+// Adds a later reply. Nothing is taken back, and the first problem is kept.
+pub fn Report.merge(edit self, later: Report) {
+  if @problem is none { @problem = later.problem }
+  for id, changes in later.changes {
+    for change in changes { @add_change(id, change) }
+  }
+
+  for id, moments in later.confirmations {
+    for moment in moments { @add_confirmation(id, moment) }
+  }
 }
 
-pub fn Report.confirmations_of(self, id: Str) -> List<Moment> {
-  @confirmations.filter(entry => entry.pharmacy_id == id).map(entry => entry.at)
+fn Report.add_change(edit self, id: Str, take change: Change) {
+  @changes.get_or_insert(id, []).push_unique(change)
+}
+
+fn Report.add_confirmation(edit self, id: Str, moment: Moment) {
+  @confirmations.get_or_insert(id, []).push_unique(moment)
 }
 
 pub data Question is Json { pharmacy_ids: List<Text>, since: Moment }
@@ -64,13 +80,15 @@ pub fn Feed.report(edit self, ids: [Text], since: Moment) -> Report {
 
 fn read_reply(reply: Reply, since: Moment) -> Report {
   var report = Report {}
-  for entry in reply.changes { report.add_change(entry, since) }
+  for entry in reply.changes { report.read_change(entry, since) }
 
   if reply.confirmations is some(list) {
-    report.confirmations = list.decode<List<Confirmation>?>() catch e {
+    confirmations = list.decode<List<Confirmation>?>() catch e {
       report.problem = "a confirmation is damaged: {e}"
       none
     } else []
+
+    for each in confirmations { report.add_confirmation(each.pharmacy_id, each.at) }
   }
 
   report
@@ -91,21 +109,21 @@ const further_notice = Moment.from_ms(time.max_millis) + 24h
 
 data Identified is Json { pharmacy_id: Text }
 
-fn Report.add_change(edit self, raw: RawJson, since: Moment) {
+fn Report.read_change(edit self, raw: RawJson, since: Moment) {
   entry = raw.decode<Entry>() catch e {
     @problem = "a change is damaged: {e}"
 
     // Something is wrong at this pharmacy, and we can't tell what or when.
     if json.try_decode<Identified>(raw.text()) is some(named) {
       span = Span { start: since, end: further_notice }
-      @changes.push((named.pharmacy_id, Change { disruption: :closure, span }))
+      @add_change(named.pharmacy_id, Change { disruption: :closure, span })
     }
 
     return
   }
 
   span = Span { start: entry.from, end: entry.until else further_notice }
-  @changes.push((entry.pharmacy_id, Change { disruption: entry.disruption(), span }))
+  @add_change(entry.pharmacy_id, Change { disruption: entry.disruption(), span })
 }
 
 // A type that we don't know counts as a closure, as does a suspension that names no service.

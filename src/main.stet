@@ -11,20 +11,21 @@ import ./answer { Outcome }
 import ./directory { Directory }
 import ./display
 import ./feed { Feed }
-import ./search { Query }
+import ./search
 import ./travel { Place }
+import ./trip { Query }
 
 // Finds the nearest pharmacies that will be open, and offering a service, when you arrive.
 data Options {
-  lat: travel.Latitude,             // where you are, in degrees north
-  lon: travel.Longitude,            // and in degrees east
-  service: ServiceName,             // what you need, as the directory names it
-  at: Departure?,                   // when you leave, such as 2027-03-05T22:00:00+01:00, if not now
-  by: travel.Mode = :drive,         // how you travel
-  visit: search.VisitLength = 15m,  // how long you need there, such as 20m
-  within: Kilometers?,              // how far to search, if not 5 on foot, 15 by bike or 50 by car
-  count: search.Count = 3,          // how many pharmacies to suggest
-  json: Bool,                       // print JSON, for an app to read
+  lat: travel.Latitude,           // where you are, in degrees north
+  lon: travel.Longitude,          // and in degrees east
+  service: ServiceName,           // what you need, as the directory names it
+  at: Departure?,                 // when you leave, such as 2027-03-05T22:00:00+01:00, if not now
+  by: travel.Mode = :drive,       // how you travel
+  visit: trip.VisitLength = 15m,  // how long you need there, such as 20m
+  within: Kilometers?,            // how far to search, if not 5 on foot, 15 by bike or 50 by car
+  count: trip.Count = 3,          // how many pharmacies to suggest
+  json: Bool,                     // print JSON, for an app to read
 }
 
 Options is cli.Cli {

@@ -2,6 +2,7 @@ import settings
 import time
 import server/scenarios { Peers, run_command }
 import ./fakes { Shop, Town, change, daily }
+import ./travel { Place }
 
 with scenarios
 with Peers = Town {}
@@ -28,7 +29,7 @@ fn print_search() -> u8 {
 
   var words = findings.choices.map(choice => Text(choice.pharmacy.id))
   if not findings.service_is_listed { words.push("(not listed)") }
-  if findings.feed_problem is not none { words.push("(feed failed)") }
+  if findings.reported.problem is not none { words.push("(feed failed)") }
   if findings.directory_problem is not none { words.push("(only {findings.searched} m)") }
   Console.print(words.join(" "))
   0
@@ -94,6 +95,25 @@ test "a failure of the feed is remembered, and closures from its other replies s
   closed = [closed_shop("x", 100), closed_shop("y", 2_500)]
   expect search(closed + [shop("a", 500), shop("b", 1_500), shop("c", 3_000)])
     == "a b c (feed failed)"
+}
+
+test "a closure counts if it came in an earlier reply about another pharmacy" {
+  Peers.feed_tells_all = true
+  Peers.feed_fails_for = "x"
+  expect search([shop("a", 500), closed_shop("x", 1_500)]) == "a"
+}
+
+test "a closure counts if it comes in a later reply about another pharmacy" {
+  Peers.feed_tells_all = true
+  Peers.feed_fails_for = "x"
+  expect search([closed_shop("x", 500), shop("a", 1_500)]) == "a (feed failed)"
+}
+
+test "near pharmacies that only a wider circle lists still come first" {
+  closed = List.filled_by(feed.batch_size - 1, i => closed_shop("closed-{i}", 100))
+  late =
+    (closed + [shop("a", 200), shop("b", 300)]).map(each => Shop { ..each, unlisted_below: 2_000 })
+  expect search(late + [shop("c", 800), shop("d", 900)]) == "a b c"
 }
 
 test "if a wider circle fails, the choices so far are kept" {

@@ -1,0 +1,54 @@
+// What someone asks for, and whether a trip to one pharmacy would give it to them.
+import ./availability { Opening }
+import ./feed { Report }
+import ./pharmacy { Pharmacy }
+import ./timeline { Span, Timeline }
+import ./travel { Meters, Mode, Place }
+
+// Hours are worked out this far past an arrival, since some pharmacies never close.
+pub const lookahead: Duration = 168h
+
+pub type VisitLength = Duration where 1m <= it <= 24h, "must be from 1m to 24h"
+pub type Count = Int where it >= 1
+
+pub data Query {
+  place: Place,
+  departure: Moment,
+  service: Text,
+  visit_length: VisitLength,
+  mode: Mode,
+  max_distance: Meters,
+  count: Count,
+}
+
+pub data Choice {
+  pharmacy: Pharmacy,
+  distance: Meters,
+  arrival: Moment,
+  opening: Opening,
+  feed_confirmations: List<Moment> = [],
+}
+
+pub fn Query.distance_to(self, pharmacy: Pharmacy) -> Meters { @place.meters_to(pharmacy.location) }
+
+fn regular_hours(pharmacy: Pharmacy, arrival: Moment) -> Timeline {
+  pharmacy.hours.timeline(pharmacy.local_zone(), Span { start: arrival, end: arrival + lookahead })
+}
+
+// Returns none unless the pharmacy offers the service for the whole of a visit that follows the
+// journey there.
+pub fn choice_at(pharmacy: Pharmacy, reported: Report, query: Query) -> Choice? {
+  service = try pharmacy.service_named(query.service)
+  distance = query.distance_to(pharmacy)
+  arrival = query.departure + query.mode.time_for(distance)
+  visit = Span { start: arrival, end: arrival + query.visit_length }
+  changes = reported.changes_to(pharmacy.id)
+  opening = try availability.opening_for(regular_hours(pharmacy, arrival), changes, service, visit)
+  Choice {
+    pharmacy,
+    distance,
+    arrival,
+    opening,
+    feed_confirmations: reported.confirmations_of(pharmacy.id),
+  }
+}
