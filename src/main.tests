@@ -245,33 +245,66 @@ test "wrong options and settings are refused before any call" {
   })
 }
 
-type Minutes = Int where 0 <= it <= 180
-type Few = Int where 1 <= it <= 4
+fn compare_with_model(weekend: model.Weekend, plans: [model.Plan], request: model.Request) {
+  run = ask(
+    "--json --by {request.mode.name} --within {request.within_km} --count {request.count}"
+      + " --visit {request.visit_minutes}m --at {model.moment(request.departure)}"
+  )
+  actual = json.decode<answer.Answer>(run.stdout).suggestions.map(each => model.Expected {
+    id: each.id,
+    distance_m: each.distance_m,
+    travel_minutes: each.travel_minutes,
+    arrives_at: each.arrives_at,
+    closes_at: each.closes_at,
+    service_until: each.service_until,
+  })
+
+  expected = model.suggestions(weekend, plans, request)
+  expect actual == expected
+  expect run.exit_code == if expected.is_empty() { 1 } else { 0 }
+}
+
+type Minutes = Int where 1 <= it <= 181
+type Reach = Int where 1 <= it <= 10
+type Few = Int where 1 <= it <= 6
 
 test "matches a minute-by-minute model" (
+  weekend: model.Weekend,
   plans: List<model.Plan>,
-  day: model.Day,
-  slot: model.Slot,
-  delay: Minutes,
-  visit: Minutes,
+  leaves: model.When,
+  mode: model.Mode,
+  visit_minutes: Minutes,
+  within_km: Reach,
   count: Few,
 ) {
-  departure = model.minute_at(day, slot) + delay
-  expected = model.usable(plans, departure, visit + 1).first_items(count)
-  in_town(model.shops(plans), () => {
-    run = ask(
-      "--json --by walk --within 10 --count {count} --visit {visit + 1}m --at {model.moment(departure)}"
-    )
-    reply = json.decode<answer.Answer>(run.stdout)
-    actual = reply.suggestions.map(each => model.Expected {
-      id: each.id,
-      arrives_at: each.arrives_at,
-      closes_at: each.closes_at,
-      service_until: each.service_until,
-    })
+  request = model.Request {
+    departure: weekend.minute(leaves),
+    mode,
+    visit_minutes,
+    within_km,
+    count,
+  }
 
-    expect actual == expected
-    expect run.exit_code == if expected.is_empty() { 1 } else { 0 }
+  in_town(model.shops(weekend, plans), () => compare_with_model(weekend, plans, request))
+}
+
+// Generated times seldom land inside a skipped or repeated hour, so these are placed there.
+test "matches the model for hours and breaks that begin or end around a clock change" {
+  weekend = model.Weekend { zone: each(model.Zone.all), is_second: each(false, true) }
+  plans = model.around_clock_change(weekend)
+  in_town(model.shops(weekend, plans), () => {
+    for minutes in [-90, -61, -45, -1, 0, 29, 60] {
+      departure = weekend.clock_change() + minutes
+      request = model.Request {
+        departure,
+        mode: :walk,
+        visit_minutes: 1,
+        within_km: 1,
+        count: plans.size,
+      }
+
+      compare_with_model(weekend, plans, request)
+    }
   })
 }
 

@@ -1,77 +1,211 @@
 // A slow, plain model of the spec, which looks at one minute at a time and calls none of the
-// program's code. Generated towns are set in the week of Monday 2027-03-01, with no clock change.
+// program's code. A generated town is set on a weekend of 2027 when its clocks change.
+//
+// Minutes and days count from 1970. A `minute` is in UTC, and a `reading` is on a local clock.
+import time
 import ./fakes { Shop }
 
-// Times are drawn on a coarse grid, so that they often coincide.
-pub type Day = Int where 0 <= it <= 3
-pub type Slot = Int where 0 <= it <= 7
-pub type Slots = Int where 1 <= it <= 7
-type Distance = Int where 0 <= it <= 6
-
-const slot_minutes = 180
 const day_minutes = 1440
-const day_names: [Str; 7] = ["mon", "tue", "wed", "thu", "fri", "sat", "sun"]
 
-pub data Shift { from: Slot, length: Slots }
-pub data Weekly { day: Day, shift: Shift }
-pub type Kind = closure | pharmacist_absence | suspension
-pub data Event { kind: Kind, day: Day, shift: Shift }
+pub fn moment(minute: Int) -> Moment { Moment.epoch() + 1m * minute }
 
-pub data Plan {
-  distance: Distance,
-  needs_pharmacist: Bool,
-  daily: Shift,
-  extra: Weekly?,
-  lunch: Weekly?,
-  holidays: Map<Day, Shift?>,
-  events: (Event?, Event?),
+fn utc(text: Str) -> Int {
+  (time.parse("2027-{text}:00Z") else panic("not a time")).seconds() / 60
 }
 
-// Minutes count from Monday's midnight in the town.
-pub fn moment(minute: Int) -> Moment { Moment.from_seconds(1_803_855_600) + 1m * minute }
-pub fn minute_at(day: Day, slot: Slot) -> Int { day * day_minutes + slot * slot_minutes }
+// ## Zones
+// These are written out, so that the model doesn't share the program's database. Santiago's clocks
+// change at midnight, Lord Howe's by half an hour, and Kathmandu's not at all.
+
+pub table Zone | id: Str               | in_january: Int | in_july: Int | first: Int         | second: Int {
+  paris        | "Europe/Paris"        | 60              | 120          | utc("03-28T01:00") | utc("10-31T01:00")
+  new_york     | "America/New_York"    | -300            | -240         | utc("03-14T07:00") | utc("11-07T06:00")
+  santiago     | "America/Santiago"    | -180            | -240         | utc("04-04T03:00") | utc("09-05T04:00")
+  lord_howe    | "Australia/Lord_Howe" | 660             | 630          | utc("04-03T15:00") | utc("10-02T15:30")
+  kathmandu    | "Asia/Kathmandu"      | 345             | 345          | utc("02-28T00:00") | utc("12-31T20:00")
+}
+
+fn Zone.reading(self, minute: Int) -> Int {
+  minute + if @first <= minute < @second { @in_july } else { @in_january }
+}
+
+// The readings that a pharmacy has to be open at, to count as open at this minute. In a repeated
+// hour, it has to have stayed open since before that hour, or be staying open until it's over.
+fn Zone.cautious_readings(self, minute: Int) -> (Int, Int) {
+  reading = @reading(minute)
+  back = if @in_july < @in_january { @first } else { @second }
+  repeated = (@in_july - @in_january).abs()
+  if back - repeated <= minute < back { return (@reading(back) - 1, reading) }
+  if back <= minute < back + repeated { return (reading, @reading(back - 1)) }
+  (reading, reading)
+}
+
+pub data Weekend { zone: Zone, is_second: Bool }
+
+pub fn Weekend.clock_change(self) -> Int {
+  if @is_second { @zone.second } else { @zone.first }
+}
+
+// Counts from the date on which the clocks change.
+pub type Day = Int where -2 <= it <= 1
+
+fn Weekend.date(self, day: Int) -> Int { @zone.reading(@clock_change()) / day_minutes + day }
+
+// ## Pharmacies
+// An hour and its minutes are drawn apart, so that times often coincide.
+
+pub type Hour = Int where 0 <= it <= 23
+pub type Minute = Int where 0 <= it <= 59
+pub data Time { hour: Hour, minute: Minute }
+
+pub fn Time.minutes(self) -> Int { @hour * 60 + @minute }
+
+// A time that's counted from the clock change itself.
+pub data When { day: Day, time: Time }
+
+pub fn Weekend.minute(self, at: When) -> Int {
+  @clock_change() + at.day * day_minutes + at.time.minutes()
+}
+
+// Equal times stand for the whole day.
+pub data Shift { from: Time, to: Time }
+pub data Weekly { day: Day, shift: Shift }
+
+pub table Kind         | stops_service: Bool | word: Str            | extra: Str {
+  closure              | true                | "closure"            | ""
+  absence              | false               | "pharmacist_absence" | ""
+  suspension           | true                | "suspension"         | `, "service": "prescriptions"`
+  untidy_suspension    | true                | "suspension"         | `, "service": " Prescriptions "`
+  other_suspension     | false               | "suspension"         | `, "service": "prescriptions by post"`
+  closure_naming_other | true                | "closure"            | `, "service": "flu"`
+}
+
+pub data Event { kind: Kind, start: When, length: Time }
+
+pub table Offer | services: Str {
+  by_pharmacist | `[{"name": "flu", "needs_pharmacist": false}, {"name": "prescriptions"}]`
+  by_anyone     | `[{"name": "flu"}, {"name": "PRESCRIPTIONS ", "needs_pharmacist": false}]`
+  both_ways     | `[{"name": "prescriptions", "needs_pharmacist": false}, {"name": "prescriptions"}]`
+  not_offered   | `[{"name": "prescriptions by post"}]`
+}
+
+// In steps of 500 m, so that many are at the edge of a circle, or a meter outside it.
+pub type Distance = Int where 0 <= it <= 18
+
+pub data Plan {
+  distance: Distance = 0,
+  is_just_beyond: Bool = false,
+  other_zone: Zone? = none,
+  offer: Offer = :by_pharmacist,
+  daily: Shift,
+  extra: Weekly? = none,
+  lunch: Weekly? = none,
+  holidays: Map<Day, Shift?> = Map(),
+  events: (Event?, Event?) = (none, none),
+  is_listed_twice: Bool = false,
+}
+
+fn Plan.meters(self) -> Int {
+  @distance * 500 + if @is_just_beyond { 1 } else { 0 }
+}
+
+fn Plan.zone(self, weekend: Weekend) -> Zone { @other_zone else weekend.zone }
+fn Plan.event_list(self) -> List<Event> { [@events.0, @events.1].filter_map(event => event) }
+
+fn time_at(reading: Int) -> Time { Time { hour: reading / 60 % 24, minute: reading % 60 } }
+
+// Pharmacies whose hours or break begin or end at each half hour near the clock change.
+pub fn around_clock_change(weekend: Weekend) -> List<Plan> {
+  all_day = Shift { from: time_at(0), to: time_at(0) }
+  var plans = List<Plan>()
+  for minutes in -60..=60 by 30 {
+    edge = weekend.zone.reading(weekend.clock_change()) + minutes
+    for start in [edge - 180, edge] {
+      shift = Shift { from: time_at(start), to: time_at(start + 180) }
+      lunch = Weekly { day: start / day_minutes - weekend.date(0), shift }
+      plans.extend([Plan { daily: shift }, Plan { daily: all_day, lunch }])
+    }
+  }
+
+  plans
+}
 
 // ## What the spec says
 
-fn Shift.has(self, day: Int, minute: Int) -> Bool {
-  0 <= minute - day * day_minutes - @from * slot_minutes < @length * slot_minutes
+fn Shift.has(self, date: Int, reading: Int) -> Bool {
+  from = @from.minutes()
+  to = @to.minutes()
+  since_midnight = reading - date * day_minutes
+  if from == to { return 0 <= since_midnight < day_minutes }
+  from <= since_midnight and since_midnight < if from < to { to } else { to + day_minutes }
 }
 
-fn Weekly.has(self, day: Int, minute: Int) -> Bool {
-  day.floor_mod(7) == @day and @shift.has(day, minute)
+fn Weekly.has(self, weekend: Weekend, date: Int, reading: Int) -> Bool {
+  date % 7 == weekend.date(@day) % 7 and @shift.has(date, reading)
 }
 
-fn Plan.holiday(self, day: Int) -> Shift?? { @holidays.get(try Day.of(day)) }
-
-fn Plan.has_event(self, kind: Kind, minute: Int) -> Bool {
-  [@events.0, @events.1].any(
-    slot => slot is some(event) and event.kind == kind and event.shift.has(event.day, minute)
-  )
+fn Plan.holiday(self, weekend: Weekend, date: Int) -> Shift?? {
+  @holidays.get(try Day.of(date - weekend.date(0)))
 }
 
-fn Plan.is_open(self, minute: Int) -> Bool {
-  if @has_event(:closure, minute) { return false }
+fn Plan.is_scheduled(self, weekend: Weekend, reading: Int) -> Bool {
+  today = reading / day_minutes
+  dates = [today - 1, today]
+  if @lunch is some(lunch) and dates.any(date => lunch.has(weekend, date, reading)) { return false }
+  dates.any(date => {
+    if @holiday(weekend, date) is some(hours) {
+      return hours is some(shift) and shift.has(date, reading)
+    }
 
-  today = minute / day_minutes
-  days = [today - 1, today]
-  if @lunch is some(lunch) and days.any(day => lunch.has(day, minute)) { return false }
-  days.any(day => {
-    if @holiday(day) is some(hours) { return hours is some(shift) and shift.has(day, minute) }
-    @holiday(today) is none
-      and (@daily.has(day, minute) or (@extra is some(extra) and extra.has(day, minute)))
+    @holiday(weekend, today) is none
+      and (@daily.has(date, reading)
+        or (@extra is some(extra) and extra.has(weekend, date, reading)))
   })
 }
 
-fn Plan.serves(self, minute: Int) -> Bool {
-  @is_open(minute)
-    and not @has_event(:suspension, minute)
-    and not (@needs_pharmacist and @has_event(:pharmacist_absence, minute))
+fn Plan.has_event(self, weekend: Weekend, minute: Int, counts: fn(Kind) -> Bool) -> Bool {
+  [@events.0, @events.1].any(slot => {
+    slot is some(event)
+      and counts(event.kind)
+      and 0 <= minute - weekend.minute(event.start) <= event.length.minutes()
+  })
 }
 
-// Each step of distance is 1,500 m, which is a walk of 26 minutes.
-fn Plan.meters(self) -> Int { @distance * 1_500 }
+fn Plan.is_open(self, weekend: Weekend, minute: Int) -> Bool {
+  (first, last) = @zone(weekend).cautious_readings(minute)
+  not @has_event(weekend, minute, kind => kind.word == "closure")
+    and every reading in first..=last { @is_scheduled(weekend, reading) }
+}
 
-pub data Expected { id: Text, arrives_at: Moment, closes_at: Moment?, service_until: Moment? }
+fn Plan.serves(self, weekend: Weekend, minute: Int) -> Bool {
+  @offer != :not_offered
+    and @is_open(weekend, minute)
+    and not @has_event(weekend, minute, kind => kind.stops_service)
+    and (@offer == :by_anyone or not @has_event(weekend, minute, kind => kind == :absence))
+}
+
+pub table Mode | meters_per_hour: Int | extra_minutes: Int {
+  walk         | 4_500                | 0
+  bike         | 15_000               | 2
+  drive        | 30_000               | 5
+}
+
+fn Mode.minutes_for(self, meters: Int) -> Int {
+  var minutes = 0
+  while minutes * @meters_per_hour * 10 < meters * 13 * 60 { minutes += 1 }
+  minutes + @extra_minutes
+}
+
+pub data Request { departure: Int, mode: Mode, visit_minutes: Int, within_km: Int, count: Size }
+
+pub data Expected {
+  id: Text,
+  distance_m: Int,
+  travel_minutes: Int,
+  arrives_at: Moment,
+  closes_at: Moment?,
+  service_until: Moment?,
+}
 
 fn first_minute_without(arrival: Int, holds: fn(Int) -> Bool) -> Moment? {
   for minute in arrival..arrival + 7 * day_minutes {
@@ -81,58 +215,80 @@ fn first_minute_without(arrival: Int, holds: fn(Int) -> Bool) -> Moment? {
   none
 }
 
-// Every usable pharmacy, nearest first.
-pub fn usable(plans: [Plan], departure: Int, visit_minutes: Int) -> List<Expected> {
+pub fn suggestions(weekend: Weekend, plans: [Plan], request: Request) -> List<Expected> {
   var found = List<Expected>()
-  for distance in 0..=6 {
-    for index, plan in plans {
-      arrival = departure + 26 * distance
-      if plan.distance != distance { continue }
-      if not (every minute in arrival..arrival + visit_minutes { plan.serves(minute) }) { continue }
-      found.push(Expected {
-        id: index.zero_pad(4),
-        arrives_at: moment(arrival),
-        closes_at: first_minute_without(arrival, minute => plan.is_open(minute)),
-        service_until: first_minute_without(arrival, minute => plan.serves(minute)),
-      })
+  for index, plan in plans {
+    travel_minutes = request.mode.minutes_for(plan.meters())
+    arrival = request.departure + travel_minutes
+    is_served = every minute in arrival..arrival + request.visit_minutes {
+      plan.serves(weekend, minute)
     }
+
+    if plan.meters() > request.within_km * 1_000 or not is_served { continue }
+    found.push(Expected {
+      id: id_at(index),
+      distance_m: plan.meters(),
+      travel_minutes,
+      arrives_at: moment(arrival),
+      closes_at: first_minute_without(arrival, minute => plan.is_open(weekend, minute)),
+      service_until: first_minute_without(arrival, minute => plan.serves(weekend, minute)),
+    })
   }
 
-  found
+  found.sorted_by(each => (each.distance_m, each.id[..])).first_items(request.count)
 }
 
 // ## What the servers say
 
+// Ids aren't in the directory's order, so that a tie shows which of the two decides it.
+fn id_at(index: Int) -> Text { "{2 - index % 3}-{index}" }
+
+fn Time.text(self) -> Text { "{@hour.zero_pad(2)}:{@minute.zero_pad(2)}" }
+
 fn Shift.fields(self) -> Text {
-  "\"from\": \"{(@from * 3).zero_pad(2)}:00\", \"to\": \"{((@from + @length) * 3 % 24).zero_pad(2)}:00\""
+  if @from == @to { return `"from": "00:00", "to": "24:00"` }
+  "\"from\": \"{@from.text()}\", \"to\": \"{@to.text()}\""
 }
 
-fn Weekly.entry(self) -> Text { "\{\"days\": [\"{day_names[@day]}\"], {@shift.fields()}\}" }
+const day_names: [Str; 7] = ["thu", "fri", "sat", "sun", "mon", "tue", "wed"]
 
-fn Event.fields(self) -> Text {
-  start = minute_at(@day, @shift.from)
-  end = start + @shift.length * slot_minutes
-  fakes.change(@kind.name, "{moment(start)}", "{moment(end)}") + `, "service": "prescriptions"`
+fn Weekly.entry(self, weekend: Weekend) -> Text {
+  "\{\"days\": [\"{day_names[weekend.date(@day) % 7]}\"], {@shift.fields()}\}"
 }
 
-fn Plan.shop(self, id: Str) -> Shop {
+fn Event.fields(self, weekend: Weekend) -> Text {
+  start = weekend.minute(@start)
+  fakes.change(@kind.word, "{moment(start)}", "{moment(start + @length.minutes() + 1)}")
+    + @kind.extra
+}
+
+fn Plan.shop(self, weekend: Weekend, id: Str) -> Shop {
   var weekly: List<Text> = ["\{\"days\": {fakes.every_day}, {@daily.fields()}\}"]
-  if @extra is some(extra) { weekly.push(extra.entry()) }
-  breaks = @lunch?.entry() else ""
+  if @extra is some(extra) { weekly.push(extra.entry(weekend)) }
+  breaks = @lunch?.entry(weekend) else ""
   holidays = @holidays.map((day, hours) => {
     periods = hours.map(shift => "\{{shift.fields()}\}") else ""
-    "\{\"date\": \"2027-03-0{day + 1}\", \"hours\": [{periods}]\}"
+    date = time.date(moment(weekend.date(day) * day_minutes))
+    "\{\"date\": \"{date}\", \"hours\": [{periods}]\}"
   })
 
   Shop {
     id,
     meters: @meters(),
+    time_zone: @zone(weekend).id,
     fields: "\"hours\": \{\"weekly\": [{weekly.join(",")}], \"breaks\": [{breaks}], \"holidays\": [{holidays.join(",")}]\}",
-    services: "[\{\"name\": \"prescriptions\", \"needs_pharmacist\": {@needs_pharmacist}\}]",
-    changes: [@events.0, @events.1].filter_map(event => event?.fields()),
+    services: @offer.services,
+    changes: @event_list().map(event => event.fields(weekend)),
   }
 }
 
-pub fn shops(plans: [Plan]) -> List<Shop> {
-  List.filled_by(plans.size, index => plans[index].shop(index.zero_pad(4)))
+pub fn shops(weekend: Weekend, plans: [Plan]) -> List<Shop> {
+  var listed = List<Shop>()
+  for index, plan in plans {
+    shop = plan.shop(weekend, id_at(index))
+    if plan.is_listed_twice { listed.insert(0, shop) }
+    listed.push(shop)
+  }
+
+  listed
 }
