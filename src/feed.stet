@@ -33,11 +33,24 @@ pub data Report {
 pub fn Report.changes_to(self, id: Str) -> [Change] { @changes.get(id) else [] }
 pub fn Report.confirmations_of(self, id: Str) -> [Moment] { @confirmations.get(id) else [] }
 
+pub spec fn Report.has(self, id: Str, change: Change) -> Bool { @changes_to(id).has(change) }
+
 // Adds a later reply. Nothing is taken back, and the first problem is kept.
 pub fn Report.merge(edit self, later: Report) {
+  claim (@problem is none) == (old @problem is none and later.problem is none)
+  claim every id: Text, change: Change {
+    @has(id, change) == ((old self).has(id, change) or later.has(id, change))
+  }
+
   if @problem is none { @problem = later.problem }
   for id, changes in later.changes {
-    for change in changes { @add_change(id, change) }
+    invariant every other_id: Text, other: Change {
+      @has(other_id, other)
+        == ((old self).has(other_id, other)
+          or (later.has(other_id, other) and not _rest.has(other_id)))
+    }
+
+    @add_changes(id, changes)
   }
 
   for id, moments in later.confirmations {
@@ -45,11 +58,20 @@ pub fn Report.merge(edit self, later: Report) {
   }
 }
 
-fn Report.add_change(edit self, id: Str, take change: Change) {
-  @changes.get_or_insert(id, []).push_unique(change)
+fn Report.add_changes(edit self, id: Str, changes: [Change]) {
+  claim @problem == old @problem
+  claim every other_id: Text, other: Change {
+    @has(other_id, other)
+      == ((old self).has(other_id, other) or (other_id == id and changes.has(other)))
+  }
+
+  edit known = @changes.get_or_insert(id, [])
+  known.append(changes.filter(change => not known.has(change)))
 }
 
 fn Report.add_confirmation(edit self, id: Str, moment: Moment) {
+  claim identical(@changes, old @changes) and @problem == old @problem
+
   @confirmations.get_or_insert(id, []).push_unique(moment)
 }
 
@@ -59,9 +81,33 @@ pub data Question is Json { pharmacy_ids: List<Text>, since: Moment }
 // has no default, or any JSON object would pass for "nothing has changed".
 data Reply is Json { changes: List<RawJson>, confirmations: RawJson? = none }
 
+spec fn Reply.is_intact(self) -> Bool {
+  (every raw in @changes { raw.decode<Entry>() returns _ })
+    and (if @confirmations is some(list) { list.decode<List<Confirmation>?>() returns _ })
+}
+
+// A change is kept under its own pharmacy, and a damaged one closes any pharmacy that it names.
+spec fn Report.accounts_for(self, raw: RawJson, since: Moment) -> Bool {
+  if raw.decode<Entry>() returns entry { return @has(entry.pharmacy_id, entry.change()) }
+  named = json.try_decode<Identified>(raw.text()) else return true
+  @has(named.pharmacy_id, Change {
+    disruption: :closure,
+    span: Span { start: since, end: further_notice },
+  })
+}
+
 // Asks about these pharmacies' changes that haven't ended by `since`.
 pub fn Feed.report(edit self, ids: [Text], since: Moment) -> Report {
   claim if web.Client.post_json failed _ { result.problem is not none }
+
+  // There's a problem unless a reply came and every part of it could be read.
+  claim (result.problem is none)
+    == any web.Client.post_json<Reply>(_, _, _, _) returned reply { reply.is_intact() }
+
+  // Damage to one part loses no change in another.
+  claim every web.Client.post_json<Reply>(_, _, _, _) returned reply {
+    every raw in reply.changes { result.accounts_for(raw, since) }
+  }
 
   if @patience <= 0s {
     return Report { problem: "it has been failing for too long" }
@@ -79,8 +125,17 @@ pub fn Feed.report(edit self, ids: [Text], since: Moment) -> Report {
 }
 
 fn read_reply(reply: Reply, since: Moment) -> Report {
+  claim (result.problem is none) == reply.is_intact()
+  claim every raw in reply.changes { result.accounts_for(raw, since) }
+
   var report = Report {}
-  for entry in reply.changes { report.read_change(entry, since) }
+  for at, each in reply.changes {
+    invariant (report.problem is none)
+      == every raw in reply.changes[..at] { raw.decode<Entry>() returns _ }
+    invariant every raw in reply.changes[..at] { report.accounts_for(raw, since) }
+
+    report.read_change(each, since)
+  }
 
   if reply.confirmations is some(list) {
     confirmations = list.decode<List<Confirmation>?>() catch e {
@@ -110,20 +165,31 @@ const further_notice = Moment.from_ms(time.max_millis) + 24h
 data Identified is Json { pharmacy_id: Text }
 
 fn Report.read_change(edit self, raw: RawJson, since: Moment) {
+  claim (@problem is none) == (old @problem is none and raw.decode<Entry>() returns _)
+  claim @accounts_for(raw, since)
+  claim every id: Text, change: Change {
+    if (old self).has(id, change) { @has(id, change) }
+  }
+
   entry = raw.decode<Entry>() catch e {
     @problem = "a change is damaged: {e}"
 
     // Something is wrong at this pharmacy, and we can't tell what or when.
     if json.try_decode<Identified>(raw.text()) is some(named) {
       span = Span { start: since, end: further_notice }
-      @add_change(named.pharmacy_id, Change { disruption: :closure, span })
+      @add_changes(named.pharmacy_id, [Change { disruption: :closure, span }])
     }
 
     return
   }
 
-  span = Span { start: entry.from, end: entry.until else further_notice }
-  @add_change(entry.pharmacy_id, Change { disruption: entry.disruption(), span })
+  @add_changes(entry.pharmacy_id, [entry.change()])
+}
+
+fn Entry.change(self) -> Change {
+  claim if @kind == "closure" { result.disruption is :closure }
+
+  Change { disruption: @disruption(), span: Span { start: @from, end: @until else further_notice } }
 }
 
 // A type that we don't know counts as a closure, as does a suspension that names no service.

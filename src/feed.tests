@@ -59,6 +59,11 @@ test "an error, or a reply that isn't a feed, is a problem" {
   expect ask(each("", "<html>", `{}`, `{"changes": null}`, `{"changes": [`)).problem is not none
 }
 
+test "a second list of changes can't quietly replace the first" {
+  expect ask("\{\"changes\": [{change(`"type": "closure"`)}], \"changes\": []\}").problem
+    is not none
+}
+
 test "a damaged change closes its pharmacy, and hides no other" {
   damaged = each(
     `{"pharmacy_id": "b", "type": "closure", "from": "tonight"}`,

@@ -130,6 +130,26 @@ fn ids_in(run: CommandResult) -> List<Text> {
   json.decode<answer.Answer>(run.stdout).suggestions.map(each => each.id)
 }
 
+test "a damaged part in any reply makes every suggestion unconfirmed" {
+  var shops = [500, 1_500, 3_000].map(meters => Shop {
+    id: "{meters}",
+    meters,
+    confirmed_in_feed: "2027-03-01T07:00:00Z",
+  })
+
+  damaged = Shop { id: "damaged", meters: each(400, 1_400, 2_900) }
+  shops.push(
+    each(
+      Shop { ..damaged, changes: [`"type": "closure"`] },
+      Shop { ..damaged, confirmed_in_feed: "today" },
+    )
+  )
+  in_town(shops, () => {
+    expect ask().stdout.count("UNCONFIRMED") == 3
+    expect ask("--json").stdout.count(`"status":"unconfirmed"`) == 3
+  })
+}
+
 test "a feed that stalls and then recovers is still heard" {
   shops = [
     Shop { id: "a", meters: 500, feed_delay: 1m },
