@@ -48,6 +48,24 @@ pub spec fn is_served(
 // When the doors next close after an arrival, and when the service next stops, which may be sooner.
 pub data Opening { closes: Moment, service_ends: Moment }
 
+pub spec fn Opening.is_exact(
+  self,
+  regular: Timeline,
+  changes: [Change],
+  service: Service,
+  arrival: Moment,
+) -> Bool {
+  opaque
+  not is_served(regular, changes, service, @service_ends)
+    and not is_open(regular, changes, @closes)
+    and (every moment: Moment {
+      if arrival <= moment < @service_ends { is_served(regular, changes, service, moment) }
+    })
+    and every moment: Moment {
+      if arrival <= moment < @closes { is_open(regular, changes, moment) }
+    }
+}
+
 // Returns none unless the service is available for the whole visit.
 pub fn opening_for(
   regular: Timeline,
@@ -65,20 +83,7 @@ pub fn opening_for(
     }
   }
 
-  // Both times are exact.
-  claim if result is some(opening) {
-    not is_served(regular, changes, service, opening.service_ends) and every moment: Moment {
-      if visit.start <= moment < opening.service_ends {
-        is_served(regular, changes, service, moment)
-      }
-    }
-  }
-
-  claim if result is some(opening) {
-    not is_open(regular, changes, opening.closes) and every moment: Moment {
-      if visit.start <= moment < opening.closes { is_open(regular, changes, moment) }
-    }
-  }
+  claim if result is some(opening) { opening.is_exact(regular, changes, service, visit.start) }
 
   // Whatever the regular hours say, nobody meets a locked door, or waits for an absent pharmacist.
   claim if result is not none {

@@ -8,10 +8,39 @@ pub type Catalog {
   pub readonly left_out: Set<Text> = Set(),  // the ids of those whose listings can't be trusted
   pub readonly problems: Set<Text> = Set(),  // a description of each such listing
 }
+  claim every id, pharmacy in @pharmacies { pharmacy.id == id and not @left_out.has(id) }
+  claim @left_out.is_empty() or not @problems.is_empty()
+
+// The listing was believed, or agrees with the one that was, or its pharmacy is left out.
+pub spec fn Catalog.accounts_for(self, listing: Pharmacy) -> Bool {
+  @left_out.has(listing.id)
+    or (@pharmacies.get(listing.id) is some(kept)
+      and (identical(kept, listing)
+        or (kept.agrees_with(listing) returns _ and kept.agrees_with(listing))))
+}
+
+// A pharmacy keeps its listing until it's left out, and then stays out.
+pub spec fn Catalog.follows(self, earlier: Catalog) -> Bool {
+  (every id in earlier.left_out { @left_out.has(id) })
+    and every id, pharmacy in earlier.pharmacies {
+      @left_out.has(id) or (@pharmacies.get(id) is some(kept) and identical(kept, pharmacy))
+    }
+}
 
 pub fn Catalog.new() -> Catalog { Catalog {} }
 
 pub fn Catalog.add_circle(edit self, take circle: Circle) {
+  claim @follows(old self)
+  claim every listing in old circle.pharmacies { @accounts_for(listing) }
+  claim every id, pharmacy in @pharmacies {
+    (old @pharmacies).has(id)
+      or any listing in old circle.pharmacies { identical(listing, pharmacy) }
+  }
+
+  claim if @problems.is_empty() {
+    (old @problems).is_empty() and (old circle.damaged).is_empty()
+  }
+
   for damage in circle.damaged { @leave_out(damage.id, damage.reason) }
 
   // Of listings that agree, the first is kept, and the directory's order mustn't decide which.
@@ -27,6 +56,15 @@ pub fn Catalog.add_circle(edit self, take circle: Circle) {
 }
 
 fn Catalog.add(edit self, take listing: Pharmacy) {
+  claim @follows(old self) and @accounts_for(old listing)
+  claim every other: Pharmacy {
+    if (old self).accounts_for(other) { @accounts_for(other) }
+  }
+
+  // A listing is only refused if it disagrees with an earlier one.
+  claim (identical(@left_out, old @left_out) and identical(@problems, old @problems))
+    or ((old @pharmacies).get(old listing.id) is some(known) and not known.agrees_with(old listing))
+
   if @left_out.has(listing.id) { return }
 
   if @pharmacies.get(listing.id) is some(known) {

@@ -27,6 +27,13 @@ pub fn Pharmacy.local_zone(self) -> Zone {
 
 // If a service is listed twice, it needs a pharmacist if either entry says so.
 pub fn Pharmacy.service_named(self, name: Str) -> Service? {
+  claim (result is not none) == @services.any(each => each.is_named(name))
+  claim if result is some(service) {
+    service.name == name
+      and service.needs_pharmacist
+        == @services.any(each => each.is_named(name) and each.needs_pharmacist)
+  }
+
   entries = @services.filter(service => service.is_named(name))
   if entries.is_empty() { return none }
   Service { name, needs_pharmacist: entries.any(service => service.needs_pharmacist) }

@@ -1,5 +1,5 @@
 // What someone asks for, and whether a trip to one pharmacy would give it to them.
-import ./availability { Opening }
+import ./availability { Change, Opening }
 import ./feed { Report }
 import ./pharmacy { Pharmacy }
 import ./timeline { Span, Timeline }
@@ -35,9 +35,45 @@ fn regular_hours(pharmacy: Pharmacy, arrival: Moment) -> Timeline {
   pharmacy.hours.timeline(pharmacy.local_zone(), Span { start: arrival, end: arrival + lookahead })
 }
 
+// ## What makes a choice right
+
+pub spec fn Query.arrival_at(self, pharmacy: Pharmacy) -> Moment {
+  @departure + @mode.time_for(@distance_to(pharmacy))
+}
+
+// The service is available at every moment of a visit that begins on arrival.
+pub spec fn is_usable(pharmacy: Pharmacy, changes: [Change], query: Query) -> Bool {
+  opaque
+  service = pharmacy.service_named(query.service) else return false
+  arrival = query.arrival_at(pharmacy)
+  regular = regular_hours(pharmacy, arrival)
+  every moment: Moment {
+    if arrival <= moment < arrival + query.visit_length {
+      availability.is_served(regular, changes, service, moment)
+    }
+  }
+}
+
+// The visit follows the journey and fits, and both closing times are exact.
+pub spec fn Choice.is_right(self, changes: [Change], query: Query) -> Bool {
+  opaque
+  service = @pharmacy.service_named(query.service) else return false
+  @distance == query.distance_to(@pharmacy)
+    and @arrival == query.arrival_at(@pharmacy)
+    and @arrival + query.visit_length <= @opening.service_ends <= @opening.closes
+    and @opening.is_exact(regular_hours(@pharmacy, @arrival), changes, service, @arrival)
+}
+
 // Returns none unless the pharmacy offers the service for the whole of a visit that follows the
 // journey there.
 pub fn choice_at(pharmacy: Pharmacy, reported: Report, query: Query) -> Choice? {
+  claim if result is some(choice) {
+    identical(choice.pharmacy, pharmacy)
+      and choice.is_right(reported.changes_to(pharmacy.id), query)
+  }
+
+  claim (result is not none) == is_usable(pharmacy, reported.changes_to(pharmacy.id), query)
+
   service = try pharmacy.service_named(query.service)
   distance = query.distance_to(pharmacy)
   arrival = query.departure + query.mode.time_for(distance)
