@@ -42,6 +42,10 @@ pub fn Report.merge(edit self, later: Report) {
     @has(id, change) == ((old self).has(id, change) or later.has(id, change))
   }
 
+  claim every id: Text {
+    later.changes.has(id) or @changes_to(id) == (old self).changes_to(id)
+  }
+
   if @problem is none { @problem = later.problem }
   for id, changes in later.changes {
     invariant every other_id: Text, other: Change {
@@ -60,6 +64,10 @@ pub fn Report.merge(edit self, later: Report) {
 
 fn Report.add_changes(edit self, id: Str, changes: [Change]) {
   claim @problem == old @problem
+  claim every other_id: Text {
+    other_id == id or @changes_to(other_id) == (old self).changes_to(other_id)
+  }
+
   claim every other_id: Text, other: Change {
     @has(other_id, other)
       == ((old self).has(other_id, other) or (other_id == id and changes.has(other)))

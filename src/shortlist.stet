@@ -2,6 +2,7 @@
 import ./catalog { Catalog }
 import ./directory { Circle }
 import ./feed { Report }
+import ./pharmacy { Pharmacy }
 import ./travel { Meters }
 import ./trip { Choice, Query }
 
@@ -10,8 +11,27 @@ pub type Shortlist {
   pub readonly listed: Catalog = Catalog(),
   pub readonly reported: Report = Report {},
   pub readonly usable: Map<Text, Choice> = Map(),  // by id, once the feed has been asked
-  ruled_out: Set<Text> = Set(),
+  pub readonly ruled_out: Set<Text> = Set(),
 }
+  // Each choice is a listed pharmacy, and is up to date with that pharmacy's own changes.
+  claim every id, choice in @usable {
+    @listed.pharmacies.get(id) is some(pharmacy) and identical(pharmacy, choice.pharmacy)
+  }
+  claim every _, choice in @usable {
+    choice.is_right(@reported.changes_to(choice.pharmacy.id), @query)
+  }
+
+  // Nothing is ruled out without cause.
+  claim every id in @ruled_out { @listed.pharmacies.has(id) or @listed.left_out.has(id) }
+  claim every id, pharmacy in @listed.pharmacies {
+    if @ruled_out.has(id) { not is_usable(pharmacy, @reported, @query) }
+  }
+
+spec fn is_usable(pharmacy: Pharmacy, reported: Report, query: Query) -> Bool {
+  trip.is_usable(pharmacy, reported.changes_to(pharmacy.id), query)
+}
+
+pub spec fn Shortlist.has_decided(self, id: Str) -> Bool { @usable.has(id) or @ruled_out.has(id) }
 
 // A pharmacy that will do, unless the feed says otherwise.
 pub data Candidate { distance: Meters, id: Text }
@@ -25,14 +45,44 @@ pub fn Shortlist.add_circle(edit self, take circle: Circle) {
 
 // Returns those that the feed has yet to be asked about, nearest first.
 pub fn Shortlist.candidates_within(edit self, radius: Meters) -> List<Candidate> {
+  claim every i in 1..result.size { result[i - 1].distance <= result[i].distance }
+  claim every candidate in result {
+    @listed.pharmacies.get(candidate.id) is some(pharmacy)
+      and @query.distance_to(pharmacy) == candidate.distance
+      and candidate.distance <= radius
+  }
+
+  claim every id, pharmacy in @listed.pharmacies {
+    @query.distance_to(pharmacy) > radius or @has_decided(id) or result.any(each => each.id == id)
+  }
+
   var candidates = List<Candidate>()
   for id, pharmacy in @listed.pharmacies {
+    invariant every other, listing in @listed.pharmacies {
+      if @ruled_out.has(other) { not is_usable(listing, @reported, @query) }
+    }
+
+    invariant every candidate in candidates {
+      @listed.pharmacies.get(candidate.id) is some(listing)
+        and @query.distance_to(listing) == candidate.distance
+        and candidate.distance <= radius
+    }
+
+    invariant every other, listing in @listed.pharmacies {
+      _rest.has(other)
+        or @query.distance_to(listing) > radius
+        or @has_decided(other)
+        or candidates.any(each => each.id == other)
+    }
+
     // One that's outside this circle has to wait, since a nearer one may not be listed yet.
     distance = @query.distance_to(pharmacy)
     if distance > radius or @usable.has(id) or @ruled_out.has(id) { continue }
 
     // Changes only take time away, so the feed needn't be asked about one that's shut anyway.
     if trip.choice_at(pharmacy, @reported, @query) is none {
+      prove pharmacy.id == id
+      prove not trip.is_usable(pharmacy, @reported.changes_to(pharmacy.id), @query)
       @ruled_out.add(id)
     } else {
       candidates.push(Candidate { distance, id })
@@ -45,19 +95,72 @@ pub fn Shortlist.candidates_within(edit self, radius: Meters) -> List<Candidate>
 
 // Takes in the feed's reply to a question about the pharmacies in `asked`.
 pub fn Shortlist.add_report(edit self, asked: [Text], report: Report) {
+  claim every id: Text {
+    if asked.has(id) or (old self).has_decided(id) { @has_decided(id) }
+  }
+
+  claim every id, _ in @usable { asked.has(id) or (old @usable).has(id) }
+
+  spec earlier = @reported
   @reported.merge(report)
+  prove every _, pharmacy in @listed.pharmacies {
+    if is_usable(pharmacy, @reported, @query) { is_usable(pharmacy, earlier, @query) }
+  } by {
+    id = pharmacy.id
+    prove every change in earlier.changes_to(id) {
+      earlier.has(id, change) and @reported.has(id, change)
+    }
+
+    trip.changes_only_take_time_away(
+      pharmacy,
+      earlier.changes_to(id),
+      @reported.changes_to(id),
+      @query,
+    )
+  }
 
   // The reply may also have news of one that was accepted earlier.
   var to_check = Set.of(asked)
   for id, _ in report.changes {
+    invariant every other: Text {
+      to_check.has(other)
+        == (asked.has(other)
+          or (@usable.has(other) and report.changes.has(other) and not _rest.has(other)))
+    }
+
     if @usable.has(id) { to_check.add(id) }
   }
 
+  prove every _, choice in @usable {
+    choice.is_right(earlier.changes_to(choice.pharmacy.id), @query)
+  }
+
+  prove every other, choice in @usable {
+    to_check.has(other)
+      or earlier.changes_to(choice.pharmacy.id) == @reported.changes_to(choice.pharmacy.id)
+  }
+
   for id in to_check {
+    invariant every other, listing in @listed.pharmacies {
+      if @ruled_out.has(other) { not is_usable(listing, @reported, @query) }
+    }
+
+    invariant every other: Text {
+      if (asked.has(other) and not _rest.has(other)) or (old self).has_decided(other) {
+        @has_decided(other)
+      }
+    }
+
+    invariant every other, choice in @usable {
+      _rest.has(other) or choice.is_right(@reported.changes_to(choice.pharmacy.id), @query)
+    }
+
     pharmacy = @listed.pharmacies.get(id) else panic("only listed pharmacies are asked about")
     if trip.choice_at(pharmacy, @reported, @query) is some(choice) {
       @usable[id] = choice
     } else {
+      prove pharmacy.id == id
+      prove not trip.is_usable(pharmacy, @reported.changes_to(pharmacy.id), @query)
       _ = @usable.swap_remove(id)
       @ruled_out.add(id)
     }
@@ -70,6 +173,22 @@ pub fn Shortlist.is_full_by(self, distance: Meters) -> Bool {
 }
 
 pub fn Shortlist.nearest(self) -> List<Choice> {
+  claim result.size == min(@usable.size, @query.count)
+  claim every choice in result {
+    @usable.get(choice.pharmacy.id) is some(kept) and identical(kept, choice)
+  }
+
+  claim every j in 0..result.size {
+    every i in 0..j {
+      result[i].distance <= result[j].distance and result[i].pharmacy.id != result[j].pharmacy.id
+    }
+  }
+
+  claim every id, choice in @usable {
+    result.any(each => each.pharmacy.id == id)
+      or (result.size == @query.count and result.all(each => each.distance <= choice.distance))
+  }
+
   var choices = @usable.values()
   choices.sort_by(choice => (choice.distance, choice.pharmacy.id[..]))
   choices.truncate(@query.count)

@@ -54,6 +54,16 @@ pub spec fn is_usable(pharmacy: Pharmacy, changes: [Change], query: Query) -> Bo
   }
 }
 
+pub proof fn changes_only_take_time_away(
+  pharmacy: Pharmacy,
+  fewer: [Change],
+  more: [Change],
+  query: Query,
+) {
+  require every change in fewer { more.has(change) }
+  claim if is_usable(pharmacy, more, query) { is_usable(pharmacy, fewer, query) }
+}
+
 // The visit follows the journey and fits, and both closing times are exact.
 pub spec fn Choice.is_right(self, changes: [Change], query: Query) -> Bool {
   opaque
