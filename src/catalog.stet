@@ -29,19 +29,35 @@ pub spec fn Catalog.follows(self, earlier: Catalog) -> Bool {
 
 pub fn Catalog.new() -> Catalog { Catalog {} }
 
+// It's the earlier catalog with this circle added. Nothing is lost, and nothing is made up.
+pub spec fn Catalog.adds(self, circle: Circle, earlier: Catalog) -> Bool {
+  (every listing: Pharmacy {
+    if earlier.accounts_for(listing) { @accounts_for(listing) }
+  })
+    and (every listing in circle.pharmacies { @accounts_for(listing) })
+    and (if @problems.is_empty() { earlier.problems.is_empty() and circle.damaged.is_empty() })
+    and every id, pharmacy in @pharmacies {
+      (earlier.pharmacies.get(id) is some(kept) and identical(kept, pharmacy))
+        or any listing in circle.pharmacies { identical(listing, pharmacy) }
+    }
+}
+
 pub fn Catalog.add_circle(edit self, take circle: Circle) {
   claim @follows(old self)
-  claim every listing in old circle.pharmacies { @accounts_for(listing) }
-  claim every id, pharmacy in @pharmacies {
-    (old @pharmacies).has(id)
-      or any listing in old circle.pharmacies { identical(listing, pharmacy) }
-  }
+  claim @adds(old circle, old self)
 
-  claim if @problems.is_empty() {
-    (old @problems).is_empty() and (old circle.damaged).is_empty()
-  }
+  for at, damage in circle.damaged {
+    invariant every other: Pharmacy {
+      if (old self).accounts_for(other) { @accounts_for(other) }
+    }
 
-  for damage in circle.damaged { @leave_out(damage.id, damage.reason) }
+    invariant if @problems.is_empty() { (old @problems).is_empty() and at == 0 }
+    invariant every id, pharmacy in @pharmacies {
+      (old @pharmacies).get(id) is some(kept) and identical(kept, pharmacy)
+    }
+
+    @leave_out(damage.id, damage.reason)
+  }
 
   // Of listings that agree, the first is kept, and the directory's order mustn't decide which.
   circle.pharmacies.sort_by(
@@ -52,7 +68,24 @@ pub fn Catalog.add_circle(edit self, take circle: Circle) {
       each.address[..],
     )
   )
-  for listing in take circle.pharmacies { @add(listing) }
+  spec sorted = circle.pharmacies
+  for at, listing in take circle.pharmacies {
+    invariant every other: Pharmacy {
+      if (old self).accounts_for(other) { @accounts_for(other) }
+    }
+
+    invariant every i in 0..at { @accounts_for(sorted[i]) }
+    invariant if @problems.is_empty() {
+      (old @problems).is_empty() and (old circle.damaged).is_empty()
+    }
+
+    invariant every id, pharmacy in @pharmacies {
+      ((old @pharmacies).get(id) is some(kept) and identical(kept, pharmacy))
+        or any other in sorted { identical(other, pharmacy) }
+    }
+
+    @add(listing)
+  }
 }
 
 fn Catalog.add(edit self, take listing: Pharmacy) {

@@ -1,7 +1,9 @@
 // Searches the directory in widening circles, and checks the candidates against the changes feed.
+import ./availability { Change }
 import ./catalog { Catalog }
 import ./directory { Directory }
 import ./feed { Feed, Report }
+import ./pharmacy { Pharmacy }
 import ./shortlist { Shortlist }
 import ./travel { Meters }
 import ./trip { Choice, Query }
@@ -19,6 +21,11 @@ const first_radius = 1_000
 
 // Each circle is twice as wide as the last, and the final one is the limit.
 fn radii(limit: Meters) -> List<Meters> {
+  claim result.last() == limit
+  claim every j in 0..result.size {
+    every i in 0..j { result[i] <= result[j] }
+  }
+
   var all = List<Meters>(), radius = first_radius
   while radius < limit {
     all.push(radius)
@@ -29,21 +36,112 @@ fn radii(limit: Meters) -> List<Meters> {
   all
 }
 
-pub fn find(listings: Directory, take changes: Feed, query: Query) -> Findings {
-  claim result.choices.size <= query.count
-  claim every i in 1..result.choices.size {
-    result.choices[i - 1].distance <= result.choices[i].distance
+// ## What the servers have said so far
+
+spec fn feed_was_asked_about(id: Str, query: Query) -> Bool {
+  any Feed.report(_, ids, since) returned _ { ids.has(id) and since == query.departure }
+}
+
+spec fn feed_reported(id: Str, change: Change) -> Bool {
+  any Feed.report(_, _, _) returned report { report.has(id, change) }
+}
+
+pub spec fn feed_had_problem() -> Bool {
+  any Feed.report(_, _, _) returned report { report.problem is not none }
+}
+
+spec fn directory_listed(pharmacy: Pharmacy) -> Bool {
+  any Directory.circle(_, _, _) returned circle {
+    any listing in circle.pharmacies { identical(listing, pharmacy) }
   }
+}
+
+spec fn directory_was_read_within(distance: Meters, query: Query) -> Bool {
+  distance == 0
+    or any Directory.circle(_, center, radius) returned _ {
+      identical(center, query.place) and radius >= distance
+    }
+}
+
+spec fn has_every_listing(listed: Catalog) -> Bool {
+  every Directory.circle(_, _, _) returned circle {
+    (circle.damaged.is_empty() or not listed.problems.is_empty())
+      and every listing in circle.pharmacies { listed.accounts_for(listing) }
+  }
+}
+
+// ## The search
+
+pub fn find(listings: Directory, take changes: Feed, query: Query) -> Findings {
+  // The findings hold what the servers said, no more and no less.
+  claim every id: Text, change: Change {
+    result.reported.has(id, change) == feed_reported(id, change)
+  }
+
+  claim every _, pharmacy in result.listed.pharmacies { directory_listed(pharmacy) }
+  claim has_every_listing(result.listed)
 
   // No failure is forgotten, even if later calls succeed.
-  claim every Feed.report(_, _, _) returned report {
-    if report.problem is not none { result.reported.problem is not none }
+  claim (result.reported.problem is not none) == feed_had_problem()
+  claim (result.directory_problem is not none) == (Directory.circle failed _)
+
+  // Each choice is a listed pharmacy, and was checked against its own changes.
+  claim every choice in result.choices {
+    result.listed.pharmacies.get(choice.pharmacy.id) is some(pharmacy)
+      and identical(pharmacy, choice.pharmacy)
   }
 
-  claim if Directory.circle failed _ { result.directory_problem is not none }
+  claim every choice in result.choices { feed_was_asked_about(choice.pharmacy.id, query) }
+  claim every choice in result.choices {
+    choice.is_right(result.reported.changes_to(choice.pharmacy.id), query)
+  }
+
+  // They're nearest first, and none comes twice.
+  claim result.choices.size <= query.count
+  claim every j in 0..result.choices.size {
+    every i in 0..j {
+      result.choices[i].distance <= result.choices[j].distance
+        and result.choices[i].pharmacy.id != result.choices[j].pharmacy.id
+    }
+  }
+
+  // A usable pharmacy is only passed over for a full list of others that are at least as near.
+  claim every id, pharmacy in result.listed.pharmacies {
+    distance = query.distance_to(pharmacy)
+    if distance <= result.searched and shortlist.is_usable(pharmacy, result.reported, query) {
+      result.choices.any(choice => choice.pharmacy.id == id)
+        or (result.choices.size == query.count
+          and result.choices.all(choice => choice.distance <= distance))
+    }
+  }
+
+  // The circles widen for as long as they need to and can.
+  claim directory_was_read_within(result.searched, query)
+  claim result.choices.size == query.count
+    or result.searched == query.max_distance
+    or result.directory_problem is not none
+  claim every choice in result.choices { choice.distance <= result.searched <= query.max_distance }
 
   var known = Shortlist(query), searched: Meters = 0, directory_problem: Text? = none
-  for radius in radii(query.max_distance) {
+  all_radii = radii(query.max_distance)
+  for at, radius in all_radii {
+    invariant identical(known.query, query) and directory_problem is none
+    invariant searched == if at == 0 { 0 } else { all_radii[at - 1] }
+    invariant every id: Text, change: Change {
+      known.reported.has(id, change) == feed_reported(id, change)
+    }
+
+    invariant (known.reported.problem is not none) == feed_had_problem()
+    invariant every _, pharmacy in known.listed.pharmacies { directory_listed(pharmacy) }
+    invariant has_every_listing(known.listed)
+    invariant directory_was_read_within(searched, query)
+    invariant every id: Text {
+      if known.usable.has(id) { feed_was_asked_about(id, query) }
+    }
+
+    invariant every _, choice in known.usable { choice.distance <= searched }
+    invariant known.is_complete_within(searched)
+
     // The directory may measure a little differently, so ask for 1% more than we use.
     circle = listings.circle(query.place, radius + radius.ceil_div(100)) catch e {
       directory_problem = e.operator_message()
@@ -60,8 +158,14 @@ pub fn find(listings: Directory, take changes: Feed, query: Query) -> Findings {
     query.distance_to(pharmacy) <= searched and pharmacy.service_named(query.service) is not none
   })
 
+  choices = known.nearest()
+  prove every choice in choices { known.usable.has(choice.pharmacy.id) }
+  prove every id: Text {
+    if known.usable.has(id) { feed_was_asked_about(id, query) }
+  }
+
   Findings {
-    choices: known.nearest(),
+    choices,
     searched,
     service_is_listed,
     listed: known.listed,
@@ -72,9 +176,47 @@ pub fn find(listings: Directory, take changes: Feed, query: Query) -> Findings {
 
 // Asks about the candidates in a circle, nearest first, until there are enough choices.
 fn ask_feed(edit known: Shortlist, edit changes: Feed, radius: Meters) {
+  claim every id: Text, change: Change {
+    known.reported.has(id, change)
+      == ((old known.reported).has(id, change) or feed_reported(id, change))
+  }
+
+  claim (known.reported.problem is not none)
+    == (old known.reported.problem is not none or feed_had_problem())
+  claim every id: Text {
+    if known.usable.has(id) {
+      (old known.usable).has(id) or feed_was_asked_about(id, known.query)
+    }
+  }
+
+  claim if every _, choice in old known.usable { choice.distance <= radius } {
+    every _, choice in known.usable { choice.distance <= radius }
+  }
+
+  claim known.is_complete_within(radius)
+  claim identical(known.listed, old known.listed) and identical(known.query, old known.query)
+
   candidates = known.candidates_within(radius)
   var next = 0
   while next < candidates.size and not known.is_full_by(candidates[next].distance) {
+    invariant every id: Text, change: Change {
+      known.reported.has(id, change)
+        == ((old known.reported).has(id, change) or feed_reported(id, change))
+    }
+
+    invariant (known.reported.problem is not none)
+      == (old known.reported.problem is not none or feed_had_problem())
+    invariant every id, _ in known.usable {
+      (old known.usable).has(id) or feed_was_asked_about(id, known.query)
+    }
+
+    invariant every i in 0..next { known.has_decided(candidates[i].id) }
+    invariant every id, pharmacy in known.listed.pharmacies {
+      known.query.distance_to(pharmacy) > radius
+        or known.has_decided(id)
+        or candidates.any(each => each.id == id)
+    }
+
     end = min(next + feed.batch_size, candidates.size)
     ids = candidates[next..end].map(candidate => candidate.id)
 

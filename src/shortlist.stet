@@ -5,6 +5,7 @@ import ./feed { Report }
 import ./pharmacy { Pharmacy }
 import ./travel { Meters }
 import ./trip { Choice, Query }
+import ./availability
 
 pub type Shortlist {
   pub readonly query: Query,
@@ -21,13 +22,15 @@ pub type Shortlist {
     choice.is_right(@reported.changes_to(choice.pharmacy.id), @query)
   }
 
+  claim every _, choice in @usable { choice.distance == @query.distance_to(choice.pharmacy) }
+
   // Nothing is ruled out without cause.
   claim every id in @ruled_out { @listed.pharmacies.has(id) or @listed.left_out.has(id) }
   claim every id, pharmacy in @listed.pharmacies {
     if @ruled_out.has(id) { not is_usable(pharmacy, @reported, @query) }
   }
 
-spec fn is_usable(pharmacy: Pharmacy, reported: Report, query: Query) -> Bool {
+pub spec fn is_usable(pharmacy: Pharmacy, reported: Report, query: Query) -> Bool {
   trip.is_usable(pharmacy, reported.changes_to(pharmacy.id), query)
 }
 
@@ -39,6 +42,12 @@ pub data Candidate { distance: Meters, id: Text }
 pub fn Shortlist.new(take query: Query) -> Shortlist { Shortlist { query } }
 
 pub fn Shortlist.add_circle(edit self, take circle: Circle) {
+  claim every id, choice in @usable {
+    (old @usable).get(id) is some(kept) and kept.distance == choice.distance
+  }
+
+  claim @listed.adds(old circle, old @listed)
+
   @listed.add_circle(circle)
   @usable.retain((id, _) => @listed.pharmacies.has(id))
 }
@@ -100,6 +109,12 @@ pub fn Shortlist.add_report(edit self, asked: [Text], report: Report) {
   }
 
   claim every id, _ in @usable { asked.has(id) or (old @usable).has(id) }
+
+  claim identical(@listed, old @listed) and identical(@query, old @query)
+  claim (@reported.problem is none) == (old @reported.problem is none and report.problem is none)
+  claim every id: Text, change: availability.Change {
+    @reported.has(id, change) == ((old @reported).has(id, change) or report.has(id, change))
+  }
 
   spec earlier = @reported
   @reported.merge(report)
@@ -172,6 +187,14 @@ pub fn Shortlist.is_full_by(self, distance: Meters) -> Bool {
   @usable.size >= @query.count and @usable.all((_, choice) => choice.distance <= distance)
 }
 
+// Each pharmacy in this circle has been judged, or isn't needed.
+pub spec fn Shortlist.is_complete_within(self, radius: Meters) -> Bool {
+  every id, pharmacy in @listed.pharmacies {
+    distance = @query.distance_to(pharmacy)
+    distance > radius or @has_decided(id) or @is_full_by(distance)
+  }
+}
+
 pub fn Shortlist.nearest(self) -> List<Choice> {
   claim result.size == min(@usable.size, @query.count)
   claim every choice in result {
@@ -187,6 +210,14 @@ pub fn Shortlist.nearest(self) -> List<Choice> {
   claim every id, choice in @usable {
     result.any(each => each.pharmacy.id == id)
       or (result.size == @query.count and result.all(each => each.distance <= choice.distance))
+  }
+
+  claim every id, pharmacy in @listed.pharmacies {
+    distance = @query.distance_to(pharmacy)
+    if is_usable(pharmacy, @reported, @query) and (@has_decided(id) or @is_full_by(distance)) {
+      result.any(each => each.pharmacy.id == id)
+        or (result.size == @query.count and result.all(each => each.distance <= distance))
+    }
   }
 
   var choices = @usable.values()
