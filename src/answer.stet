@@ -37,12 +37,26 @@ pub data Answer {
 pub Suggestion is Json { writes_null = true }
 pub Answer is Json
 
+// A time is given as it is, or left out if it's at least a week after the arrival.
+spec fn shows(shown: Moment?, moment: Moment, arrival: Moment) -> Bool {
+  if moment < arrival + 24h * 7 { shown == moment } else { shown is none }
+}
+
+spec fn Suggestion.describes(self, choice: Choice) -> Bool {
+  @id == choice.pharmacy.id
+    and @name == choice.pharmacy.name
+    and @address == choice.pharmacy.address
+    and identical(@location, choice.pharmacy.location)
+    and @time_zone == choice.pharmacy.time_zone
+    and @distance_m == choice.distance
+    and @arrives_at == choice.arrival
+    and shows(@closes_at, choice.opening.closes, choice.arrival)
+    and shows(@service_until, choice.opening.service_ends, choice.arrival)
+}
+
 pub fn of(findings: Findings, query: Query, now: Moment) -> Answer {
   claim result.suggestions.size == findings.choices.size
-  claim every i, suggestion in result.suggestions {
-    suggestion.id == findings.choices[i].pharmacy.id
-      and suggestion.distance_m == findings.choices[i].distance
-  }
+  claim every i, suggestion in result.suggestions { suggestion.describes(findings.choices[i]) }
 
   claim if findings.reported.problem is not none {
     every suggestion in result.suggestions { suggestion.status == :unconfirmed }
@@ -51,6 +65,8 @@ pub fn of(findings: Findings, query: Query, now: Moment) -> Answer {
   claim if findings.directory_problem is not none or not findings.listed.problems.is_empty() {
     result.outcome != :none_available
   }
+
+  claim (result.outcome == :found) == not findings.choices.is_empty()
 
   feed_was_read = findings.reported.problem is none
   suggestions = findings.choices.map(choice => suggest(choice, query, feed_was_read, now))

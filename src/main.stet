@@ -8,10 +8,12 @@ import json
 import settings
 import time
 import ./answer { Outcome }
+import ./availability { Change }
 import ./directory { Directory }
 import ./display
 import ./feed { Feed }
 import ./search
+import ./timeline { Span }
 import ./travel { Place }
 import ./trip { Query }
 
@@ -73,6 +75,31 @@ table exit_code(outcome: Outcome) -> u8 {
 }
 
 fn main() -> u8 {
+  // These follow the servers' replies all the way to the answer.
+  claim every answer.of(_, query, _) returned reply {
+    every suggestion in reply.suggestions {
+      stay = Span {
+        start: suggestion.arrives_at,
+        end: suggestion.closes_at else (suggestion.arrives_at + 24h * 7),
+      }
+
+      stay.start + query.visit_length <= (suggestion.service_until else stay.end) <= stay.end
+        and every change: Change {
+          if change.disruption is :closure and search.feed_reported(suggestion.id, change) {
+            min(change.span.end, stay.end) <= max(change.span.start, stay.start)
+          }
+        }
+    }
+  }
+
+  claim every answer.of(_, _, _) returned reply {
+    not search.feed_had_problem() or reply.suggestions.all(each => each.status == :unconfirmed)
+  }
+
+  claim every answer.of(_, _, _) returned reply {
+    reply.outcome != :none_available or Directory.circle never failed
+  }
+
   options = cli.read<Options>("open-when-you-arrive") catch e { return cli.report(e) }
   (listings, changes) = connect() catch e { return io.report(2, "open-when-you-arrive: {e}") }
 

@@ -42,7 +42,7 @@ spec fn feed_was_asked_about(id: Str, query: Query) -> Bool {
   any Feed.report(_, ids, since) returned _ { ids.has(id) and since == query.departure }
 }
 
-spec fn feed_reported(id: Str, change: Change) -> Bool {
+pub spec fn feed_reported(id: Str, change: Change) -> Bool {
   any Feed.report(_, _, _) returned report { report.has(id, change) }
 }
 
@@ -94,6 +94,12 @@ pub fn find(listings: Directory, take changes: Feed, query: Query) -> Findings {
   claim every choice in result.choices { feed_was_asked_about(choice.pharmacy.id, query) }
   claim every choice in result.choices {
     choice.is_right(result.reported.changes_to(choice.pharmacy.id), query)
+  }
+
+  // Whatever the hours say, no reported closure comes between an arrival and its closing time.
+  claim every choice in result.choices {
+    choice.arrival + query.visit_length <= choice.opening.service_ends <= choice.opening.closes
+      and choice.avoids_closures(result.reported.changes_to(choice.pharmacy.id))
   }
 
   // They're nearest first, and none comes twice.
@@ -162,6 +168,12 @@ pub fn find(listings: Directory, take changes: Feed, query: Query) -> Findings {
   prove every choice in choices { known.usable.has(choice.pharmacy.id) }
   prove every id: Text {
     if known.usable.has(id) { feed_was_asked_about(id, query) }
+  }
+
+  prove every choice in choices {
+    choice.avoids_closures(known.reported.changes_to(choice.pharmacy.id))
+  } by {
+    trip.right_choice_avoids_closures(choice, known.reported.changes_to(choice.pharmacy.id), query)
   }
 
   Findings {

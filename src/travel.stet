@@ -39,5 +39,8 @@ const street_percent = 130
 
 // The estimate is rounded up to a whole minute.
 pub fn Mode.time_for(self, distance: Meters) -> Duration {
+  // It's never less than the straight line would take.
+  claim (result / 1m) * @meters_per_minute >= distance
+
   @overhead + 1m * (distance * street_percent).ceil_div(100 * @meters_per_minute)
 }

@@ -74,6 +74,27 @@ pub spec fn Choice.is_right(self, changes: [Change], query: Query) -> Bool {
     and @opening.is_exact(regular_hours(@pharmacy, @arrival), changes, service, @arrival)
 }
 
+pub spec fn Choice.avoids_closures(self, changes: [Change]) -> Bool {
+  every change in changes {
+    if change.disruption is :closure {
+      min(change.span.end, @opening.closes) <= max(change.span.start, @arrival)
+    }
+  }
+}
+
+pub proof fn right_choice_avoids_closures(choice: Choice, changes: [Change], query: Query) {
+  require choice.is_right(changes, query)
+  claim choice.avoids_closures(changes)
+
+  regular = regular_hours(choice.pharmacy, choice.arrival)
+  prove every change in changes {
+    first = max(change.span.start, choice.arrival)
+    if first < choice.opening.closes { availability.is_open(regular, changes, first) }
+  }
+}
+
+// ## Making a choice
+
 // Returns none unless the pharmacy offers the service for the whole of a visit that follows the
 // journey there.
 pub fn choice_at(pharmacy: Pharmacy, reported: Report, query: Query) -> Choice? {
