@@ -46,12 +46,11 @@ pub fn Catalog.add_circle(edit self, take circle: Circle) {
   claim @follows(old self)
   claim @adds(old circle, old self)
 
-  for at, damage in circle.damaged {
+  for damage in circle.damaged {
     invariant every other: Pharmacy {
       if (old self).accounts_for(other) { @accounts_for(other) }
     }
 
-    invariant if @problems.is_empty() { (old @problems).is_empty() and at == 0 }
     invariant every id, pharmacy in @pharmacies {
       (old @pharmacies).get(id) is some(kept) and identical(kept, pharmacy)
     }
@@ -70,10 +69,6 @@ pub fn Catalog.add_circle(edit self, take circle: Circle) {
   )
   spec sorted = circle.pharmacies
   for at, listing in take circle.pharmacies {
-    invariant every other: Pharmacy {
-      if (old self).accounts_for(other) { @accounts_for(other) }
-    }
-
     invariant every i in 0..at { @accounts_for(sorted[i]) }
     invariant if @problems.is_empty() {
       (old @problems).is_empty() and (old circle.damaged).is_empty()

@@ -85,12 +85,6 @@ pub spec fn Choice.avoids_closures(self, changes: [Change]) -> Bool {
 pub proof fn right_choice_avoids_closures(choice: Choice, changes: [Change], query: Query) {
   require choice.is_right(changes, query)
   claim choice.avoids_closures(changes)
-
-  regular = regular_hours(choice.pharmacy, choice.arrival)
-  prove every change in changes {
-    first = max(change.span.start, choice.arrival)
-    if first < choice.opening.closes { availability.is_open(regular, changes, first) }
-  }
 }
 
 // ## Making a choice
