@@ -62,7 +62,9 @@ pub fn of(findings: Findings, query: Query, now: Moment) -> Answer {
     every suggestion in result.suggestions { suggestion.status == :unconfirmed }
   }
 
-  claim if findings.directory_problem is not none or not findings.listed.problems.is_empty() {
+  claim if findings.directory_problem is not none
+      or findings.reported.problem is not none
+      or not findings.listed.problems.is_empty() {
     result.outcome != :none_available
   }
 

@@ -20,7 +20,11 @@ fn ask(edit http: web.FakeHttp) -> Circle {
 }
 
 test "every page is read" {
-  var http = serving([page([listing("a")], `"x&y"`), page([], `"z"`), page([listing("b")])])
+  var http = serving([
+    page([listing("a")], `"x&y"`),
+    page([], `"z"`),
+    page([listing("b")], each("null", `""`)),
+  ])
   expect ask(edit http).pharmacies.map(pharmacy => pharmacy.id) == ["a", "b"]
   expect Str(http.sent[1].url)
     == "https://directory.example/pharmacies?lat=51.500000&lon=-0.250000&radius_m=1000&cursor=x%26y"

@@ -44,6 +44,8 @@ const page_size = 4
 pub shared type Town {
   pub shops: List<Shop> = [],
   pub radii_asked: List<Int> = [],
+  pub center_asked: Text = "",
+  pub pages_never_end: Bool = false,
   pub ids_asked: List<Text> = [],
   pub directory_fails_beyond: Int? = none,  // a radius
   pub feed_fails_for: Text? = none,         // an id
@@ -63,9 +65,17 @@ pub Town is Peers {
 fn Town.directory_page(edit self, request: PeerRequest) -> FakeResponse {
   radius = request.query.get("radius_m")?.to_int() else return FakeResponse { status: 400 }
   first = request.query.get("cursor")?.to_int() else 0
+  @center_asked = "{request.query.get("lat") else ""},{request.query.get("lon") else ""}"
   if first == 0 { @radii_asked.push(radius) }
   if @directory_fails_beyond is some(limit) and radius > limit {
     return FakeResponse { status: 500 }
+  }
+
+  if @pages_never_end {
+    return FakeResponse {
+      body: "\{\"pharmacies\": [], \"next_cursor\": \"{first + 1}\"\}",
+      delay_ms: 2_000,
+    }
   }
 
   rest = @shops

@@ -27,6 +27,21 @@ test "hours run past midnight" {
   expect closing("\{{friday_night}\}", "2027-03-05T01:00:00Z") == "closed"
 }
 
+test "yesterday's hours count, even if it's already tomorrow in UTC" {
+  hours = `{"weekly": [{"days": ["fri"], "from": "22:00", "to": "21:00"}]}`
+  expect closing(hours, "2027-03-06T20:00:00-05:00", "America/New_York") == "Sat 21:00 EST"
+}
+
+test "a day may have several breaks, and a holiday several periods" {
+  periods = `[{"days": ["fri"], "from": "21:00", "to": "21:30"}, {"days": ["fri"], "from": "23:00", "to": "23:30"}]`
+  expect closing("\{{friday_night}, \"breaks\": {periods}\}", "2027-03-05T22:00:00Z")
+    == "Fri 23:00 GMT"
+
+  holiday = friday_night_except("\{\"date\": \"2027-03-05\", \"hours\": {periods}\}")
+  expect closing(holiday, "2027-03-05T22:00:00Z") == "closed"
+  expect closing(holiday, "2027-03-05T23:00:00Z") == "Fri 23:30 GMT"
+}
+
 test "a break closes the doors, even on a holiday" {
   hours = """
     \{

@@ -178,6 +178,14 @@ test "a directory that fails isn't taken to mean that nothing is open" {
   })
 }
 
+test "a directory that pages forever gets about a minute" {
+  Peers.pages_never_end = true
+  in_town([], () => {
+    started = Clock.now()
+    expect ask().exit_code == 3 and 60s <= Clock.now() - started < 63s
+  })
+}
+
 test "a pharmacy whose listings disagree is left out with a warning, in either order" {
   open = Shop { id: "a", meters: 100 }
   other = each(
@@ -224,6 +232,24 @@ test "--count and --within limit the suggestions" {
   in_town([Shop { id: "a", meters: 100 }, Shop { id: "b", meters: 600 }], () => {
     expect ask().stdout.count("Pharmacy") == 2
     expect ask(each("--count 1", "--within 0.5")).stdout.count("Pharmacy") == 1
+  })
+}
+
+test "the search is around the place that's given, and as wide as suits the way of travel" {
+  in_town([], () => {
+    for (mode, kilometers) in [("walk", 5), ("bike", 15), ("drive", 50)] {
+      run = run_command("--lat -33.45 --lon -70.66 --service flu --by {mode}")
+      expect run.stdout.starts_with("No pharmacy within {kilometers}.0 km")
+      expect Peers.center_asked == "-33.450000,-70.660000"
+    }
+  })
+}
+
+test "times are printed on the pharmacy's own clock" {
+  shop = Shop { id: "a", meters: 0, time_zone: "America/New_York", fields: daily("20:00", "04:00") }
+  in_town([shop], () => {
+    expect ask("--at 2027-03-14T04:00:00Z").stdout
+      .contains("Arrive Sat 13 Mar 23:05 EST.\n   Closes Sun 14 Mar 04:00 EDT.")
   })
 }
 

@@ -69,6 +69,14 @@ test "a tie goes by id, and a pharmacy that's listed twice is suggested once" {
   expect search(["d", "c", "a", "a", "b"].map(id => shop(id, 500))) == "a b c"
 }
 
+test "a tie goes by id across batches and circles too" {
+  // These come last from the directory, and last in the catalog, since they have a confirmation.
+  fields = fakes.always_open + `, "confirmed_at": "2027-03-01T07:00:00Z"`
+  first = ["c", "b", "a"].map(id => Shop { id, meters: 500, fields })
+  expect search(List.filled_by(feed.batch_size, i => shop("z{i}", 500)) + first) == "a b c"
+  expect search([shop("b", 500), Shop { id: "a", meters: 500, unlisted_below: 2_000 }]) == "a b"
+}
+
 test "travel time counts against the closing time" {
   // The walks take 26 and 27 minutes.
   fields = daily("09:00", "22:41")
