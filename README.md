@@ -37,17 +37,33 @@ it found none but may have missed some, and 4 if its output was lost. [API.md](A
 the two servers have to speak, and [NOTES.md](NOTES.md) has the finer rules.
 
 ## What's proved, and what's tested
-Proved, for every input:
-- Given a pharmacy's opening spans and its changes, a visit is accepted exactly when the service is
-  available at every moment of it. It never overlaps a closure, or the absence of a pharmacist whom it
-  needs. The times found for the doors closing and the service stopping are exact for those spans.
-- The search remembers any failed call to the feed or the directory. An answer made from a search with
-  a feed problem marks every suggestion unconfirmed. One made from a search with a directory problem
-  never has the outcome that nothing is available.
-- Suggestions are in order of distance, and there are no more than you asked for.
+Proved, whatever the servers reply, for every search that comes to an end without a panic:
+- **You're never sent into a reported closure.** None that was read from any of the feed's replies falls
+  between your arrival and the closing time that you're given, or in the next 7 days if there's none.
+- **The service lasts for your visit.** Each suggestion is a pharmacy from the directory, checked against
+  its own hours and all of its own reported changes, for a visit of the length that you asked for, which
+  starts after the journey. Its arrival, closing and service times are exactly those of that check.
+- **If the feed can't be read, every suggestion is unconfirmed.** That covers a failed call, and a reply
+  with any part that can't be decoded. The changes in its other parts still count.
+- **You get the nearest usable pharmacies,** nearest first, none twice, and no more than you asked for. A
+  usable one in the circles that were read is only passed over for a full list of others that are at
+  least as near, or if its listings weren't trusted. The circles widen until the list is full, the
+  limit is reached or the directory fails.
+- **You're never told that nothing is available** if a circle or the feed couldn't be read, or a listing
+  wasn't trusted.
 
-Only tested: turning local hours, holidays and clock changes into spans; reading the servers' replies,
-noticing damage in them, and giving each pharmacy its own changes; matching service names; distances
-and travel times; that no nearer pharmacy is missed and none is repeated; confirmation times; and
-printing. The whole command is compared with a minute-by-minute model on generated towns, run under
-simulated network faults, and run over real sockets on 20,000 pharmacies.
+Those proofs begin with the parsed options, the decoded replies of the feed and the directory's whole
+circles, and end with the answer before it's printed. They take these as given, which are only tested:
+- turning local hours, holidays, breaks and clock changes into spans of time
+- distances and travel times, and which service names match
+- reading the options, the directory's pages and both servers' JSON, including what counts as damage and
+  what each kind of change means
+- which listings aren't trusted: those of a pharmacy that has a damaged one, or two that disagree
+
+Ties, confirmation times, time limits, warnings and printing are only tested too. That a zone exists,
+that a distance fits on Earth, that a date is in the calendar, and that the feed is only asked about
+listed pharmacies are checked at run time.
+
+The whole command is compared with a minute-by-minute model, on generated towns in five zones around
+their clock changes, by each way of travel. It's also run under simulated network faults, and over real
+sockets on 20,000 pharmacies.

@@ -1,11 +1,11 @@
 // What a search has learned from both servers so far, and which pharmacies that leaves usable.
+import ./availability { Change }
 import ./catalog { Catalog }
 import ./directory { Circle }
 import ./feed { Report }
 import ./pharmacy { Pharmacy }
 import ./travel { Meters }
 import ./trip { Choice, Query }
-import ./availability
 
 pub type Shortlist {
   pub readonly query: Query,
@@ -112,7 +112,7 @@ pub fn Shortlist.add_report(edit self, asked: [Text], report: Report) {
 
   claim identical(@listed, old @listed) and identical(@query, old @query)
   claim (@reported.problem is none) == (old @reported.problem is none and report.problem is none)
-  claim every id: Text, change: availability.Change {
+  claim every id: Text, change: Change {
     @reported.has(id, change) == ((old @reported).has(id, change) or report.has(id, change))
   }
 
