@@ -109,6 +109,14 @@ test "a service is found, and its suspension counts, however each side spells it
   })
 }
 
+test "a zero-width space doesn't hide a suspension" {
+  suspension = change("suspension", "2027-03-01T00:00:00Z", "2027-03-02T00:00:00Z")
+    + `, "service": "prescriptions\u200b"`
+  in_town([Shop { id: "a", meters: 100, changes: [suspension] }], () => {
+    expect ids_in(ask("--json")).is_empty()
+  })
+}
+
 test "however the feed fails, every suggestion is unconfirmed, and comes soon" {
   fields = fakes.always_open + `, "confirmed_at": "2027-03-01T07:00:00Z"`
   distances = each([100, 200, 300], [500, 1_500, 3_000])  // one circle, or three
