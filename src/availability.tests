@@ -36,3 +36,25 @@ test "a suspension stops only the service that it names" {
   expect ends(span(40, 55), [(:suspension("Vaccination"), span(0, 100))]) is none
   expect ends(span(40, 55), [(:suspension("prescriptions"), span(0, 100))]) == (100, 100)
 }
+
+fn all_chars_where(holds: fn(Char) -> Bool) -> List<Char> {
+  var chars = List<Char>()
+  for code in 0..=0x10ffff {
+    if Char.of(u32(code)) is some(char) and holds(char) { chars.push(char) }
+  }
+
+  chars
+}
+
+test "no invisible character changes a name, and nor does any space at its ends" {
+  service = Service { name: "flu jab" }
+  for char in all_chars_where(unicode.is_default_ignorable) {
+    expect service.is_named("{char} f{char}lu jab {char}")
+  }
+
+  for char in all_chars_where(each => "{each}".is_blank()) {
+    expect service.is_named("{char}flu jab{char}")
+  }
+
+  expect not service.is_named("flujab")
+}

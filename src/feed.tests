@@ -45,6 +45,7 @@ test disruption_of {
   `"type": "suspension", "service": "flu"`     => :suspension("flu")
   `"type": "suspension"`                       => :closure
   `"type": "suspension", "service": " \u00a0"` => :closure
+  `"type": "suspension", "service": "\u200e"`  => :closure
   `"type": "flood"`                            => :closure
 }
 
