@@ -30,8 +30,8 @@
 - A break closes the whole pharmacy. The feed can only take hours away, and never adds any.
 - Where the clocks repeat an hour, opening and closing times take the reading that's open for less
   time. A time that the clocks skip comes as they jump. Zones come from a database built into the program.
-- Service names are matched whole, ignoring case, spaces at either end, and how an accent is encoded.
-  The service is never sent to either server.
+- Service names are matched whole, ignoring case, spaces at either end, invisible characters, and how an
+  accent is encoded. The service is never sent to either server.
 - A change counts whichever of a search's replies it came in. Ids have to match exactly.
 - A change of an unknown type counts as a closure, and so does a suspension that names no service.
 - If any call to the feed fails, or any part of a reply is damaged, the feed "can't be read". The changes

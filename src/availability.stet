@@ -7,10 +7,13 @@ import ./timeline { Span, Timeline }
 // Unless the directory says otherwise, a service stops when the pharmacist is away.
 pub data Service is Json { name: Text, needs_pharmacist: Bool = true }
 
-// People type these names, so case and the spaces around them don't count.
-pub fn Service.is_named(self, name: Str) -> Bool {
-  unicode.name_key(@name) == unicode.name_key(name)
+// People type and paste these names, so case, the spaces around them and invisible characters don't
+// count. Always compare them by this key.
+pub fn service_key(name: Str) -> Text {
+  unicode.name_key(unicode.split_where(name, unicode.is_default_ignorable).join(""))
 }
+
+pub fn Service.is_named(self, name: Str) -> Bool { service_key(@name) == service_key(name) }
 
 pub type Disruption = closure | pharmacist_absence | suspension(service: Text)
 

@@ -3,7 +3,7 @@
 import json { Json, RawJson }
 import time
 import web
-import ./availability { Change, Disruption }
+import ./availability { Change, Disruption, service_key }
 import ./timeline { Span }
 
 // An unconfirmed answer soon is more use than a long wait, so the feed gets little time.
@@ -203,7 +203,7 @@ fn Entry.change(self) -> Change {
 // A type that we don't know counts as a closure, as does a suspension that names no service.
 fn Entry.disruption(self) -> Disruption {
   if @kind == "pharmacist_absence" { return :pharmacist_absence }
-  if @kind == "suspension" and @service is some(name) and not name.is_blank() {
+  if @kind == "suspension" and @service is some(name) and not service_key(name).is_empty() {
     return :suspension(name)
   }
 
