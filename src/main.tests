@@ -217,6 +217,13 @@ test "a pharmacy whose listings disagree is left out with a warning, in either o
   })
 }
 
+test "listings that spell a service in two ways agree" {
+  shop = Shop { id: "a", meters: 100 }
+  in_town([shop, Shop { ..shop, services: `[{"name": "Prescriptions"}]` }], () => {
+    expect ids_in(ask("--json")) == ["a"]
+  })
+}
+
 test "a pharmacy with one damaged listing is left out, in either order" {
   open = Shop { id: "a", meters: 100 }
   damaged = Shop { ..open, fields: `"hours": "closed for good"` }
