@@ -57,12 +57,22 @@ pub fn Hours.agrees_with(self, other: Hours) -> Bool {
       and by_date(@holidays) == by_date(other.holidays))
 }
 
-fn by_weekday(periods: [WeeklyPeriod]) -> Set<(Weekday, ClockTime, ClockTime)> {
-  Set.of(periods.flat_map(period => period.days.map(day => (day, period.from, period.to))))
+fn by_weekday(periods: [WeeklyPeriod]) -> Set<(Weekday, Minutes)> {
+  Set.of(periods.flat_map(each => each.days.map(day => (day, minutes_of(each.from, each.to)))))
 }
 
-fn by_date(holidays: [Holiday]) -> Map<Date, Set<Period>> {
-  Map.of(holidays, holiday => (holiday.date, Set.of(holiday.hours)))
+fn by_date(holidays: [Holiday]) -> Map<Date, Set<Minutes>> {
+  Map.of(holidays, holiday => {
+    (holiday.date, Set.of(holiday.hours.map(each => minutes_of(each.from, each.to))))
+  })
+}
+
+// A period, counted from the start of the day on which it begins.
+data Minutes { start: Int, end: Int }
+
+fn minutes_of(from: ClockTime, to: ClockTime) -> Minutes {
+  end = if to.minutes < from.minutes { to.minutes + minutes_per_day } else { to.minutes }
+  Minutes { start: from.minutes, end }
 }
 
 // Returns when the doors are regularly open. It's only complete inside `window`.
@@ -110,8 +120,11 @@ fn weekly_spans(periods: [WeeklyPeriod], day: Date) -> List<Span> {
 }
 
 fn span_on(day: Date, from: ClockTime, to: ClockTime) -> Span {
-  end_minutes = if to.minutes < from.minutes { to.minutes + minutes_per_day } else { to.minutes }
-  Span { start: day.start_of_day() + 1m * from.minutes, end: day.start_of_day() + 1m * end_minutes }
+  minutes = minutes_of(from, to)
+  Span {
+    start: day.start_of_day() + 1m * minutes.start,
+    end: day.start_of_day() + 1m * minutes.end,
+  }
 }
 
 // Makes one span of any that touch or overlap.

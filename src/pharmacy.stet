@@ -39,10 +39,21 @@ pub fn Pharmacy.service_named(self, name: Str) -> Service? {
   Service { name, needs_pharmacist: entries.any(service => service.needs_pharmacist) }
 }
 
-// Whether two listings give the same place, services and hours, in whatever order.
+// Whether two listings give the same place, services and hours, however they're written.
 pub fn Pharmacy.agrees_with(self, other: Pharmacy) -> Bool {
   @location == other.location
     and @time_zone == other.time_zone
-    and (@services == other.services or Set.of(@services) == Set.of(other.services))
+    and (@services == other.services or by_key(@services) == by_key(other.services))
     and @hours.agrees_with(other.hours)
+}
+
+// Says whether each service needs a pharmacist.
+fn by_key(services: [Service]) -> Map<Text, Bool> {
+  var needs = Map<Text, Bool>()
+  for service in services {
+    edit needs_pharmacist = needs.get_or_insert(availability.service_key(service.name), false)
+    if service.needs_pharmacist { needs_pharmacist = true }
+  }
+
+  needs
 }
