@@ -77,6 +77,10 @@ test "a damaged change closes its pharmacy, and hides no other" {
     == [Change { disruption: :closure, span: Span { start: hour(0), end: further_notice } }]
 }
 
+test "a closure with an empty id is damage" {
+  expect ask(reply_of([change(`"type": "closure"`).replace(`"a"`, `""`)])).problem is not none
+}
+
 fn with_confirmations(list: Str) -> Report {
   ask("\{\"changes\": [{change(`"type": "closure"`)}], \"confirmations\": {list}\}")
 }
