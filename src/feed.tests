@@ -81,6 +81,15 @@ test "a closure with an empty id is damage" {
   expect ask(reply_of([change(`"type": "closure"`).replace(`"a"`, `""`)])).problem is not none
 }
 
+test "any part whose id couldn't be a pharmacy's is damage" {
+  id = each(`""`, `"   "`, `"\t\u00a0"`, "null", "[]")
+  confirmation = "[\{\"pharmacy_id\": {id}, \"at\": \"1970-01-01T05:00:00Z\"\}]"
+  expect with_confirmations(confirmation).problem is not none
+
+  kind = each("closure", "pharmacist_absence", "suspension")
+  expect ask(reply_of([change("\"type\": \"{kind}\"").replace(`"a"`, id)])).problem is not none
+}
+
 fn with_confirmations(list: Str) -> Report {
   ask("\{\"changes\": [{change(`"type": "closure"`)}], \"confirmations\": {list}\}")
 }
