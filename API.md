@@ -1,5 +1,6 @@
 # The servers' APIs, and the JSON output
-Times are RFC 3339. Unknown fields are ignored. Each path is added to the server's URL.
+Times are RFC 3339. Unknown fields are ignored. Each path is added to the server's URL. An id is a
+string that isn't blank, and both servers have to write it in exactly the same way.
 
 ## The directory, at DIRECTORY_URL
 `GET /pharmacies?lat=53.799700&lon=-1.549200&radius_m=1010` lists at least every pharmacy in that

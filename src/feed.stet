@@ -4,6 +4,7 @@ import json { Json, RawJson }
 import time
 import web
 import ./availability { Change, Disruption, service_key }
+import ./pharmacy { Id }
 import ./timeline { Span }
 
 // An unconfirmed answer soon is more use than a long wait, so the feed gets little time.
@@ -20,7 +21,7 @@ pub fn at(url: Url) -> Feed {
 // How many pharmacies to ask about in one call.
 pub const batch_size = 25
 
-data Confirmation is Json { pharmacy_id: Text, at: Moment }
+data Confirmation is Json { pharmacy_id: Id, at: Moment }
 
 // If there's a `problem`, some or all of the reply couldn't be read, and the rest is still here.
 // The keys are pharmacies' ids.
@@ -158,7 +159,7 @@ fn read_reply(reply: Reply, since: Moment) -> Report {
 }
 
 data Entry {
-  pharmacy_id: Text,
+  pharmacy_id: Id,
   kind: Text,
   service: Text? = none,
   from: Moment,

@@ -6,7 +6,7 @@ import ./availability { Service }
 import ./hours { Hours }
 import ./travel { Place }
 
-pub type Id = Text where not it.is_empty(), "can't be empty"
+pub type Id = Text where not it.is_blank(), "can't be blank"
 pub type ZoneName = Text where tzdata.load(it) is not none, "must be an IANA time zone"
 
 pub data Pharmacy is Json {
