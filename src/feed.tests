@@ -102,3 +102,10 @@ test "confirmations are read, and damage to them hides no closure" {
   damaged = with_confirmations(each("7", `[{"pharmacy_id": "b"}]`))
   expect damaged.problem is not none and damaged.changes_to("a") == [closure]
 }
+
+test "a damaged confirmation doesn't hide another pharmacy's" {
+  report = with_confirmations(
+    `[{"pharmacy_id": "b", "at": "1970-01-01T05:00:00Z"}, {"pharmacy_id": "a", "at": null}]`
+  )
+  expect report.confirmations_of("b") == [hour(5)]
+}
