@@ -109,3 +109,16 @@ test "a damaged confirmation doesn't hide another pharmacy's" {
   )
   expect report.confirmations_of("b") == [hour(5)]
 }
+
+test "every sound confirmation is kept, wherever damage falls among them" (are_sound: List<Bool>) {
+  var parts = List<Text>(), expected = List<Moment>()
+  for index, is_sound in are_sound {
+    at = if is_sound { "{hour(index)}" } else { "today" }
+    parts.push("\{\"pharmacy_id\": \"b\", \"at\": \"{at}\"\}")
+    if is_sound { expected.push(hour(index)) }
+  }
+
+  report = with_confirmations("[{parts.join(",")}]")
+  expect report.confirmations_of("b") == expected
+  expect (report.problem is not none) == are_sound.has(false)
+}
