@@ -92,7 +92,12 @@ data Reply is Json { changes: List<RawJson>, confirmations: RawJson? = none }
 
 spec fn Reply.is_intact(self) -> Bool {
   (every raw in @changes { raw.decode<Entry>() returns _ })
-    and (if @confirmations is some(list) { list.decode<List<Confirmation>?>() returns _ })
+    and (if @confirmations is some(list) { are_sound_confirmations(list) })
+}
+
+spec fn are_sound_confirmations(list: RawJson) -> Bool {
+  list.decode<List<RawJson>?>() returns parts
+    and every raw in (parts else []) { raw.decode<Confirmation>() returns _ }
 }
 
 // A change is kept under its own pharmacy, and a damaged one closes any pharmacy that it names.
@@ -146,16 +151,32 @@ fn read_reply(reply: Reply, since: Moment) -> Report {
     report.read_change(each, since)
   }
 
-  if reply.confirmations is some(list) {
-    confirmations = list.decode<List<Confirmation>?>() catch e {
-      report.problem = "a confirmation is damaged: {e}"
-      none
-    } else []
-
-    for each in confirmations { report.add_confirmation(each.pharmacy_id, each.at) }
-  }
+  if reply.confirmations is some(list) { report.read_confirmations(list) }
 
   report
+}
+
+fn Report.read_confirmations(edit self, list: RawJson) {
+  claim identical(@changes, old @changes)
+  claim (@problem is none) == (old @problem is none and are_sound_confirmations(list))
+
+  parts = list.decode<List<RawJson>?>() catch e {
+    @problem = "the confirmations are damaged: {e}"
+    return
+  } else []
+
+  for at, raw in parts {
+    invariant (@problem is none)
+      == (old @problem is none
+        and every each in parts[..at] { each.decode<Confirmation>() returns _ })
+
+    confirmation = raw.decode<Confirmation>() catch e {
+      @problem = "a confirmation is damaged: {e}"
+      continue
+    }
+
+    @add_confirmation(confirmation.pharmacy_id, confirmation.at)
+  }
 }
 
 data Entry {
