@@ -77,6 +77,11 @@ test "a damaged change closes its pharmacy, and hides no other" {
     == [Change { disruption: :closure, span: Span { start: hour(0), end: further_notice } }]
 }
 
+test "a closure whose id is a number closes that pharmacy" {
+  report = ask(reply_of([change(`"type": "closure"`).replace(`"a"`, "7")]))
+  expect report.problem is not none and report.changes_to("7").size == 1
+}
+
 test "a closure with an empty id is damage" {
   expect ask(reply_of([change(`"type": "closure"`).replace(`"a"`, `""`)])).problem is not none
 }
