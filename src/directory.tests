@@ -1,3 +1,5 @@
+import ./fakes
+
 fn listing(id: Str) -> Text {
   """
     \{"id": "{id}", "name": "Quay", "address": "1 Quay St", "location": \{"lat": 51.5, "lon": 0\},
@@ -38,6 +40,20 @@ test "a damaged listing is reported, and the others are kept" {
   expect circle.pharmacies.map(pharmacy => pharmacy.id) == ["c"]
   expect circle.damaged.size == 3
   expect circle.damaged[0] == Damage { id: "a", reason: `"time_zone": must be an IANA time zone` }
+}
+
+test "whichever member of a listing is damaged, its pharmacy is named" {
+  members: [(Str, Str)] = [
+    ("id", `"7"`),
+    ("name", `"Quay \ud83d"`),
+    ("address", `"1 Quay St"`),
+    ("location", `{"lat": 0, "lon": 0}`),
+    ("time_zone", `"UTC"`),
+    ("services", "[]"),
+    ("hours", `{"weekly": []}`),
+  ]
+  var http = serving([page([fakes.each_damaged(members, 7)])])
+  expect ask(edit http).damaged.filter_map(damage => damage.id) == ["7"]
 }
 
 test "a page that can't be read fails the whole circle" {

@@ -110,3 +110,14 @@ fn Town.feed_reply(edit self, request: PeerRequest) -> FakeResponse {
     delay_ms: delay.ms(),
   }
 }
+
+// Returns each way of damaging one of an object's members, so that it's repeated or is a number.
+pub fn each_damaged(members: [(Str, Str)], number: Int) -> Text {
+  var parts = members.map(((name, value)) => "\"{name}\": {value}")
+  at = each(0..members.size)
+  as_number = "\"{members[at].0}\": {number}"
+  as_null = "\"{members[at].0}\": null"
+  sound = parts[at]
+  parts[at] = each(as_number, "{sound}, {sound}", "{sound}, {as_null}", "{as_null}, {sound}")
+  "\{{parts.join(", ")}\}"
+}

@@ -1,3 +1,5 @@
+import ./fakes
+
 fn hour(number: Int) -> Moment { Moment.epoch() + 1h * number }
 
 fn ask(body: Str, status: u16 = 200) -> Report {
@@ -80,6 +82,16 @@ test "a damaged change closes its pharmacy, and hides no other" {
 test "a closure whose id is a number closes that pharmacy" {
   report = ask(reply_of([change(`"type": "closure"`).replace(`"a"`, "7")]))
   expect report.problem is not none and report.changes_to("7").size == 1
+}
+
+test "whichever member of a change is damaged, its pharmacy is closed" {
+  members: [(Str, Str)] = [
+    ("pharmacy_id", `"7"`),
+    ("type", `"closure"`),
+    ("from", `"1970-01-01T01:00:00Z"`),
+  ]
+  report = ask(reply_of([fakes.each_damaged(members, 7)]))
+  expect report.problem is not none and report.changes.keys() == ["7"]
 }
 
 test "a closure with an empty id is damage" {
