@@ -2,7 +2,7 @@
 import error
 import json { Json, RawJson }
 import web
-import ./pharmacy { Pharmacy }
+import ./pharmacy { Pharmacy, ids_in }
 import ./travel { Place }
 
 pub type Directory { api: web.Client }
@@ -43,12 +43,12 @@ pub fn Directory.circle(self, center: Place, radius_meters: Int) -> Circle {
   }
 }
 
-data Identified is Json { id: Text }
-
 fn Circle.add(edit self, listing: RawJson) {
   pharmacy = listing.decode<Pharmacy>() catch e {
-    id = json.try_decode<Identified>(listing.text())?.id
-    return @damaged.push(Damage { id, reason: "{e}" })
+    ids = ids_in(listing, "id")
+    if ids.is_empty() { @damaged.push(Damage { id: none, reason: "{e}" }) }
+    for id in ids { @damaged.push(Damage { id, reason: "{e}" }) }
+    return
   }
 
   @pharmacies.push(pharmacy)

@@ -102,12 +102,19 @@ spec fn are_sound_confirmations(list: RawJson) -> Bool {
 
 // A change is kept under its own pharmacy, and a damaged one closes any pharmacy that it names.
 spec fn Report.accounts_for(self, raw: RawJson, since: Moment) -> Bool {
-  if raw.decode<Entry>() returns entry { return @has(entry.pharmacy_id, entry.change()) }
-  named = json.try_decode<Identified>(raw.text()) else return true
-  @has(named.pharmacy_id, Change {
-    disruption: :closure,
-    span: Span { start: since, end: further_notice },
-  })
+  every id: Text, change: Change {
+    if says(raw, since, id, change) { @has(id, change) }
+  }
+}
+
+spec fn says(raw: RawJson, since: Moment, id: Str, change: Change) -> Bool {
+  opaque
+  if raw.decode<Entry>() returns entry {
+    return id == entry.pharmacy_id and change == entry.change()
+  }
+
+  pharmacy.ids_in(raw, "pharmacy_id").has(id)
+    and change == Change { disruption: :closure, span: Span { start: since, end: further_notice } }
 }
 
 // Asks about these pharmacies' changes that haven't ended by `since`.
@@ -192,8 +199,6 @@ Entry is Json { kind as "type" }
 // The end of a change that has none. It's later than any time that can be written.
 const further_notice = Moment.from_ms(time.max_millis) + 24h
 
-data Identified is Json { pharmacy_id: Text }
-
 fn Report.read_change(edit self, raw: RawJson, since: Moment) {
   claim (@problem is none) == (old @problem is none and raw.decode<Entry>() returns _)
   claim @accounts_for(raw, since)
@@ -205,9 +210,9 @@ fn Report.read_change(edit self, raw: RawJson, since: Moment) {
     @problem = "a change is damaged: {e}"
 
     // Something is wrong at this pharmacy, and we can't tell what or when.
-    if json.try_decode<Identified>(raw.text()) is some(named) {
+    for id in pharmacy.ids_in(raw, "pharmacy_id") {
       span = Span { start: since, end: further_notice }
-      @add_changes(named.pharmacy_id, [Change { disruption: :closure, span }])
+      @add_changes(id, [Change { disruption: :closure, span }])
     }
 
     return
