@@ -84,6 +84,17 @@ test "only a complete search can say that nothing is available" {
   expect damaged.warnings == ["Left out 1 listing that couldn't be read (a: no zone)."]
 }
 
+fn warnings_after(circles: [List<Damage>]) -> List<Text> {
+  var listed = Catalog()
+  for damaged in circles { listed.add_circle(Circle { damaged }) }
+  answer_to(Findings { listed }).warnings
+}
+
+test "two listings with no id count as two" {
+  nameless = Damage { id: none, reason: "no id" }
+  expect warnings_after([[nameless, nameless]])[0].starts_with("Left out 2 listings")
+}
+
 test "a service that nobody lists is pointed out, since it may be misspelled" {
   expect answer_to(Findings { searched: 5_000 }).warnings
     == [`No pharmacy within 5.0 km lists "flu".`]
