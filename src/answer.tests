@@ -95,6 +95,15 @@ test "two listings with no id count as two" {
   expect warnings_after([[nameless, nameless]])[0].starts_with("Left out 2 listings")
 }
 
+test "each damaged listing counts once, though wider circles repeat it" (have_ids: List<Bool>) {
+  var damaged = List<Damage>(), circles = List<List<Damage>>()
+  for index, has_id in have_ids {
+    damaged.push(Damage { id: if has_id { "{index}" } else { none }, reason: "no zone" })
+    circles.push(damaged)
+    expect warnings_after(circles)[0].starts_with("Left out {damaged.size} listing")
+  }
+}
+
 test "a service that nobody lists is pointed out, since it may be misspelled" {
   expect answer_to(Findings { searched: 5_000 }).warnings
     == [`No pharmacy within 5.0 km lists "flu".`]
