@@ -137,7 +137,7 @@ fn warnings(findings: Findings, query: Query) -> List<Text> {
   }
 
   if findings.listed.problems.keys().min() is some(example) {
-    count = findings.listed.problems.size.with_noun("listing", "listings")
+    count = findings.listed.left_out_count().with_noun("listing", "listings")
     lines.push("Left out {count} that couldn't be read ({example}).")
   }
 

@@ -7,6 +7,7 @@ pub type Catalog {
   pub readonly pharmacies: Map<Text, Pharmacy> = Map(),  // by id
   pub readonly left_out: Set<Text> = Set(),  // the ids of those whose listings can't be trusted
   pub readonly problems: Set<Text> = Set(),  // a description of each such listing
+  nameless: Size = 0,  // the most listings without an id that any one circle had
 }
   claim every id, pharmacy in @pharmacies { pharmacy.id == id and not @left_out.has(id) }
   claim @left_out.is_empty() or not @problems.is_empty()
@@ -29,6 +30,8 @@ pub spec fn Catalog.follows(self, earlier: Catalog) -> Bool {
 
 pub fn Catalog.new() -> Catalog { Catalog {} }
 
+pub fn Catalog.left_out_count(self) -> Int { @left_out.size + @nameless }
+
 // It's the earlier catalog with this circle added. Nothing is lost, and nothing is made up.
 pub spec fn Catalog.adds(self, circle: Circle, earlier: Catalog) -> Bool {
   (every listing: Pharmacy {
@@ -46,6 +49,7 @@ pub fn Catalog.add_circle(edit self, take circle: Circle) {
   claim @follows(old self)
   claim @adds(old circle, old self)
 
+  @nameless = max(@nameless, circle.damaged.count(damage => damage.id is none))
   for damage in circle.damaged {
     invariant every other: Pharmacy {
       if (old self).accounts_for(other) { @accounts_for(other) }
