@@ -1,8 +1,10 @@
 #!/usr/bin/env python3
 # Runs the built program, $PROGRAM, against the demo's servers over real sockets.
+import datetime
 import json
 import os
 import pathlib
+import resource
 import subprocess
 import sys
 
@@ -48,3 +50,25 @@ pharmacies[:] = [
 ]
 changes[:] = [{"pharmacy_id": each["id"], "type": "closure", "from": "2027-01-01T00:00:00Z"} for each in pharmacies[:-1]]
 expect(ask("prescriptions", "--within", "300"), 0, [("n19999", "confirmed")])
+
+
+def cpu_seconds():
+    usage = resource.getrusage(resource.RUSAGE_CHILDREN)
+    return usage.ru_utime + usage.ru_stime
+
+
+def cost_of_changes(pharmacy_of):
+    """Returns the CPU time for a reply of 150,000 old closures, which is nearly the most that's read."""
+    times = [f"{datetime.datetime.fromtimestamp(i, datetime.timezone.utc):%FT%TZ}" for i in range(150_001)]
+    changes[:] = [
+        {"pharmacy_id": pharmacy_of(i), "type": "closure", "from": start, "until": end}
+        for i, (start, end) in enumerate(zip(times, times[1:]))
+    ]
+    before = cpu_seconds()
+    expect(ask("prescriptions", "--count", "1"), 0, [("n0", "confirmed")])
+    return cpu_seconds() - before
+
+
+# Changes cost about the same whether they're all at one pharmacy or spread over a batch.
+together, spread = cost_of_changes(lambda i: "n0"), cost_of_changes(lambda i: f"n{i % 25}")
+assert together < 5 * spread, (together, spread)
