@@ -54,7 +54,7 @@ def meters_between(lat, lon, location):
     return math.hypot(location["lat"] - lat, east) * 111_195
 
 
-def serve(port, pharmacies=PHARMACIES, changes=CHANGES):
+def serve(port, pharmacies=PHARMACIES, changes=CHANGES, more_confirmations=()):
     """Starts the server in the background, and returns it."""
 
     class Handler(http.server.BaseHTTPRequestHandler):
@@ -76,7 +76,8 @@ def serve(port, pharmacies=PHARMACIES, changes=CHANGES):
             confirmed = datetime.datetime.now(datetime.timezone.utc) - datetime.timedelta(minutes=12)
             self.reply({
                 "changes": [change for change in changes if change["pharmacy_id"] in ids],
-                "confirmations": [{"pharmacy_id": id, "at": confirmed.isoformat()} for id in ids],
+                "confirmations": [{"pharmacy_id": id, "at": confirmed.isoformat()} for id in ids]
+                + list(more_confirmations),
             })
 
         def reply(self, value):

@@ -14,7 +14,8 @@ import servers
 
 pharmacies = list(servers.PHARMACIES)
 changes = list(servers.CHANGES)
-server = servers.serve(int(os.environ["PORT"]), pharmacies, changes)
+confirmations = []
+server = servers.serve(int(os.environ["PORT"]), pharmacies, changes, confirmations)
 url = f"http://127.0.0.1:{server.server_port}"
 
 
@@ -57,18 +58,29 @@ def cpu_seconds():
     return usage.ru_utime + usage.ru_stime
 
 
-def cost_of_changes(pharmacy_of):
-    """Returns the CPU time for a reply of 150,000 old closures, which is nearly the most that's read."""
-    times = [f"{datetime.datetime.fromtimestamp(i, datetime.timezone.utc):%FT%TZ}" for i in range(150_001)]
-    changes[:] = [
-        {"pharmacy_id": pharmacy_of(i), "type": "closure", "from": start, "until": end}
-        for i, (start, end) in enumerate(zip(times, times[1:]))
-    ]
+def moment(seconds):
+    return f"{datetime.datetime.fromtimestamp(seconds, datetime.timezone.utc):%FT%TZ}"
+
+
+def cost_with(items, more):
+    size = len(items)
+    items.extend(more)
     before = cpu_seconds()
     expect(ask("prescriptions", "--count", "1"), 0, [("n0", "confirmed")])
+    del items[size:]
     return cpu_seconds() - before
 
 
-# Changes cost about the same whether they're all at one pharmacy or spread over a batch.
-together, spread = cost_of_changes(lambda i: "n0"), cost_of_changes(lambda i: f"n{i % 25}")
-assert together < 5 * spread, (together, spread)
+# A list that's 16 times as long should cost about 16 times as much, and nowhere near 256. The short
+# one takes only milliseconds, so a second is allowed for noise.
+del pharmacies[1:], changes[:]
+hours = pharmacies[0]["hours"]
+for name, items, make in [
+    ("changes", changes, lambda i: {"pharmacy_id": "n0", "type": "closure", "from": moment(i), "until": moment(i + 1)}),
+    ("confirmations", confirmations, lambda i: {"pharmacy_id": "n0", "at": moment(i)}),
+    ("services", pharmacies[0]["services"], lambda i: {"name": f"service {i}"}),
+    ("holidays", hours.setdefault("holidays", []), lambda i: {"date": moment((30_000 + i) * 86_400)[:10]}),
+]:
+    many = [make(i) for i in range(128_000)]
+    short, long = cost_with(items, many[:8_000]), cost_with(items, many)
+    assert long < 48 * short + 1, (name, short, long)
