@@ -55,12 +55,18 @@ pub fn Report.merge(edit self, later: Report) {
           or (later.has(other_id, other) and not _rest.has(other_id)))
     }
 
-    @add_changes(id, changes)
+    @add_changes(id, without(changes, @changes_to(id)))
   }
 
   for id, moments in later.confirmations {
-    for moment in moments { @add_confirmation(id, moment) }
+    for moment in without(moments, @confirmations_of(id)) { @add_confirmation(id, moment) }
   }
+}
+
+// Replies may repeat each other, which mustn't fill up memory.
+fn without<T: Key + Copy>(items: [T], known: [T]) -> List<T> {
+  seen = Set.of(known)
+  items.filter(item => not seen.has(item))
 }
 
 fn Report.add_changes(edit self, id: Str, changes: [Change]) {
@@ -74,14 +80,13 @@ fn Report.add_changes(edit self, id: Str, changes: [Change]) {
       == ((old self).has(other_id, other) or (other_id == id and changes.has(other)))
   }
 
-  edit known = @changes.get_or_insert(id, [])
-  known.append(changes.filter(change => not known.has(change)))
+  @changes.get_or_insert(id, []).extend(changes)
 }
 
 fn Report.add_confirmation(edit self, id: Str, moment: Moment) {
   claim identical(@changes, old @changes) and @problem == old @problem
 
-  @confirmations.get_or_insert(id, []).push_unique(moment)
+  @confirmations.get_or_insert(id, []).push(moment)
 }
 
 pub data Question is Json { pharmacy_ids: List<Text>, since: Moment }
