@@ -45,6 +45,7 @@ pub shared type Town {
   pub shops: List<Shop> = [],
   pub radii_asked: List<Int> = [],
   pub center_asked: Text = "",
+  pub directory_delay: Duration = 0s,  // for each page
   pub pages_never_end: Bool = false,
   pub ids_asked: List<Text> = [],
   pub directory_fails_beyond: Int? = none,  // a radius
@@ -84,6 +85,7 @@ fn Town.directory_page(edit self, request: PeerRequest) -> FakeResponse {
   next = if rest.size > page_size { "\"{first + page_size}\"" } else { "null" }
   FakeResponse {
     body: "\{\"pharmacies\": [{rest.first_items(page_size).join(",")}], \"next_cursor\": {next}\}",
+    delay_ms: @directory_delay.ms(),
   }
 }
 

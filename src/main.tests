@@ -194,6 +194,15 @@ test "a directory that pages forever gets about a minute" {
   })
 }
 
+test "a pharmacy isn't suggested if a slow search has used up the time to get there" {
+  Peers.directory_delay = 4s
+  shops = List.filled_by(20, i => Shop { id: "{i}", meters: 0, fields: daily("09:00", "10:21") })
+  in_town(shops, () => {
+    // The journey and the visit take 20 minutes, and reading every circle takes over 2.
+    expect ids_in(ask("--json --count 21")).is_empty()
+  })
+}
+
 test "a pharmacy whose listings disagree is left out with a warning, in either order" {
   open = Shop { id: "a", meters: 100 }
   other = each(
