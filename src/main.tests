@@ -203,6 +203,53 @@ test "a pharmacy isn't suggested if a slow search has used up the time to get th
   })
 }
 
+type Step = Int where 0 <= it <= 4
+
+// Shops that open, close or reopen within a few minutes of when it matters to someone who walks
+// there at 10:00.
+data Marginal { distance: Step, edge: Edge, minutes_later: Step }
+type Edge = opens | closes | reopens
+
+fn Marginal.shop(self, id: Str, feed_delay: Duration) -> Shop {
+  arrival = 13 * @distance + @minutes_later
+  shop = Shop { id, meters: 750 * @distance, feed_delay }
+  match @edge {
+    :opens => Shop { ..shop, fields: daily(after_ten(arrival), "18:00") }
+    :closes => Shop { ..shop, fields: daily("09:00", after_ten(arrival + 15)) }
+    :reopens => {
+      until = "2027-03-01T{after_ten(arrival)}:00+01:00"
+      Shop { ..shop, changes: [change("closure", "2027-03-01T00:00:00Z", until)] }
+    }
+  }
+}
+
+fn after_ten(minutes: Int) -> Text { "{10 + minutes / 60}:{(minutes % 60).zero_pad(2)}" }
+
+test "however slow the servers are, the answer is right for leaving when it comes" (
+  plans: List<Marginal>,
+  page_seconds: Step,
+  feed_half_seconds: Step,
+  head_start: Step,
+  count: Few,
+) {
+  var shops = List<Shop>()
+  for index, plan in plans.first_items(40) {  // so that a circle's pages take under a minute
+    shops.push(plan.shop("{index}", 500ms * feed_half_seconds))
+  }
+
+  Peers.directory_delay = 1s * page_seconds
+  in_town(shops, () => {
+    scenarios.wait(59s - 10s * head_start)
+    options = "--json --by walk --count {count}"
+    slow = json.decode<answer.Answer>(ask(options).stdout).suggestions
+    departure =
+      slow.first().map(each => each.arrives_at - 1m * each.travel_minutes) else Clock.now()
+    expect 0s <= Clock.now() - departure < 10ms
+    expect Set.of(Peers.ids_asked).size == Peers.ids_asked.size
+    expect json.decode<answer.Answer>(ask("{options} --at {departure}").stdout).suggestions == slow
+  })
+}
+
 test "a pharmacy whose listings disagree is left out with a warning, in either order" {
   open = Shop { id: "a", meters: 100 }
   other = each(
