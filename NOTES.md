@@ -25,7 +25,7 @@
 - Circles begin at 1 km and double, until there are enough choices or `--within` is reached.
 - Nearest means in a straight line. A tie goes by id.
 - A journey is taken to be 30% longer than that line, at 4.5, 15 or 30 km/h, plus 2 minutes for a bike
-  or 5 for a car, rounded up to a minute. With no `--at`, it begins when the command starts.
+  or 5 for a car, rounded up to a minute. With no `--at`, it begins when the answer is ready.
 - A visit may end just as the pharmacy closes. Nobody is sent to wait for one to open.
 - A break closes the whole pharmacy. The feed can only take hours away, and never adds any.
 - Where the clocks repeat an hour, opening and closing times take the reading that's open for less

@@ -69,7 +69,7 @@ fn Town.directory_page(edit self, request: PeerRequest) -> FakeResponse {
   @center_asked = "{request.query.get("lat") else ""},{request.query.get("lon") else ""}"
   if first == 0 { @radii_asked.push(radius) }
   if @directory_fails_beyond is some(limit) and radius > limit {
-    return FakeResponse { status: 500 }
+    return FakeResponse { status: 500, delay_ms: @directory_delay.ms() }
   }
 
   if @pages_never_end {

@@ -51,6 +51,7 @@ fn Options.query(self, now: Moment) -> Query {
   Query {
     place: Place { lat: @lat, lon: @lon },
     departure: @at else now,
+    leaves_now: @at is none,
     service: @service.trim(),
     visit_length: @visit,
     mode: @by,
@@ -103,8 +104,8 @@ fn main() -> u8 {
   options = cli.read<Options>("open-when-you-arrive") catch e { return cli.report(e) }
   (listings, changes) = connect() catch e { return io.report(2, "open-when-you-arrive: {e}") }
 
-  query = options.query(Clock.now())
-  findings = search.find(listings, changes, query)
+  var query = options.query(Clock.now())
+  findings = search.find(listings, changes, edit query)
   now = Clock.now()
   reply = answer.of(findings, query, now)
 

@@ -203,6 +203,14 @@ test "a pharmacy isn't suggested if a slow search has used up the time to get th
   })
 }
 
+test "the time that a circle takes to fail counts too" {
+  Peers.directory_delay = 4s
+  Peers.directory_fails_beyond = 1_500
+  in_town([Shop { id: "a", meters: 0 }], () => {
+    expect ask("--json --by walk").stdout.contains(`"arrives_at":"2027-03-01T09:00:08.`)
+  })
+}
+
 type Step = Int where 0 <= it <= 4
 
 // Shops that open, close or reopen within a few minutes of when it matters to someone who walks

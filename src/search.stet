@@ -39,7 +39,7 @@ fn radii(limit: Meters) -> List<Meters> {
 // ## What the servers have said so far
 
 spec fn feed_was_asked_about(id: Str, query: Query) -> Bool {
-  any Feed.report(_, ids, since) returned _ { ids.has(id) and since == query.departure }
+  any Feed.report(_, ids, since) returned _ { ids.has(id) and since <= query.departure }
 }
 
 pub spec fn feed_reported(id: Str, change: Change) -> Bool {
@@ -72,7 +72,10 @@ spec fn has_every_listing(listed: Catalog) -> Bool {
 
 // ## The search
 
-pub fn find(listings: Directory, take changes: Feed, query: Query) -> Findings {
+// Someone who leaves now can't set off before the search ends, so their departure is moved to then.
+pub fn find(listings: Directory, take changes: Feed, edit query: Query) -> Findings {
+  claim query.follows(old query)
+
   // The findings hold what the servers said, no more and no less.
   claim every id: Text, change: Change {
     result.reported.has(id, change) == feed_reported(id, change)
@@ -131,7 +134,7 @@ pub fn find(listings: Directory, take changes: Feed, query: Query) -> Findings {
   var known = Shortlist(query), searched: Meters = 0, directory_problem: Text? = none
   all_radii = radii(query.max_distance)
   for at, radius in all_radii {
-    invariant identical(known.query, query) and directory_problem is none
+    invariant known.query.follows(query) and directory_problem is none
     invariant searched == if at == 0 { 0 } else { all_radii[at - 1] }
     invariant every id: Text, change: Change {
       known.reported.has(id, change) == feed_reported(id, change)
@@ -142,24 +145,26 @@ pub fn find(listings: Directory, take changes: Feed, query: Query) -> Findings {
     invariant has_every_listing(known.listed)
     invariant directory_was_read_within(searched, query)
     invariant every id: Text {
-      if known.usable.has(id) { feed_was_asked_about(id, query) }
+      if known.asked.has(id) { feed_was_asked_about(id, known.query) }
     }
 
-    invariant every _, choice in known.usable { choice.distance <= searched }
+    invariant known.has_only_asked_within(searched)
     invariant known.is_complete_within(searched)
 
     // The directory may measure a little differently, so ask for 1% more than we use.
     circle = listings.circle(query.place, radius + radius.ceil_div(100)) catch e {
       directory_problem = e.operator_message()
+      check_circle(edit known, edit changes, searched)  // The failure took time too.
       break
     }
 
     searched = radius
     known.add_circle(circle)
-    ask_feed(edit known, edit changes, radius)
+    check_circle(edit known, edit changes, radius)
     if known.is_full_by(radius) { break }
   }
 
+  query = copy known.query
   service_is_listed = known.listed.pharmacies.any((_, pharmacy) => {
     query.distance_to(pharmacy) <= searched and pharmacy.service_named(query.service) is not none
   })
@@ -186,42 +191,52 @@ pub fn find(listings: Directory, take changes: Feed, query: Query) -> Findings {
   }
 }
 
+// It's the earlier shortlist with all that the feed has said since, and nothing else.
+spec fn has_heard_feed(known: Shortlist, earlier: Shortlist) -> Bool {
+  identical(known.listed, earlier.listed)
+    and (known.reported.problem is not none)
+      == (earlier.reported.problem is not none or feed_had_problem())
+    and (every id: Text, change: Change {
+      known.reported.has(id, change)
+        == (earlier.reported.has(id, change) or feed_reported(id, change))
+    })
+    and every id: Text {
+      if known.asked.has(id) {
+        earlier.asked.has(id) or feed_was_asked_about(id, known.query)
+      }
+    }
+}
+
+// Time passes while the feed is asked, so this goes on until there's nothing more to ask it. That
+// comes to an end, since no pharmacy is asked about twice.
+fn check_circle(edit known: Shortlist, edit changes: Feed, radius: Meters) {
+  claim has_heard_feed(known, old known) and known.query.follows(old known.query)
+  claim if (old known).has_only_asked_within(radius) { known.has_only_asked_within(radius) }
+  claim known.is_complete_within(radius)
+
+  loop {
+    invariant has_heard_feed(known, old known) and known.query.follows(old known.query)
+    invariant if (old known).has_only_asked_within(radius) { known.has_only_asked_within(radius) }
+
+    // If the clock is set back, the feed hasn't been asked about that earlier time.
+    if known.query.leaves_now { known.leave_at(max(Clock.now(), known.query.departure)) }
+    already_asked = known.asked.size
+    ask_feed(edit known, edit changes, radius)
+    if known.asked.size == already_asked { return }
+  }
+}
+
 // Asks about the candidates in a circle, nearest first, until there are enough choices.
 fn ask_feed(edit known: Shortlist, edit changes: Feed, radius: Meters) {
-  claim every id: Text, change: Change {
-    known.reported.has(id, change)
-      == ((old known.reported).has(id, change) or feed_reported(id, change))
-  }
-
-  claim (known.reported.problem is not none)
-    == (old known.reported.problem is not none or feed_had_problem())
-  claim every id: Text {
-    if known.usable.has(id) {
-      (old known.usable).has(id) or feed_was_asked_about(id, known.query)
-    }
-  }
-
-  claim if every _, choice in old known.usable { choice.distance <= radius } {
-    every _, choice in known.usable { choice.distance <= radius }
-  }
-
+  claim has_heard_feed(known, old known) and identical(known.query, old known.query)
+  claim if (old known).has_only_asked_within(radius) { known.has_only_asked_within(radius) }
   claim known.is_complete_within(radius)
-  claim identical(known.listed, old known.listed) and identical(known.query, old known.query)
 
   candidates = known.candidates_within(radius)
   var next = 0
   while next < candidates.size and not known.is_full_by(candidates[next].distance) {
-    invariant every id: Text, change: Change {
-      known.reported.has(id, change)
-        == ((old known.reported).has(id, change) or feed_reported(id, change))
-    }
-
-    invariant (known.reported.problem is not none)
-      == (old known.reported.problem is not none or feed_had_problem())
-    invariant every id, _ in known.usable {
-      (old known.usable).has(id) or feed_was_asked_about(id, known.query)
-    }
-
+    invariant has_heard_feed(known, old known)
+    invariant if (old known).has_only_asked_within(radius) { known.has_only_asked_within(radius) }
     invariant every i in 0..next { known.has_decided(candidates[i].id) }
     invariant every id, pharmacy in known.listed.pharmacies {
       known.query.distance_to(pharmacy) > radius

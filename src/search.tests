@@ -9,7 +9,7 @@ with Peers = Town {}
 
 // Looks for three pharmacies, walking from 0,0 at 22:00 local time for a visit of 15 minutes.
 fn print_search() -> u8 {
-  query = Query {
+  var query = Query {
     place: Place { lat: 0.0, lon: 0.0 },
     departure: time.parse("2027-03-05T22:00:00+01:00") else panic("not a time"),
     service: "Prescriptions",
@@ -22,7 +22,7 @@ fn print_search() -> u8 {
   findings = find(
     directory.at(settings.url("DIRECTORY_URL") else return 2),
     feed.at(settings.url("CHANGES_URL") else return 2),
-    query,
+    edit query,
   ) catch _ {
     return 2
   }

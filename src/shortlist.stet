@@ -11,9 +11,13 @@ pub type Shortlist {
   pub readonly query: Query,
   pub readonly listed: Catalog = Catalog(),
   pub readonly reported: Report = Report {},
-  pub readonly usable: Map<Text, Choice> = Map(),  // by id, once the feed has been asked
+  pub readonly asked: Set<Text> = Set(),           // those that the feed has been asked about
+  pub readonly usable: Map<Text, Choice> = Map(),  // by id
   pub readonly ruled_out: Set<Text> = Set(),
 }
+  claim every id, _ in @usable { @asked.has(id) }
+  claim every id in @asked { @listed.pharmacies.has(id) or @listed.left_out.has(id) }
+
   // Each choice is a listed pharmacy, and is up to date with that pharmacy's own changes.
   claim every id, choice in @usable {
     @listed.pharmacies.get(id) is some(pharmacy) and identical(pharmacy, choice.pharmacy)
@@ -36,20 +40,39 @@ pub spec fn is_usable(pharmacy: Pharmacy, reported: Report, query: Query) -> Boo
 
 pub spec fn Shortlist.has_decided(self, id: Str) -> Bool { @usable.has(id) or @ruled_out.has(id) }
 
+pub spec fn Shortlist.has_only_asked_within(self, radius: Meters) -> Bool {
+  every id, pharmacy in @listed.pharmacies {
+    if @asked.has(id) { @query.distance_to(pharmacy) <= radius }
+  }
+}
+
 // A pharmacy that will do, unless the feed says otherwise.
 pub data Candidate { distance: Meters, id: Text }
 
 pub fn Shortlist.new(take query: Query) -> Shortlist { Shortlist { query } }
 
 pub fn Shortlist.add_circle(edit self, take circle: Circle) {
-  claim every id, choice in @usable {
-    (old @usable).get(id) is some(kept) and kept.distance == choice.distance
-  }
-
+  claim @listed.follows(old @listed)
   claim @listed.adds(old circle, old @listed)
 
   @listed.add_circle(circle)
   @usable.retain((id, _) => @listed.pharmacies.has(id))
+}
+
+// Judges every pharmacy afresh, since a later arrival may find it shut, or find it open.
+pub fn Shortlist.leave_at(edit self, departure: Moment) {
+  claim identical(@query, Query { ..old @query, departure })
+  claim identical(@listed, old @listed)
+  claim every id: Text { @asked.has(id) == (old @asked).has(id) }
+  claim (@reported.problem is none) == (old @reported.problem is none)
+  claim every id: Text, change: Change {
+    @reported.has(id, change) == (old @reported).has(id, change)
+  }
+
+  @query.departure = departure
+  @usable.clear()
+  @ruled_out.clear()
+  @add_report(@asked.keys().filter(id => @listed.pharmacies.has(id)), Report {})
 }
 
 // Returns those that the feed has yet to be asked about, nearest first.
@@ -108,7 +131,7 @@ pub fn Shortlist.add_report(edit self, asked: [Text], report: Report) {
     if asked.has(id) or (old self).has_decided(id) { @has_decided(id) }
   }
 
-  claim every id, _ in @usable { asked.has(id) or (old @usable).has(id) }
+  claim every id: Text { @asked.has(id) == (asked.has(id) or (old @asked).has(id)) }
 
   claim identical(@listed, old @listed) and identical(@query, old @query)
   claim (@reported.problem is none) == (old @reported.problem is none and report.problem is none)
@@ -171,6 +194,7 @@ pub fn Shortlist.add_report(edit self, asked: [Text], report: Report) {
     }
 
     pharmacy = @listed.pharmacies.get(id) else panic("only listed pharmacies are asked about")
+    @asked.add(id)
     if trip.choice_at(pharmacy, @reported, @query) is some(choice) {
       @usable[id] = choice
     } else {

@@ -14,11 +14,18 @@ pub type Count = Int where it >= 1
 pub data Query {
   place: Place,
   departure: Moment,
+  leaves_now: Bool = false,  // if so, the departure moves on while they wait for the answer
   service: Text,
   visit_length: VisitLength,
   mode: Mode,
   max_distance: Meters,
   count: Count,
+}
+
+// It's the same request, except that someone who leaves now may have been kept waiting.
+pub spec fn Query.follows(self, earlier: Query) -> Bool {
+  identical(self, Query { ..earlier, departure: @departure })
+    and (@departure == earlier.departure or (@leaves_now and @departure > earlier.departure))
 }
 
 pub data Choice {
