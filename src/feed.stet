@@ -135,6 +135,21 @@ pub fn Feed.report(edit self, ids: [Text], since: Moment) -> Report {
     every raw in reply.changes { result.accounts_for(raw, since) }
   }
 
+  // No change is made up, or given to another pharmacy.
+  claim every id: Text, change: Change {
+    if result.has(id, change) {
+      any web.Client.post_json<Reply>(_, _, _, _) returned reply {
+        any raw in reply.changes { says(raw, since, id, change) }
+      }
+    }
+  }
+
+  // While there's patience left, the feed really is asked, and about just this.
+  claim if old @patience > 0s { web.Client.post_json called }
+  claim before web.Client.post_json<Reply>(_, _, body, _) {
+    body == json.encode(Question { pharmacy_ids: ids, since })
+  }
+
   if @patience <= 0s {
     return Report { problem: "it has been failing for too long" }
   }
@@ -153,12 +168,22 @@ pub fn Feed.report(edit self, ids: [Text], since: Moment) -> Report {
 fn read_reply(reply: Reply, since: Moment) -> Report {
   claim (result.problem is none) == reply.is_intact()
   claim every raw in reply.changes { result.accounts_for(raw, since) }
+  claim every id: Text, change: Change {
+    if result.has(id, change) {
+      any raw in reply.changes { says(raw, since, id, change) }
+    }
+  }
 
   var report = Report {}
   for at, each in reply.changes {
     invariant (report.problem is none)
       == every raw in reply.changes[..at] { raw.decode<Entry>() returns _ }
     invariant every raw in reply.changes[..at] { report.accounts_for(raw, since) }
+    invariant every id: Text, change: Change {
+      if report.has(id, change) {
+        any raw in reply.changes[..at] { says(raw, since, id, change) }
+      }
+    }
 
     report.read_change(each, since)
   }
@@ -206,18 +231,23 @@ const further_notice = Moment.from_ms(time.max_millis) + 24h
 
 fn Report.read_change(edit self, raw: RawJson, since: Moment) {
   claim (@problem is none) == (old @problem is none and raw.decode<Entry>() returns _)
-  claim @accounts_for(raw, since)
   claim every id: Text, change: Change {
-    if (old self).has(id, change) { @has(id, change) }
+    @has(id, change) == ((old self).has(id, change) or says(raw, since, id, change))
   }
 
   entry = raw.decode<Entry>() catch e {
     @problem = "a change is damaged: {e}"
 
     // Something is wrong at this pharmacy, and we can't tell what or when.
-    for id in pharmacy.ids_in(raw, "pharmacy_id") {
-      span = Span { start: since, end: further_notice }
-      @add_changes(id, [Change { disruption: :closure, span }])
+    closed = Change { disruption: :closure, span: Span { start: since, end: further_notice } }
+    ids = pharmacy.ids_in(raw, "pharmacy_id")
+    for at, id in ids {
+      invariant every other_id: Text, other: Change {
+        @has(other_id, other)
+          == ((old self).has(other_id, other) or (ids[..at].has(other_id) and other == closed))
+      }
+
+      @add_changes(id, [closed])
     }
 
     return
@@ -228,6 +258,13 @@ fn Report.read_change(edit self, raw: RawJson, since: Moment) {
 
 fn Entry.change(self) -> Change {
   claim if @kind == "closure" { result.disruption is :closure }
+
+  // It covers all of the time that was reported, and one with no end outlasts the calendar.
+  claim every moment: Moment {
+    if @from <= moment < (@until else Moment.from_ms(time.max_millis)) {
+      result.span.covers(moment)
+    }
+  }
 
   Change { disruption: @disruption(), span: Span { start: @from, end: @until else further_notice } }
 }
