@@ -46,6 +46,7 @@ spec fn Suggestion.describes(self, choice: Choice) -> Bool {
   @id == choice.pharmacy.id
     and @name == choice.pharmacy.name
     and @address == choice.pharmacy.address
+    and @phone == choice.pharmacy.phone
     and identical(@location, choice.pharmacy.location)
     and @time_zone == choice.pharmacy.time_zone
     and @distance_m == choice.distance

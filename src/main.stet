@@ -46,6 +46,16 @@ type Kilometers = F64 where 0.001 <= it <= 20_000.0, "must be from 0.001 to 2000
 // This leaves room in the calendar for the day before, the longest journey and the lookahead.
 type Departure = Moment where 1 <= time.date(it).year <= 9997, "must be in the years 1 to 9997"
 
+spec fn Options.ask_for(self, query: Query) -> Bool {
+  identical(query.place, Place { lat: @lat, lon: @lon })
+    and query.leaves_now == (@at is none)
+    and (query.leaves_now or @at == query.departure)
+    and query.service == @service.trim()
+    and query.visit_length == @visit
+    and query.mode == @by
+    and query.count == @count
+}
+
 fn Options.query(self, now: Moment) -> Query {
   kilometers = @within else F64(@by.usual_range_km)
   Query {
@@ -76,6 +86,16 @@ table exit_code(outcome: Outcome) -> u8 {
 }
 
 fn main() -> u8 {
+  // The search is for what was asked, and the answer is made from just what it found.
+  claim before search.find(_, _, query) {
+    any cli.read<Options>(_) returned options { options.ask_for(query) }
+  }
+
+  claim before answer.of(findings, query, _) {
+    (any search.find(_, _, _) returned found { identical(found, findings) })
+      and any cli.read<Options>(_) returned options { options.ask_for(query) }
+  }
+
   // These follow the servers' replies all the way to the answer.
   claim every answer.of(_, query, _) returned reply {
     every suggestion in reply.suggestions {
@@ -98,7 +118,8 @@ fn main() -> u8 {
   }
 
   claim every answer.of(_, _, _) returned reply {
-    reply.outcome != :none_available or Directory.circle never failed
+    reply.outcome != :none_available
+      or (Directory.circle never failed and not search.feed_had_problem())
   }
 
   options = cli.read<Options>("open-when-you-arrive") catch e { return cli.report(e) }
