@@ -47,8 +47,9 @@ in one reply, all of those pharmacies' changes that haven't ended by `since`, in
   "confirmations": [{"pharmacy_id": "p1", "at": "2027-01-08T01:48:00Z"}]
 }
 ```
-`changes` is required, even if it's empty. A change with no `until` lasts until further notice.
-`confirmations` is optional, and says when each pharmacy last confirmed its hours.
+`changes` is required, even if it's empty. A change with no `until` lasts until further notice, and an
+`until` has to be after its `from`. `confirmations` is optional, and says when each pharmacy last
+confirmed its hours.
 
 ## What `--json` prints
 | Field | Meaning |

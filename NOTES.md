@@ -10,7 +10,17 @@
 - **Is "time" when the person leaves?** We assume so, and add the travel time to it.
 - **Which listing is right, if the directory has two for one pharmacy that disagree?** We can't tell,
   so we leave it out and say so.
-- **How old may a confirmation be?** We set no limit, and show its age.
+- **How old may a confirmation be?** We set no limit, and show its age. So a pharmacy that was last
+  confirmed years ago is still labeled confirmed.
+- **Can the two servers write one id in different ways?** We assume not. If the directory has `p1` and
+  the feed closes `P1`, then `p1` is suggested as confirmed. Ignoring case and spaces would catch that,
+  but would close the wrong pharmacy if two ids differ only in that way.
+- **How long should someone wait for a feed that's struggling?** We choose a quick, unconfirmed answer.
+  A feed that needs over 3 seconds is never heard, and after one call stalls, nor is one that needs
+  over half a second, so a closed pharmacy can be suggested. Giving the later calls their 3 seconds
+  would make the wait for a dead feed 9 seconds, and not 6.5.
+- **Should a whole search have a time limit?** We set none, so servers that are slow but keep replying
+  can hold the answer for minutes. With a limit it would come sooner, but could miss an open pharmacy.
 
 ## Rules that must always hold
 1. I'm never sent to a pharmacy during a closure that the feed has reported, whatever its regular
@@ -32,17 +42,19 @@
   time. A time that the clocks skip comes as they jump. Zones come from a database built into the program.
 - Service names are matched whole, ignoring case, spaces at either end, invisible characters, and how an
   accent is encoded. The service is never sent to either server.
-- A change counts whichever of a search's replies it came in. Ids have to match exactly.
+- A change counts whichever of a search's replies it came in.
 - A change of an unknown type counts as a closure, and so does a suspension that names no service.
 - If any call to the feed fails, or any part of a reply is damaged, the feed "can't be read". The changes
-  that could be read still apply, and a pharmacy that a damaged change names is left out.
+  and confirmations that could be read still apply, and a pharmacy that a damaged change names is left out.
+- An id that's repeated in one object, or written as a number, is damage, but still names its pharmacy.
 - A pharmacy with no confirmation on record is unconfirmed, even if the feed was read. A confirmation
   that's more than 5 minutes in the future is ignored.
 - A pharmacy is left out, with a warning, if any of its listings in a search is damaged, or if two
   disagree on its place, zone, services or hours. If they differ only in other details, those come
   from the first circle that lists it, and there from the listing with the oldest confirmation, or none.
-- If the directory fails at a wider circle, the choices found so far are given, with a warning.
-- A call is tried up to three times, within 6 seconds for the feed or 15 for the directory. One circle's
-  pages get about a minute in all.
+- If the directory fails at a wider circle, the choices found so far are given, with a warning. None of
+  that circle's pages count.
+- A call is tried up to three times, within 6 seconds for the feed or 15 for the directory. One try gets
+  3 seconds or 5. One circle's pages get about a minute in all.
 - Calls to the feed that fail get 6.5 seconds between them in one search. After that it isn't asked
   again. Calls that it answers don't count toward that, however many there are.

@@ -25,7 +25,7 @@ Build it with `stet build`, and try it against the demo's made-up pharmacies:
 
 | Option | Meaning | Default |
 |-|-|-|
-| `--at` | when you leave, with an offset from UTC | now |
+| `--at` | when you leave, with an offset from UTC | as soon as the answer comes |
 | `--by` | `walk`, `bike` or `drive` | `drive` |
 | `--visit` | how long you need there, from `1m` to `24h` | `15m` |
 | `--within` | how far to search, in km in a straight line | 5 on foot, 15 by bike, 50 by car |
@@ -55,9 +55,10 @@ Proved, whatever the servers reply, for every search that comes to an end withou
 Those proofs begin with the parsed options, the decoded replies of the feed and the directory's whole
 circles, and end with the answer before it's printed. They take these as given, which are only tested:
 - turning local hours, holidays, breaks and clock changes into spans of time
-- distances and travel times, and which service names match
-- reading the options, the directory's pages and both servers' JSON, including what counts as damage and
-  what each kind of change means
+- distances, how far `--within` reaches, travel times, and which service names match
+- that with no `--at`, the journey begins just as the answer is ready
+- reading the options, the directory's pages and both servers' JSON, including what counts as damage,
+  which pharmacy a damaged part names, and what each kind of change means
 - which listings aren't trusted: those of a pharmacy that has a damaged one, or two that disagree
 
 Ties, confirmation times, time limits, warnings and printing are only tested too. That a zone exists,
@@ -65,5 +66,5 @@ that a distance fits on Earth, that a date is in the calendar, and that the feed
 listed pharmacies are checked at run time.
 
 The whole command is compared with a minute-by-minute model, on generated towns in five zones around
-their clock changes, by each way of travel. It's also run under simulated network faults, and over real
-sockets on 20,000 pharmacies.
+their clock changes, by each way of travel. It's also run against slow servers, under simulated network
+faults, and over real sockets on 20,000 pharmacies.
