@@ -211,6 +211,17 @@ test "the time that a circle takes to fail counts too" {
   })
 }
 
+test "a tie goes by id, even to a pharmacy that opens during the search" {
+  shops = [
+    Shop { id: "a", meters: 0, fields: daily("10:01", "18:00") },
+    Shop { id: "b", meters: 0, feed_delay: 2s },
+  ]
+  in_town(shops, () => {
+    scenarios.wait(59s)
+    expect ids_in(ask("--json --by walk --count 1")) == ["a"]
+  })
+}
+
 type Step = Int where 0 <= it <= 4
 
 // Shops that open, close or reopen within a few minutes of when it matters to someone who walks
