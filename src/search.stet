@@ -234,7 +234,11 @@ fn ask_feed(edit known: Shortlist, edit changes: Feed, radius: Meters) {
 
   candidates = known.candidates_within(radius)
   var next = 0
-  while next < candidates.size and not known.is_full_by(candidates[next].distance) {
+  while next < candidates.size and not known.is_full_before(candidates[next]) {
+    // Each batch adds only what the feed said, about candidates inside the circle.
+    invariant has_heard_feed(known, old known)
+      and if (old known).has_only_asked_within(radius) { known.has_only_asked_within(radius) }
+
     invariant every i in 0..next { known.has_decided(candidates[i].id) }
     invariant every id, pharmacy in known.listed.pharmacies {
       known.query.distance_to(pharmacy) > radius

@@ -211,6 +211,12 @@ pub fn Shortlist.is_full_by(self, distance: Meters) -> Bool {
   @usable.size >= @query.count and @usable.all((_, choice) => choice.distance <= distance)
 }
 
+// Whether there are enough choices, and they all rank ahead of this candidate.
+pub fn Shortlist.is_full_before(self, candidate: Candidate) -> Bool {
+  @is_full_by(candidate.distance)
+    and @usable.all((id, choice) => choice.distance < candidate.distance or id < candidate.id)
+}
+
 // Each pharmacy in this circle has been judged, or isn't needed.
 pub spec fn Shortlist.is_complete_within(self, radius: Meters) -> Bool {
   every id, pharmacy in @listed.pharmacies {
