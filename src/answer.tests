@@ -96,12 +96,14 @@ test "two listings with no id count as two" {
 }
 
 test "each damaged listing counts once, though wider circles repeat it" (have_ids: List<Bool>) {
-  var damaged = List<Damage>(), circles = List<List<Damage>>()
+  var damaged = List<Damage>()
   for index, has_id in have_ids {
     damaged.push(Damage { id: if has_id { "{index}" } else { none }, reason: "no zone" })
-    circles.push(damaged)
-    expect warnings_after(circles)[0].starts_with("Left out {damaged.size} listing")
   }
+
+  lines = warnings_after([damaged[..damaged.size / 2], damaged, damaged])
+  expect lines.size == min(damaged.size, 1)
+  expect lines.all(line => line.starts_with("Left out {damaged.size} listing"))
 }
 
 test "a service that nobody lists is pointed out, since it may be misspelled" {
