@@ -1,20 +1,9 @@
 # Notes
 
 ## Open questions
-- **What do the two servers speak?** The spec names no API, so this program defines one for each, in
-  API.md. To use real ones, change src/directory.stet and src/feed.stet.
 - **Does a holiday cut short the night before it?** We assume so, since that never sends anyone to a
   locked door. Weekly hours of 20:00 to 02:00 end at midnight if the next date is a holiday. A
   holiday's own hours do run past midnight.
-- **Do lunch breaks apply on holidays?** We assume so, for the same reason.
-- **Is "time" when the person leaves?** We assume so, and add the travel time to it.
-- **Which listing is right, if the directory has two for one pharmacy that disagree?** We can't tell,
-  so we leave it out and say so.
-- **How old may a confirmation be?** We set no limit, and show its age. So a pharmacy that was last
-  confirmed years ago is still labeled confirmed.
-- **Can the two servers write one id in different ways?** We assume not. If the directory has `p1` and
-  the feed closes `P1`, then `p1` is suggested as confirmed. Ignoring case and spaces would catch that,
-  but would close the wrong pharmacy if two ids differ only in that way.
 - **How long should someone wait for a feed that's struggling?** We choose a quick, unconfirmed answer.
   A feed that needs over 3 seconds is never heard, and after one call stalls, nor is one that needs
   over half a second, so a closed pharmacy can be suggested. Giving the later calls their 3 seconds
@@ -32,12 +21,13 @@
 6. I'm never told that nothing is open when the truth is that the directory couldn't be searched.
 
 ## Other rules
+- The servers speak the APIs in API.md. The spec's "time" is the departure, and travel time is added to it.
 - Circles begin at 1 km and double, until there are enough choices or `--within` is reached.
 - Nearest means in a straight line. A tie goes by id.
 - A journey is taken to be 30% longer than that line, at 4.5, 15 or 30 km/h, plus 2 minutes for a bike
   or 5 for a car, rounded up to a minute. With no `--at`, it begins when the answer is ready.
 - A visit may end just as the pharmacy closes. Nobody is sent to wait for one to open.
-- A break closes the whole pharmacy. The feed can only take hours away, and never adds any.
+- A break closes the whole pharmacy, on holidays too. The feed can only take hours away, and never adds any.
 - Where the clocks repeat an hour, opening and closing times take the reading that's open for less
   time. A time that the clocks skip comes as they jump. Zones come from a database built into the program.
 - Service names are matched whole, ignoring case, spaces at either end, invisible characters, and how an
@@ -46,15 +36,17 @@
 - A change of an unknown type counts as a closure, and so does a suspension that names no service.
 - If any call to the feed fails, or any part of a reply is damaged, the feed "can't be read". The changes
   and confirmations that could be read still apply, and a pharmacy that a damaged change names is left out.
+- Ids match exactly, in case and spaces too.
 - An id that's repeated in one object, or written as a number, is damage, but still names its pharmacy.
 - A pharmacy with no confirmation on record is unconfirmed, even if the feed was read. A confirmation
-  that's more than 5 minutes in the future is ignored.
+  of any age counts, and its age is shown. One that's more than 5 minutes in the future is ignored.
 - A pharmacy is left out, with a warning, if any of its listings in a search is damaged, or if two
-  disagree on its place, zone, services or hours. If they differ only in other details, those come
-  from the first circle that lists it, and there from the listing with the oldest confirmation, or none.
+  disagree on its place, zone, services or hours, even over two names for one zone. If they differ only
+  in other details, those come from the first circle that lists it, and there from the listing with the
+  oldest confirmation, or none.
 - If the directory fails at a wider circle, the choices found so far are given, with a warning. None of
   that circle's pages count.
 - A call is tried up to three times, within 6 seconds for the feed or 15 for the directory. One try gets
-  3 seconds or 5. One circle's pages get about a minute in all.
+  3 seconds or 5, so a feed that needs over 3 isn't heard. One circle's pages get about a minute in all.
 - Calls to the feed that fail get 6.5 seconds between them in one search. After that it isn't asked
   again. Calls that it answers don't count toward that, however many there are.

@@ -36,6 +36,12 @@ It exits with 0 if it has suggestions, 1 if no pharmacy will do, 2 for a wrong o
 it found none but may have missed some, and 4 if its output was lost. [API.md](API.md) also says what
 the two servers have to speak, and [NOTES.md](NOTES.md) has the finer rules.
 
+## Limits
+- Ids match exactly. If the directory lists `p1` and the feed closes `P1`, then `p1` is still suggested,
+  and may be shown as confirmed.
+- A feed that needs over 3 seconds to reply isn't heard, so a pharmacy that it would have closed can be
+  suggested, as unconfirmed.
+
 ## What's proved, and what's tested
 Proved, whatever the servers reply, for every search that comes to an end without a panic:
 - **You're never sent into a reported closure.** None that was read from any of the feed's replies falls
