@@ -472,3 +472,47 @@ test "whatever calls fail, a closed pharmacy is never shown as confirmed" {
     if reply.warnings.is_empty() { expect ids == ["a", "b"] }
   })
 }
+
+// ## Holiday nights
+
+// Returns a confirmed pharmacy in London's zone.
+fn in_london(id: Str, meters: Int, fields: Str = fakes.always_open) -> Shop {
+  Shop {
+    id,
+    meters,
+    time_zone: "Europe/London",
+    fields: "{fields}, \"confirmed_at\": \"2027-03-01T07:00:00Z\"",
+  }
+}
+
+const all_night = `{"from": "20:00", "to": "08:00"}`
+
+fn night_pharmacy(christmas_hours: Str) -> Shop {
+  weekly = "\{\"days\": {fakes.every_day}, \"from\": \"20:00\", \"to\": \"08:00\"\}"
+  holiday = "\{\"date\": \"2027-12-25\", \"hours\": [{christmas_hours}]\}"
+  in_london("A", 111, "\"hours\": \{\"weekly\": [{weekly}], \"holidays\": [{holiday}]\}")
+}
+
+test "the night before a holiday that has hours runs to its usual end" {
+  in_town([night_pharmacy(each(all_night, `{"from": "10:00", "to": "14:00"}`))], () => {
+    expect ask("--at 2027-12-24T23:50:00Z").stdout
+      .contains("Arrive Fri 24 Dec 23:56 GMT.\n   Closes Sat 25 Dec 08:00 GMT.")
+    expect ask("--at 2027-12-25T01:00:00Z").stdout
+      .contains("Arrive Sat 25 Dec 01:06 GMT.\n   Closes Sat 25 Dec 08:00 GMT.")
+  })
+}
+
+test "the night before a holiday with no hours ends at midnight" {
+  in_town([night_pharmacy("")], () => {
+    expect ask("--at 2027-12-24T22:00:00Z").stdout.contains("Closes Sat 25 Dec 00:00 GMT.")
+    expect ask("--at 2027-12-24T23:50:00Z").exit_code == 1
+  })
+}
+
+test "a closure overrides a night that runs into a holiday" {
+  changes = [change("closure", "2027-12-25T02:00:00Z", "2027-12-25T03:00:00Z")]
+  in_town([Shop { ..night_pharmacy(all_night), changes }], () => {
+    expect ask("--at 2027-12-25T01:00:00Z").stdout.contains("Closes Sat 25 Dec 02:00 GMT.")
+    expect ask("--at 2027-12-25T01:45:00Z").exit_code == 1
+  })
+}
