@@ -60,7 +60,7 @@ test "a break closes the doors, even on a holiday" {
 
 fn friday_night_except(holidays: Str) -> Text { "\{{friday_night}, \"holidays\": [{holidays}]\}" }
 
-test "a holiday cancels its whole night, and ends the night before at midnight" {
+test "a holiday with no hours cancels its whole night, and ends the night before at midnight" {
   expect closing(friday_night_except(`{"date": "2027-03-05"}`), "2027-03-06T01:00:00Z") == "closed"
   expect closing(friday_night_except(`{"date": "2027-03-06"}`), "2027-03-05T23:00:00Z")
     == "Sat 00:00 GMT"
@@ -70,6 +70,23 @@ test "a holiday's own hours run into the next holiday" {
   late = `{"date": "2027-03-05", "hours": [{"from": "22:00", "to": "04:00"}]}`
   hours = friday_night_except(late + `, {"date": "2027-03-06"}`)
   expect closing(hours, "2027-03-05T23:00:00Z") == "Sat 04:00 GMT"
+}
+
+type DayOfWeek = Int where 0 <= it <= 6
+
+test "listing the usual hours for a holiday changes nothing" (
+  first: Period,
+  others: List<Period>,
+  days: Set<DayOfWeek>,
+) {
+  periods = [first] + others
+  weekly = periods.map(each => WeeklyPeriod { days: Weekday.all, from: each.from, to: each.to })
+  start = time.parse("2027-12-20T00:00:00Z") else panic("not a time")
+  holidays = days.keys().map(day => Holiday { date: time.date(start + 24h * day), hours: periods })
+  london = tzdata.load("Europe/London") else panic("no such zone")
+  week = Span { start, end: start + 24h * 7 }
+  expect Hours { weekly, holidays }.timeline(london, week)
+    == Hours { weekly }.timeline(london, week)
 }
 
 fn saturday_night_until(to: Str) -> Text {

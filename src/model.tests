@@ -157,7 +157,8 @@ fn Plan.is_scheduled(self, weekend: Weekend, reading: Int) -> Bool {
       return hours is some(shift) and shift.has(date, reading)
     }
 
-    @holiday(weekend, today) is none
+    is_shut_for_holiday = @holiday(weekend, today) is some(hours) and hours is none
+    not is_shut_for_holiday
       and (@daily.has(date, reading)
         or (@extra is some(extra) and extra.has(weekend, date, reading)))
   })
