@@ -32,6 +32,7 @@ circle, in any order. While `next_cursor` has a value, the call is made again wi
 - `days` are those on which a period begins, so a 01:00 break in Friday night's shift is on `sat`.
 - An `id` may be listed again, but only with the same `location`, `time_zone`, `services` and `hours`.
 - A holiday replaces that date's weekly hours, and is closed if it has none. List each date once.
+  Only one that has none cuts the weekly hours of the night before at midnight.
 
 ## The changes feed, at CHANGES_URL
 `POST /changes/search` with `{"pharmacy_ids": ["p1", "p2"], "since": "2027-03-05T22:00:00.000Z"}` lists,

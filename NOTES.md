@@ -1,9 +1,6 @@
 # Notes
 
 ## Open questions
-- **Does a holiday cut short the night before it?** We assume so, since that never sends anyone to a
-  locked door. Weekly hours of 20:00 to 02:00 end at midnight if the next date is a holiday. A
-  holiday's own hours do run past midnight.
 - **How long should someone wait for a feed that's struggling?** We choose a quick, unconfirmed answer.
   A feed that needs over 3 seconds is never heard, and after one call stalls, nor is one that needs
   over half a second, so a closed pharmacy can be suggested. Giving the later calls their 3 seconds
@@ -13,7 +10,7 @@
 
 ## Rules that must always hold
 1. I'm never sent to a pharmacy during a closure that the feed has reported, whatever its regular
-   hours say, even when they run past midnight.
+   hours say, even when they run past midnight or into a holiday.
 2. The service that I need is available from the moment I arrive until my visit is over.
 3. If the changes feed can't be read, every suggestion tells me that it's unconfirmed.
 4. I get the nearest usable pharmacies, nearest first, and none of them twice.
@@ -27,6 +24,7 @@
 - A journey is taken to be 30% longer than that line, at 4.5, 15 or 30 km/h, plus 2 minutes for a bike
   or 5 for a car, rounded up to a minute. With no `--at`, it begins when the answer is ready.
 - A visit may end just as the pharmacy closes. Nobody is sent to wait for one to open.
+- A holiday's own hours run past midnight, even into a holiday that has none.
 - A break closes the whole pharmacy, on holidays too. The feed can only take hours away, and never adds any.
 - Where the clocks repeat an hour, opening and closing times take the reading that's open for less
   time. A time that the clocks skip comes as they jump. Zones come from a database built into the program.

@@ -36,6 +36,12 @@ It exits with 0 if it has suggestions, 1 if no pharmacy will do, 2 for a wrong o
 it found none but may have missed some, and 4 if its output was lost. [API.md](API.md) also says what
 the two servers have to speak, and [NOTES.md](NOTES.md) has the finer rules.
 
+## Holidays
+A holiday's hours replace the weekly hours that begin on its date. Weekly hours that run past midnight
+into a holiday are cut at midnight only if that holiday has no hours. If it has any, the night runs to
+its usual end. Breaks and reported changes still apply. So a pharmacy that closes early the evening
+before a holiday has to list that date too.
+
 ## Limits
 - Ids match exactly. If the directory lists `p1` and the feed closes `P1`, then `p1` is still suggested,
   and may be shown as confirmed.

@@ -108,7 +108,9 @@ fn Hours.openings_on(self, day: Date) -> List<Span> {
 
   spans = weekly_spans(@weekly, day)
   midnight = day.start_of_day() + 24h
-  if not @holidays.any(holiday => holiday.date.start_of_day() == midnight) { return spans }
+  is_shut_next_day =
+    @holidays.any(holiday => holiday.date.start_of_day() == midnight and holiday.hours.is_empty())
+  if not is_shut_next_day { return spans }
   spans.map(span => Span { ..span, end: min(span.end, midnight) })
 }
 
