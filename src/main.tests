@@ -134,6 +134,8 @@ fn closed_today() -> List<Text> {
   [change("closure", "2027-03-01T00:00:00Z", "2027-03-02T00:00:00Z")]
 }
 
+const closed_for_good = `"type": "closure", "from": "2027-03-01T00:00:00Z"`
+
 fn ids_in(run: CommandResult) -> List<Text> {
   json.decode<answer.Answer>(run.stdout).suggestions.map(each => each.id)
 }
@@ -514,5 +516,20 @@ test "a closure overrides a night that runs into a holiday" {
   in_town([Shop { ..night_pharmacy(all_night), changes }], () => {
     expect ask("--at 2027-12-25T01:00:00Z").stdout.contains("Closes Sat 25 Dec 02:00 GMT.")
     expect ask("--at 2027-12-25T01:45:00Z").exit_code == 1
+  })
+}
+
+// ## Slow servers
+
+test "a feed that stalls about one pharmacy is heard when it's slow about the next" {
+  shops = [
+    Shop { ..in_london("A", 111), feed_delay: 1h },
+    Shop { ..in_london("B", 1_334), feed_delay: each(1s, 2.8s), changes: [closed_for_good] },
+  ]
+  in_town(shops, () => {
+    started = Clock.now()
+    run = ask("--json --at 2027-03-05T22:00:00Z")
+    expect ids_in(run) == ["A"] and run.stdout.contains(`"status":"unconfirmed"`)
+    expect Clock.now() - started < 10s
   })
 }
