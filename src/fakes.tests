@@ -14,6 +14,7 @@ pub data Shop {
   confirmed_in_feed: Text? = none,
   unlisted_below: Int = 0,    // the directory wrongly leaves it out of smaller circles
   feed_delay: Duration = 0s,  // how long the feed takes when it's asked about this shop
+  feed_fails: Bool = false,   // whether it then replies with an error
 }
 
 pub const every_day = `["mon", "tue", "wed", "thu", "fri", "sat", "sun"]`
@@ -105,6 +106,7 @@ fn Town.feed_reply(edit self, request: PeerRequest) -> FakeResponse {
   }
 
   FakeResponse {
+    status: if @shops.any(shop => shop.feed_fails and ids.has(shop.id)) { 500 } else { 200 },
     body: json.object()
       .raw_list("changes", changes)
       .raw_list("confirmations", confirmations)

@@ -533,3 +533,37 @@ test "a feed that stalls about one pharmacy is heard when it's slow about the ne
     expect Clock.now() - started < 10s
   })
 }
+
+// What the feed does when it's asked about a closed pharmacy, and after how many tenths of a
+// second.
+type FeedTurn = reports(Tenths) | refuses(Tenths) | stalls
+type Tenths = Int where 0 <= it <= 29
+
+fn FeedTurn.shop(self, meters: Int) -> Shop {
+  shop = Shop { id: "{meters}", meters, changes: [closed_for_good] }
+  match self {
+    :reports(tenths) => Shop { ..shop, feed_delay: 100ms * tenths }
+    :refuses(tenths) => Shop { ..shop, feed_delay: 100ms * tenths, feed_fails: true }
+    :stalls => Shop { ..shop, feed_delay: 1h }
+  }
+}
+
+test "the feed is heard until its failures have taken 6.5 seconds, and they never take 10" (
+  turns: [FeedTurn; 7],
+) {
+  shops = List.filled_by(turns.size, circle => turns[circle].shop(1_000 << circle))
+  in_town(shops, () => {
+    started = Clock.now()
+    suggested = ids_in(ask("--json --count 7 --within 64"))
+    var lost = Clock.now() - started
+    for circle, shop in shops {
+      if turns[circle] is :reports(_) and Peers.ids_asked.has(shop.id) {
+        expect not suggested.has(shop.id)
+        lost -= shop.feed_delay
+      }
+    }
+
+    expect lost < 10s
+    expect lost >= 6.5s or shops.all(shop => Peers.ids_asked.has(shop.id))
+  })
+}
