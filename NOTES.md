@@ -1,10 +1,6 @@
 # Notes
 
 ## Open questions
-- **How long should someone wait for a feed that's struggling?** We choose a quick, unconfirmed answer.
-  A feed that needs over 3 seconds is never heard, and after one call stalls, nor is one that needs
-  over half a second, so a closed pharmacy can be suggested. Giving the later calls their 3 seconds
-  would make the wait for a dead feed 9 seconds, and not 6.5.
 - **Should a whole search have a time limit?** We set none, so servers that are slow but keep replying
   can hold the answer for minutes. With a limit it would come sooner, but could miss an open pharmacy.
 
@@ -47,4 +43,5 @@
 - A call is tried up to three times, within 6 seconds for the feed or 15 for the directory. One try gets
   3 seconds or 5, so a feed that needs over 3 isn't heard. One circle's pages get about a minute in all.
 - Calls to the feed that fail get 6.5 seconds between them in one search. After that it isn't asked
-  again. Calls that it answers don't count toward that, however many there are.
+  again. A call that begins while some of that is left gets at least one full try, so a dead feed may
+  cost up to 10 seconds. Calls that it answers don't count toward that, however many there are.

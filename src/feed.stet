@@ -8,6 +8,7 @@ import ./pharmacy { Id }
 import ./timeline { Span }
 
 // An unconfirmed answer soon is more use than a long wait, so the feed gets little time.
+const try_time_limit: Duration = 3s
 const call_time_limit: Duration = 6s
 
 // `patience` is how much more time may be lost to calls that fail. It starts a little over one
@@ -15,7 +16,7 @@ const call_time_limit: Duration = 6s
 pub type Feed { api: web.Client, patience: Duration = call_time_limit + 500ms }
 
 pub fn at(url: Url) -> Feed {
-  Feed { api: web.Client { site: web.site(url), timeout: 3s } }
+  Feed { api: web.Client { site: web.site(url), timeout: try_time_limit } }
 }
 
 // How many pharmacies to ask about in one call.
@@ -154,7 +155,9 @@ pub fn Feed.report(edit self, ids: [Text], since: Moment) -> Report {
     return Report { problem: "it has been failing for too long" }
   }
 
-  @api.retry = web.Retry { max_attempts: 3, time_limit: min(call_time_limit, @patience) }
+  // However little patience is left, a feed that has recovered needs a whole try to be heard.
+  time_limit = min(call_time_limit, max(@patience, try_time_limit))
+  @api.retry = web.Retry { max_attempts: 3, time_limit }
   started = Clock.monotonic()
   body = json.encode(Question { pharmacy_ids: ids, since })
   reply = @api.post_json<Reply>("/changes/search", body, effect: :reads) catch e {

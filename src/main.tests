@@ -124,7 +124,7 @@ test "however the feed fails, every suggestion is unconfirmed, and comes soon" {
     set_peer("feed", each(:down, :stall, :drop, :status(404), :status(500), :status(503)))
     started = Clock.now()
     run = ask()
-    expect run.exit_code == 0 and Clock.now() - started < 7s
+    expect run.exit_code == 0 and Clock.now() - started < 10s
     expect run.stdout.count("UNCONFIRMED. Its hours were last checked 2 hours ago.") == 3
     expect run.stdout.contains("The changes feed couldn't be read")
   })
