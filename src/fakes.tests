@@ -40,12 +40,11 @@ pub fn addresses() -> List<Text> {
   ["DIRECTORY_URL={peer_address("directory")}", "CHANGES_URL={peer_address("feed")}"]
 }
 
-const page_size = 4
-
 pub shared type Town {
   pub shops: List<Shop> = [],
   pub radii_asked: List<Int> = [],
   pub center_asked: Text = "",
+  pub page_size: Size = 4,
   pub directory_delay: Duration = 0s,  // for each page
   pub pages_never_end: Bool = false,
   pub ids_asked: List<Text> = [],
@@ -83,9 +82,9 @@ fn Town.directory_page(edit self, request: PeerRequest) -> FakeResponse {
   rest = @shops
     .filter(shop => max(shop.meters, shop.unlisted_below) <= radius)
     .map(shop => shop.listing())[first..]
-  next = if rest.size > page_size { "\"{first + page_size}\"" } else { "null" }
+  next = if rest.size > @page_size { "\"{first + @page_size}\"" } else { "null" }
   FakeResponse {
-    body: "\{\"pharmacies\": [{rest.first_items(page_size).join(",")}], \"next_cursor\": {next}\}",
+    body: "\{\"pharmacies\": [{rest.first_items(@page_size).join(",")}], \"next_cursor\": {next}\}",
     delay_ms: @directory_delay.ms(),
   }
 }

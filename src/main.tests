@@ -567,3 +567,41 @@ test "the feed is heard until its failures have taken 6.5 seconds, and they neve
     expect lost >= 6.5s or shops.all(shop => Peers.ids_asked.has(shop.id))
   })
 }
+
+// Returns the answer for leaving at 22:00, the exit code, and how long they took to come.
+fn timed_answer(options: Str = "") -> (answer.Answer, Int, Duration) {
+  started = Clock.now()
+  run = ask("--json --at 2027-03-05T22:00:00Z {options}")
+  (json.decode<answer.Answer>(run.stdout), run.exit_code, Clock.now() - started)
+}
+
+test "a slow directory gets 45 seconds, and the circles that it finished count" {
+  Peers.page_size = 1
+  Peers.directory_delay = 4s
+  by_day = daily("09:00", "18:00")
+  shut = List.filled_by(4, i => in_london("{i}", 56, by_day))
+  in_town([in_london("A", 111)] + shut, () => {
+    (reply, exit_code, waited) = timed_answer()
+    expect 45s <= waited < 45.1s and exit_code == 0 and reply.searched_m == 2_000
+    expect reply.suggestions.map(each => (each.id, each.status)) == [("A", :confirmed)]
+    expect reply.warnings == ["The directory couldn't be searched beyond 2.0 km (time ran out)."]
+
+    Peers.shops[0] = in_london("A", 111, by_day)
+    (none_found, its_exit_code, _) = timed_answer()
+    expect none_found.outcome == :unknown and its_exit_code == 3
+  })
+}
+
+test "a slow feed gets a minute, and what it reported by then counts" {
+  set_time_limit(120s)
+  Peers.page_size = 1_000
+  var shops = List.filled_by(1_000, i => Shop { ..in_london(i.zero_pad(3), 111), feed_delay: 2.5s })
+  shops[7].changes.push(closed_for_good)
+  in_town(shops, () => {
+    (reply, exit_code, waited) = timed_answer("--count 1000")
+    expect 60s <= waited < 60.1s and exit_code == 0 and reply.suggestions.size == 999
+    expect reply.suggestions.all(each => each.id != "007" and each.status == :unconfirmed)
+    expect reply.warnings[0]
+      == "The changes feed couldn't be read, so call before you go (time ran out)."
+  })
+}
