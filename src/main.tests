@@ -605,3 +605,35 @@ test "a slow feed gets a minute, and what it reported by then counts" {
       == "The changes feed couldn't be read, so call before you go (time ran out)."
   })
 }
+
+type Crowd = Int where 0 <= it <= 50
+type Pace = Int where 0 <= it <= 10
+
+// Each crowd fills a circle with closed pharmacies, so only a search that's cut short has doubts.
+test "however slow the servers are, the wait is at most a minute, and any doubt is shown" (
+  crowds: [Crowd; 7],
+  page_pace: Pace,
+  feed_pace: Pace,
+) {
+  var shops = List<Shop>()
+  for circle, crowd in crowds {
+    for i in 0..crowd {
+      shop = in_london("{circle}-{i}", 750 << circle)
+      shops.push(Shop { ..shop, changes: [closed_for_good], feed_delay: 290ms * feed_pace })
+    }
+  }
+
+  Peers.page_size = 100
+  Peers.directory_delay = 490ms * page_pace
+  in_town(shops, () => {
+    (reply, _, waited) = timed_answer()
+    expect waited < 60.1s
+    expect reply.suggestions.all(each => each.status == :unconfirmed)
+
+    was_cut_short = reply.searched_m < 50_000 or not reply.suggestions.is_empty()
+    expect waited >= 45s or not was_cut_short
+    expect waited >= 60s or reply.suggestions.is_empty()
+    expect reply.warnings.any(line => line.contains("time ran out")) == was_cut_short
+    expect (reply.outcome == :none_available) == not was_cut_short
+  })
+}
