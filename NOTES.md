@@ -1,8 +1,7 @@
 # Notes
 
 ## Open questions
-- **Should a whole search have a time limit?** We set none, so servers that are slow but keep replying
-  can hold the answer for minutes. With a limit it would come sooner, but could miss an open pharmacy.
+There are none.
 
 ## Rules that must always hold
 1. I'm never sent to a pharmacy during a closure that the feed has reported, whatever its regular
@@ -11,7 +10,9 @@
 3. If the changes feed can't be read, every suggestion tells me that it's unconfirmed.
 4. I get the nearest usable pharmacies, nearest first, and none of them twice.
 5. The closing time that I'm given is never later than the hours and the reported changes allow.
-6. I'm never told that nothing is open when the truth is that the directory couldn't be searched.
+6. I'm never told that nothing is open when the truth is that the directory couldn't be searched, or
+   that the search was cut short.
+7. I never wait on the servers for more than a minute.
 
 ## Other rules
 - The servers speak the APIs in API.md. The spec's "time" is the departure, and travel time is added to it.
@@ -41,7 +42,11 @@
 - If the directory fails at a wider circle, the choices found so far are given, with a warning. None of
   that circle's pages count.
 - A call is tried up to three times, within 6 seconds for the feed or 15 for the directory. One try gets
-  3 seconds or 5, so a feed that needs over 3 isn't heard. One circle's pages get about a minute in all.
+  3 seconds or 5, so a feed that needs over 3 isn't heard.
+- The directory gets until 45 seconds after the search begins. A circle that's needed and unfinished
+  then has failed, even one that wasn't begun, and the warning says that time ran out.
+- The feed gets until 60 seconds, even if that cuts a try short. If a call that's needed is unanswered
+  or unmade by then, the feed can't be read. The changes that it has already reported still count.
 - Calls to the feed that fail get 6.5 seconds between them in one search. After that it isn't asked
   again. A call that begins while some of that is left gets at least one full try, so a dead feed may
   cost up to 10 seconds. Calls that it answers don't count toward that, however many there are.

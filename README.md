@@ -43,6 +43,8 @@ its usual end. Breaks and reported changes still apply. So a pharmacy that close
 before a holiday has to list that date too.
 
 ## Limits
+- The directory gets until 45 seconds after the search begins, and the feed until 60. You then get what
+  was found so far, with a warning that time ran out.
 - Ids match exactly. If the directory lists `p1` and the feed closes `P1`, then `p1` is still suggested,
   and may be shown as confirmed.
 - A feed that needs over 3 seconds to reply isn't heard, so a pharmacy that it would have closed can be
@@ -62,7 +64,9 @@ Proved, whatever the servers reply, for every search that comes to an end withou
   least as near, or if its listings weren't trusted. The circles widen until the list is full, the
   limit is reached or the directory fails.
 - **You're never told that nothing is available** if a circle or the feed couldn't be read, or a listing
-  wasn't trusted.
+  wasn't trusted. That covers a search that ran out of time.
+- **You never wait on the servers for more than a minute,** by Stet's model of waits, which leaves out
+  the time spent computing.
 
 Those proofs begin with the parsed options, the decoded replies of the feed and the directory's whole
 circles, and end with the answer before it's printed. They take these as given, which are only tested:
@@ -73,9 +77,9 @@ circles, and end with the answer before it's printed. They take these as given, 
   which pharmacy a damaged part names, and what each kind of change means
 - which listings aren't trusted: those of a pharmacy that has a damaged one, or two that disagree
 
-Ties, confirmation times, time limits, warnings and printing are only tested too. That a zone exists,
-that a distance fits on Earth, that a date is in the calendar, and that the feed is only asked about
-listed pharmacies are checked at run time.
+Ties, confirmation times, the other time limits, warnings and printing are only tested too. That a zone
+exists, that a distance fits on Earth, that a date is in the calendar, and that the feed is only asked
+about listed pharmacies are checked at run time.
 
 The whole command is compared with a minute-by-minute model, on generated towns in five zones around
 their clock changes, by each way of travel. It's also run against slow servers, under simulated network

@@ -1,6 +1,7 @@
 // The directory's API, which lists the pharmacies inside a circle, a page at a time.
 import error
 import json { Json, RawJson }
+import tasks
 import web
 import ./pharmacy { Pharmacy, ids_in }
 import ./travel { Place }
@@ -20,26 +21,29 @@ pub data Damage { id: Text?, reason: Text }
 
 pub data Circle { pharmacies: List<Pharmacy> = [], damaged: List<Damage> = [] }
 
-// Someone is waiting for the answer, so a directory can't go on paging forever.
-const paging_time_limit: Duration = 1m
-
-// Fails unless every page is read, since the nearest pharmacy could be on any of them.
+// Fails unless every page is read by the task's deadline, since the nearest pharmacy could be on
+// any of them.
 pub fn Directory.circle(self, center: Place, radius_meters: Int) -> Circle {
-  deadline = Clock.monotonic() + paging_time_limit
   path: Url =
     "/pharmacies?lat={center.lat.to_fixed(6)}&lon={center.lon.to_fixed(6)}&radius_m={radius_meters}"
   var circle = Circle {}, cursors = Set<Text>()
-  var page = @api.get_json<Page>(path)
+  var page = @page(path)
   loop {
     for listing in page.pharmacies { circle.add(listing) }
 
     cursor = page.next_cursor else return circle
     if cursor.is_empty() { return circle }
-    if not cursors.add(cursor) or Clock.monotonic() > deadline {
+    if not cursors.add(cursor) {
       fail error.new(502, "the directory's pages don't come to an end")
     }
 
-    page = @api.get_json<Page>(path.add_query_param("cursor", cursor))
+    page = @page(path.add_query_param("cursor", cursor))
+  }
+}
+
+fn Directory.page(self, path: Url) -> Page {
+  @api.get_json<Page>(path) catch e {
+    fail if tasks.is_canceled() { error.new(504, "time ran out") } else { e }
   }
 }
 

@@ -1,6 +1,7 @@
 // The changes feed's API, which has short-notice changes, and says when pharmacies last confirmed
 // their hours.
 import json { Json, RawJson }
+import tasks
 import time
 import web
 import ./availability { Change, Disruption, service_key }
@@ -123,7 +124,12 @@ spec fn says(raw: RawJson, since: Moment, id: Str, change: Change) -> Bool {
     and change == Change { disruption: :closure, span: Span { start: since, end: further_notice } }
 }
 
-// Asks about these pharmacies' changes that haven't ended by `since`.
+const out_of_time = "time ran out"
+
+fn is_out_of_time() -> Bool { tasks.is_canceled() }
+
+// Asks about these pharmacies' changes that haven't ended by `since`, unless the task's deadline
+// has passed.
 pub fn Feed.report(edit self, ids: [Text], since: Moment) -> Report {
   claim if web.Client.post_json failed _ { result.problem is not none }
 
@@ -145,8 +151,8 @@ pub fn Feed.report(edit self, ids: [Text], since: Moment) -> Report {
     }
   }
 
-  // While there's patience left, the feed really is asked, and about just this.
-  claim if old @patience > 0s { web.Client.post_json called }
+  // While there's patience and time left, the feed really is asked, and about just this.
+  claim if old @patience > 0s { web.Client.post_json called or is_out_of_time returned true }
   claim before web.Client.post_json<Reply>(_, _, body, _) {
     body == json.encode(Question { pharmacy_ids: ids, since })
   }
@@ -155,6 +161,8 @@ pub fn Feed.report(edit self, ids: [Text], since: Moment) -> Report {
     return Report { problem: "it has been failing for too long" }
   }
 
+  if is_out_of_time() { return Report { problem: out_of_time } }
+
   // However little patience is left, a feed that has recovered needs a whole try to be heard.
   time_limit = min(call_time_limit, max(@patience, try_time_limit))
   @api.retry = web.Retry { max_attempts: 3, time_limit }
@@ -162,7 +170,7 @@ pub fn Feed.report(edit self, ids: [Text], since: Moment) -> Report {
   body = json.encode(Question { pharmacy_ids: ids, since })
   reply = @api.post_json<Reply>("/changes/search", body, effect: :reads) catch e {
     @patience -= Clock.monotonic() - started
-    return Report { problem: e.operator_message() }
+    return Report { problem: if is_out_of_time() { out_of_time } else { e.operator_message() } }
   }
 
   read_reply(reply, since)

@@ -7,6 +7,7 @@ import io
 import json
 import settings
 import time
+import web
 import ./answer { Outcome }
 import ./availability { Change }
 import ./directory { Directory }
@@ -96,6 +97,10 @@ fn main() -> u8 {
       and any cli.read<Options>(_) returned options { options.ask_for(query) }
   }
 
+  // No server is called outside the search's time limit.
+  claim never uses web.Http except [search.find_in_time]
+  claim search.find_in_time.calls.size <= 1
+
   // These follow the servers' replies all the way to the answer.
   claim every answer.of(_, query, _) returned reply {
     every suggestion in reply.suggestions {
@@ -126,7 +131,7 @@ fn main() -> u8 {
   (listings, changes) = connect() catch e { return io.report(2, "open-when-you-arrive: {e}") }
 
   var query = options.query(Clock.now())
-  findings = search.find(listings, changes, edit query)
+  findings = search.find_in_time(listings, changes, edit query)
   now = Clock.now()
   reply = answer.of(findings, query, now)
 

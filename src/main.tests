@@ -188,11 +188,11 @@ test "a directory that fails isn't taken to mean that nothing is open" {
   })
 }
 
-test "a directory that pages forever gets about a minute" {
+test "a directory that pages forever gets 45 seconds" {
   Peers.pages_never_end = true
   in_town([], () => {
     started = Clock.now()
-    expect ask().exit_code == 3 and 60s <= Clock.now() - started < 63s
+    expect ask().exit_code == 3 and 45s <= Clock.now() - started < 45.1s
   })
 }
 
@@ -200,7 +200,8 @@ test "a pharmacy isn't suggested if a slow search has used up the time to get th
   Peers.directory_delay = 4s
   shops = List.filled_by(20, i => Shop { id: "{i}", meters: 0, fields: daily("09:00", "10:21") })
   in_town(shops, () => {
-    // The journey and the visit take 20 minutes, and reading every circle takes over 2.
+    // The journey and the visit take 20 minutes, which leaves 30 seconds, and the search takes 45.
+    scenarios.wait(30s)
     expect ids_in(ask("--json --count 21")).is_empty()
   })
 }
@@ -254,7 +255,7 @@ test "however slow the servers are, the answer is right for leaving when it come
   count: Few,
 ) {
   var shops = List<Shop>()
-  for index, plan in plans.first_items(40) {  // so that a circle's pages take under a minute
+  for index, plan in plans.first_items(40) {  // so that the first circle's pages take under 45 s
     shops.push(plan.shop("{index}", 500ms * feed_half_seconds))
   }
 
@@ -262,12 +263,17 @@ test "however slow the servers are, the answer is right for leaving when it come
   in_town(shops, () => {
     scenarios.wait(59s - 10s * head_start)
     options = "--json --by walk --count {count}"
-    slow = json.decode<answer.Answer>(ask(options).stdout).suggestions
+    reply = json.decode<answer.Answer>(ask(options).stdout)
+    slow = reply.suggestions
     departure =
       slow.first().map(each => each.arrives_at - 1m * each.travel_minutes) else Clock.now()
     expect 0s <= Clock.now() - departure < 10ms
     expect Set.of(Peers.ids_asked).size == Peers.ids_asked.size
-    expect json.decode<answer.Answer>(ask("{options} --at {departure}").stdout).suggestions == slow
+
+    // The directory's time may have run out, so this compares the circles that it finished.
+    Peers.directory_delay = 0s
+    prompt = ask("{options} --at {departure} --within {F64(reply.searched_m) / 1000.0}")
+    expect json.decode<answer.Answer>(prompt.stdout).suggestions == slow
   })
 }
 
@@ -603,6 +609,11 @@ test "a slow feed gets a minute, and what it reported by then counts" {
     expect reply.suggestions.all(each => each.id != "007" and each.status == :unconfirmed)
     expect reply.warnings[0]
       == "The changes feed couldn't be read, so call before you go (time ran out)."
+
+    // The directory's time was over by then, so it wasn't asked for a wider circle.
+    expect reply.warnings[1..]
+      == ["The directory couldn't be searched beyond 1.0 km (time ran out)."]
+    expect Peers.radii_asked == [1_010]
   })
 }
 

@@ -1,4 +1,6 @@
 // Searches the directory in widening circles, and checks the candidates against the changes feed.
+import cost
+import tasks
 import ./availability { Change }
 import ./catalog { Catalog }
 import ./directory { Directory }
@@ -72,6 +74,17 @@ spec fn has_every_listing(listed: Catalog) -> Bool {
 
 // ## The search
 
+// Both count from the start of the search. The directory's is shorter, which leaves time to ask the
+// feed about the last circle.
+const time_limit: Duration = 60s
+const directory_time_limit: Duration = 45s
+
+pub fn find_in_time(listings: Directory, take changes: Feed, edit query: Query) -> Findings {
+  claim cost.wait_time() <= 1m
+
+  tasks.limit_waits(time_limit, () => find(listings, changes, edit query))
+}
+
 // Someone who leaves now can't set off before the search ends, so their departure is moved to then.
 pub fn find(listings: Directory, take changes: Feed, edit query: Query) -> Findings {
   claim query.follows(old query)
@@ -131,6 +144,7 @@ pub fn find(listings: Directory, take changes: Feed, edit query: Query) -> Findi
     or result.directory_problem is not none
   claim every choice in result.choices { choice.distance <= result.searched <= query.max_distance }
 
+  directory_deadline = Clock.monotonic() + directory_time_limit
   var known = Shortlist(query), searched: Meters = 0, directory_problem: Text? = none
   all_radii = radii(query.max_distance)
   for at, radius in all_radii {
@@ -152,7 +166,9 @@ pub fn find(listings: Directory, take changes: Feed, edit query: Query) -> Findi
     invariant known.is_complete_within(searched)
 
     // The directory may measure a little differently, so ask for 1% more than we use.
-    circle = listings.circle(query.place, radius + radius.ceil_div(100)) catch e {
+    circle = tasks.limit_waits(directory_deadline - Clock.monotonic(), () => {
+      listings.circle(query.place, radius + radius.ceil_div(100))
+    }) catch e {
       directory_problem = e.operator_message()
       check_circle(edit known, edit changes, searched)  // The failure took time too.
       break
