@@ -648,3 +648,18 @@ test "however slow the servers are, the wait is at most a minute, and any doubt 
     expect (reply.outcome == :none_available) == not was_cut_short
   })
 }
+
+// ## The distance searched
+
+test "the distance searched isn't rounded up past an open pharmacy" {
+  in_town([in_london("A", 1_279)], () => {
+    stdout = """
+      No pharmacy within 1.26 km has that service for the whole visit.
+
+      No pharmacy within 1.26 km lists "prescriptions".
+
+      """
+    expect ask("--within 1.26") == CommandResult { exit_code: 1, stdout }
+    expect ask("--within 1.3").stdout.contains("   1.3 km, about 9 min by car.")
+  })
+}
