@@ -1,6 +1,7 @@
 import ./availability { Opening }
 import ./catalog { Catalog }
 import ./directory { Circle, Damage }
+import ./display
 import ./feed { Report }
 import ./hours { Hours }
 import ./pharmacy { Pharmacy }
@@ -109,4 +110,27 @@ test "each damaged listing counts once, though wider circles repeat it" (have_id
 test "a service that nobody lists is pointed out, since it may be misspelled" {
   expect answer_to(Findings { searched: 5_000 }).warnings
     == [`No pharmacy within 5.0 km lists "flu".`]
+}
+
+// Reads each distance in a text, such as "500 m" or "1.26 km", as meters.
+fn distances_in(text: Str) -> List<F64> {
+  words = text.words().list()
+  var distances = List<F64>()
+  for at in 1..words.size {
+    number = words[at - 1].to_float() else continue
+    if words[at] == "m" { distances.push(number) }
+    if words[at] == "km" { distances.push((number * 1000.0).round()) }
+  }
+
+  distances
+}
+
+type Radius = Int where 1 <= it <= travel.max_meters
+
+test "every sentence gives the distance searched exactly" (searched: Radius) {
+  problems: List<Text?> = [none, "timed out"]
+  for directory_problem in problems {
+    reply = answer_to(Findings { searched, directory_problem })
+    expect distances_in(display.text(reply, :walk, now)) == [F64(searched), F64(searched)]
+  }
 }
