@@ -17,6 +17,8 @@ There are none.
 ## Other rules
 - The servers speak the APIs in API.md. The spec's "time" is the departure, and travel time is added to it.
 - Circles begin at 1 km and double, until there are enough choices or `--within` is reached.
+- The distance searched is a whole number of meters, and every sentence gives it exactly, as in 500 m,
+  1.26 km or 50.0 km. A pharmacy's own distance is rounded to 0.1 km, from 1 km up.
 - Nearest means in a straight line. A tie goes by id.
 - A journey is taken to be 30% longer than that line, at 4.5, 15 or 30 km/h, plus 2 minutes for a bike
   or 5 for a car, rounded up to a minute. With no `--at`, it begins when the answer is ready.

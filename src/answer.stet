@@ -127,13 +127,14 @@ fn last_confirmed(choice: Choice, now: Moment) -> Moment? {
 }
 
 fn warnings(findings: Findings, query: Query) -> List<Text> {
+  searched = travel.describe_exactly(findings.searched)
   var lines = List<Text>()
   if findings.reported.problem is some(problem) {
     lines.push("The changes feed couldn't be read, so call before you go ({problem}).")
   }
 
   if findings.directory_problem is some(problem) {
-    reach = if findings.searched == 0 { "" } else { " beyond {travel.describe(findings.searched)}" }
+    reach = if findings.searched == 0 { "" } else { " beyond {searched}" }
     lines.push("The directory couldn't be searched{reach} ({problem}).")
   }
 
@@ -144,9 +145,7 @@ fn warnings(findings: Findings, query: Query) -> List<Text> {
 
   if findings.searched > 0 and not findings.service_is_listed {
     other = if findings.listed.problems.is_empty() { "" } else { " other" }
-    lines.push(
-      "No{other} pharmacy within {travel.describe(findings.searched)} lists \"{query.service}\"."
-    )
+    lines.push("No{other} pharmacy within {searched} lists \"{query.service}\".")
   }
 
   lines

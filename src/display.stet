@@ -12,9 +12,10 @@ pub fn text(shown: Answer, mode: Mode, now: Moment) -> Text {
       if index > 0 { lines.push("") }
       lines.append(suggestion_lines(index + 1, suggestion, mode, now))
     }
-    :none_available => lines.push(
-      "No pharmacy within {travel.describe(shown.searched_m)} has that service for the whole visit."
-    )
+    :none_available => {
+      searched = travel.describe_exactly(shown.searched_m)
+      lines.push("No pharmacy within {searched} has that service for the whole visit.")
+    }
     :unknown => lines.push("No pharmacy was found, but the search was incomplete. One may be open.")
   }
 
@@ -27,8 +28,8 @@ pub fn text(shown: Answer, mode: Mode, now: Moment) -> Text {
 
 fn suggestion_lines(rank: Int, suggestion: Suggestion, mode: Mode, now: Moment) -> List<Text> {
   phone = suggestion.phone.map(number => ", tel. {number}") else ""
-  journey =
-    "{travel.describe(suggestion.distance_m)}, about {suggestion.travel_minutes} min {mode.phrase}"
+  distance = travel.describe_roughly(suggestion.distance_m)
+  journey = "{distance}, about {suggestion.travel_minutes} min {mode.phrase}"
   [
     "{rank}. {suggestion.name}, {suggestion.address}{phone}",
     "   {journey}. Arrive {local_time(suggestion, suggestion.arrives_at)}.",

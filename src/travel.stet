@@ -22,8 +22,15 @@ pub fn Place.meters_to(self, other: Place) -> Meters {
   (angle * earth_radius_meters).round().to_int(0, max_meters) else panic("a distance is on Earth")
 }
 
-pub fn describe(distance: Meters) -> Text {
+pub fn describe_roughly(distance: Meters) -> Text {
   if distance < 1_000 { "{distance} m" } else { "{(F64(distance) / 1000.0).to_fixed(1)} km" }
+}
+
+// Use this for the distance searched, since rounding that up could take in an open pharmacy.
+pub fn describe_exactly(distance: Meters) -> Text {
+  if distance < 1_000 { return "{distance} m" }
+  places = if distance % 100 == 0 { 1 } else if distance % 10 == 0 { 2 } else { 3 }
+  "{(F64(distance) / 1000.0).to_fixed(places)} km"
 }
 
 // `overhead` is for getting under way and parking. `usual_range_km` is how far to search by

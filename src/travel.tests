@@ -24,8 +24,19 @@ test "travel time allows for streets and parking, and is rounded up" {
   expect Mode.drive.time_for(10_000) == 31m
 }
 
-test describe {
+test describe_roughly {
   999    => "999 m"
   1_000  => "1.0 km"
   12_360 => "12.4 km"
+}
+
+test describe_exactly {
+  500        => "500 m"
+  1_000      => "1.0 km"
+  1_005      => "1.005 km"
+  1_234      => "1.234 km"
+  1_260      => "1.26 km"
+  1_300      => "1.3 km"
+  50_000     => "50.0 km"
+  19_999_999 => "19999.999 km"
 }
