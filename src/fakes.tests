@@ -7,6 +7,7 @@ import ./feed
 pub data Shop {
   id: Text,
   meters: Int,
+  lists_id: Bool = true,
   time_zone: Text = "Europe/Paris",
   fields: Text = always_open,
   services: Text = `[{"name": "prescriptions"}]`,
@@ -29,8 +30,9 @@ pub fn change(kind: Str, from: Str, until: Str) -> Text {
 }
 
 fn Shop.listing(self) -> Text {
+  id = if @lists_id { "\"id\": \"{@id}\", " } else { "" }
   """
-    \{"id": "{@id}", "name": "{@id} Pharmacy", "address": "{@meters} North Road",
+    \{{id}"name": "{@id} Pharmacy", "address": "{@meters} North Road",
      "location": \{"lat": {F64(@meters) / 111_195.08}, "lon": 0\}, "time_zone": "{@time_zone}",
      "services": {@services}, {@fields}\}
     """

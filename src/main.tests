@@ -663,3 +663,45 @@ test "the distance searched isn't rounded up past an open pharmacy" {
     expect ask("--within 1.3").stdout.contains("   1.3 km, about 9 min by car.")
   })
 }
+
+// ## Who is left out
+
+test "a listing with no id costs no other pharmacy its place" {
+  in_town([in_london("A", 111), Shop { ..in_london("B", 1_334), lists_id: false }], () => {
+    (reply, exit_code, _) = timed_answer()
+    expect reply.suggestions.map(each => (each.id, each.status)) == [("A", :confirmed)]
+    expect reply.warnings.size == 1 and exit_code == 0
+    expect reply.warnings[0].starts_with("Left out 1 listing that couldn't be read")
+  })
+}
+
+// One listing of a pharmacy that's open at 22:00, and the first circle that has it.
+data Listing { pharmacy: Step, kind: ListingKind, circle: Step }
+type ListingKind = plain | with_phone | other_hours | damaged | no_id
+
+fn Listing.shop(self) -> Shop {
+  shop = Shop { id: "{@pharmacy}", meters: 100 * @pharmacy, unlisted_below: 1_000 << @circle }
+  match @kind {
+    :plain => shop
+    :with_phone => Shop { ..shop, fields: fakes.always_open + `, "phone": "555 0101"` }
+    :other_hours => Shop { ..shop, fields: daily("20:00", "08:00") }
+    :damaged => Shop { ..shop, time_zone: "Mars/Olympus" }
+    :no_id => Shop { ..shop, lists_id: false }
+  }
+}
+
+test "a pharmacy is left out exactly if its own listings are damaged or disagree" (
+  listings: List<Listing>,
+) {
+  var expected = List<Text>()
+  for pharmacy in 0..=4 {
+    own = listings.filter(each => each.pharmacy == pharmacy and each.kind != :no_id)
+    agree = own.all(each => each.kind is :plain | :with_phone)
+      or own.all(each => each.kind is :other_hours)
+    if agree and not own.is_empty() { expected.push("{pharmacy}") }
+  }
+
+  in_town(listings.map(each => each.shop()), () => {
+    expect ids_in(ask("--json --count 6 --at 2027-03-05T22:00:00Z")) == expected
+  })
+}
