@@ -13,6 +13,7 @@ There are none.
 6. I'm never told that nothing is open when the truth is that the directory couldn't be searched, or
    that the search was cut short.
 7. I never wait on the servers for more than a minute.
+8. A pharmacy is never left out because of another's listing.
 
 ## Other rules
 - The servers speak the APIs in API.md. The spec's "time" is the departure, and travel time is added to it.

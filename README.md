@@ -63,6 +63,8 @@ Proved, whatever the servers reply, for every search that comes to an end withou
   usable one in the circles that were read is only passed over for a full list of others that are at
   least as near, or if its listings weren't trusted. The circles widen until the list is full, the
   limit is reached or the directory fails.
+- **A pharmacy is never left out because of another's listing.** Its listings are only distrusted if one
+  of its own is damaged, or two of its own disagree.
 - **You're never told that nothing is available** if a circle or the feed couldn't be read, or a listing
   wasn't trusted. That covers a search that ran out of time.
 - **You never wait on the servers for more than a minute,** by Stet's model of waits, which leaves out
@@ -75,7 +77,7 @@ circles, and end with the answer before it's printed. They take these as given, 
 - that with no `--at`, the journey begins just as the answer is ready
 - reading the options, the directory's pages and both servers' JSON, including what counts as damage,
   which pharmacy a damaged part names, and what each kind of change means
-- which listings aren't trusted: those of a pharmacy that has a damaged one, or two that disagree
+- whether two listings disagree, and that a damaged listing always leaves its pharmacy out
 
 Ties, confirmation times, the other time limits, warnings and printing are only tested too. That a zone
 exists, that a distance fits on Earth, that a date is in the calendar, and that the feed is only asked

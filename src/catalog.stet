@@ -45,9 +45,31 @@ pub spec fn Catalog.adds(self, circle: Circle, earlier: Catalog) -> Bool {
     }
 }
 
+// Both are listings of this pharmacy, and they can't both be right.
+pub spec fn disagree_about(id: Str, one: Pharmacy, other: Pharmacy) -> Bool {
+  one.id == id
+    and other.id == id
+    and one.agrees_with(other) returns _
+    and not one.agrees_with(other)
+}
+
+// Whoever this circle newly leaves out has a listing in it that's damaged, or that disagrees with
+// another of their own.
+pub spec fn Catalog.has_cause_in(self, circle: Circle, earlier: Catalog) -> Bool {
+  every id in @left_out {
+    earlier.left_out.has(id)
+      or (any damage in circle.damaged { damage.id == id })
+      or any listing in circle.pharmacies {
+        (earlier.pharmacies.get(id) is some(kept) and disagree_about(id, kept, listing))
+          or any other in circle.pharmacies { disagree_about(id, other, listing) }
+      }
+  }
+}
+
 pub fn Catalog.add_circle(edit self, take circle: Circle) {
   claim @follows(old self)
   claim @adds(old circle, old self)
+  claim @has_cause_in(old circle, old self)
 
   @nameless = max(@nameless, circle.damaged.count(damage => damage.id is none))
   for damage in circle.damaged {
@@ -57,6 +79,10 @@ pub fn Catalog.add_circle(edit self, take circle: Circle) {
 
     invariant every id, pharmacy in @pharmacies {
       (old @pharmacies).get(id) is some(kept) and identical(kept, pharmacy)
+    }
+
+    invariant every id in @left_out {
+      (old @left_out).has(id) or any each in circle.damaged { each.id == id }
     }
 
     @leave_out(damage.id, damage.reason)
@@ -83,6 +109,8 @@ pub fn Catalog.add_circle(edit self, take circle: Circle) {
         or any other in sorted { identical(other, pharmacy) }
     }
 
+    invariant @has_cause_in(old circle, old self)
+
     @add(listing)
   }
 }
@@ -96,6 +124,11 @@ fn Catalog.add(edit self, take listing: Pharmacy) {
   // A listing is only refused if it disagrees with an earlier one.
   claim (identical(@left_out, old @left_out) and identical(@problems, old @problems))
     or ((old @pharmacies).get(old listing.id) is some(known) and not known.agrees_with(old listing))
+
+  claim every id in @left_out {
+    (old @left_out).has(id)
+      or ((old @pharmacies).get(id) is some(known) and disagree_about(id, known, old listing))
+  }
 
   if @left_out.has(listing.id) { return }
 

@@ -72,6 +72,20 @@ spec fn has_every_listing(listed: Catalog) -> Bool {
   }
 }
 
+// One of this pharmacy's own listings was damaged, or two of them disagreed.
+spec fn directory_cast_doubt_on(id: Str) -> Bool {
+  any Directory.circle(_, _, _) returned circle {
+    (any damage in circle.damaged { damage.id == id })
+      or any listing in circle.pharmacies { directory_contradicted(id, listing) }
+  }
+}
+
+spec fn directory_contradicted(id: Str, listing: Pharmacy) -> Bool {
+  any Directory.circle(_, _, _) returned circle {
+    any other in circle.pharmacies { catalog.disagree_about(id, other, listing) }
+  }
+}
+
 // ## The search
 
 // Both count from the start of the search. The directory's is shorter, which leaves time to ask the
@@ -96,6 +110,9 @@ pub fn find(listings: Directory, take changes: Feed, edit query: Query) -> Findi
 
   claim every _, pharmacy in result.listed.pharmacies { directory_listed(pharmacy) }
   claim has_every_listing(result.listed)
+
+  // A pharmacy is never left out because of another's listing.
+  claim every id in result.listed.left_out { directory_cast_doubt_on(id) }
 
   // No failure is forgotten, even if later calls succeed.
   claim (result.reported.problem is not none) == feed_had_problem()
@@ -157,6 +174,7 @@ pub fn find(listings: Directory, take changes: Feed, edit query: Query) -> Findi
     invariant (known.reported.problem is not none) == feed_had_problem()
     invariant every _, pharmacy in known.listed.pharmacies { directory_listed(pharmacy) }
     invariant has_every_listing(known.listed)
+    invariant every id in known.listed.left_out { directory_cast_doubt_on(id) }
     invariant directory_was_read_within(searched, query)
     invariant every id: Text {
       if known.asked.has(id) { feed_was_asked_about(id, known.query) }

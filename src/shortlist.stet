@@ -54,6 +54,7 @@ pub fn Shortlist.new(take query: Query) -> Shortlist { Shortlist { query } }
 pub fn Shortlist.add_circle(edit self, take circle: Circle) {
   claim @listed.follows(old @listed)
   claim @listed.adds(old circle, old @listed)
+  claim @listed.has_cause_in(old circle, old @listed)
 
   @listed.add_circle(circle)
   @usable.retain((id, _) => @listed.pharmacies.has(id))
