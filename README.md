@@ -70,13 +70,14 @@ Proved, whatever the servers reply, for every search that comes to an end withou
 - **You never wait on the servers for more than a minute,** by Stet's model of waits, which leaves out
   the time spent computing.
 
-Those proofs begin with the parsed options, the decoded replies of the feed and the directory's whole
-circles, and end with the answer before it's printed. They take these as given, which are only tested:
+Those proofs begin with the parsed options, the feed's decoded replies and the directory's decoded
+pages, and end with the answer before it's printed. They take these as given, which are only tested:
 - turning local hours, holidays, breaks and clock changes into spans of time
 - distances, how far `--within` reaches, travel times, and which service names match
 - that with no `--at`, the journey begins just as the answer is ready
-- reading the options, the directory's pages and both servers' JSON, including what counts as damage,
-  which pharmacy a damaged part names, and what each kind of change means
+- asking for all of a circle's pages
+- reading the options and both servers' JSON, including what counts as damage, which pharmacy a damaged
+  part names, and what each kind of change means
 - whether two listings disagree, and that a damaged listing always leaves its pharmacy out
 
 Ties, confirmation times, the other time limits, warnings and printing are only tested too. That a zone

@@ -21,15 +21,75 @@ pub data Damage { id: Text?, reason: Text }
 
 pub data Circle { pharmacies: List<Pharmacy> = [], damaged: List<Damage> = [] }
 
+// A sound listing is kept, and a damaged one doesn't go unnoticed.
+spec fn Circle.keeps(self, listing: RawJson) -> Bool {
+  if listing.decode<Pharmacy>() returns pharmacy {
+    any kept in @pharmacies { identical(kept, pharmacy) }
+  } else {
+    not @damaged.is_empty()
+  }
+}
+
+spec fn describes(listing: RawJson, pharmacy: Pharmacy) -> Bool {
+  opaque
+  listing.decode<Pharmacy>() returns decoded and identical(decoded, pharmacy)
+}
+
+spec fn is_damaged_listing_of(listing: RawJson, id: Str) -> Bool {
+  opaque
+  not (listing.decode<Pharmacy>() returns _) and ids_in(listing, "id").has(id)
+}
+
+// Each pharmacy came from a sound listing, and each that's blamed has a damaged one of its own.
+spec fn Circle.is_from_pages(self) -> Bool {
+  (every pharmacy in @pharmacies {
+    any Directory.page(_, _) returned page {
+      any listing in page.pharmacies { describes(listing, pharmacy) }
+    }
+  })
+    and every damage in @damaged {
+      if damage.id is some(id) {
+        any Directory.page(_, _) returned page {
+          any listing in page.pharmacies { is_damaged_listing_of(listing, id) }
+        }
+      }
+    }
+}
+
 // Fails unless every page is read by the task's deadline, since the nearest pharmacy could be on
 // any of them.
 pub fn Directory.circle(self, center: Place, radius_meters: Int) -> Circle {
+  claim if succeeds { result.is_from_pages() }
+
+  // Damage to one listing loses no other.
+  claim if succeeds {
+    every Directory.page(_, _) returned page {
+      every listing in page.pharmacies { result.keeps(listing) }
+    }
+  }
+
   path: Url =
     "/pharmacies?lat={center.lat.to_fixed(6)}&lon={center.lon.to_fixed(6)}&radius_m={radius_meters}"
   var circle = Circle {}, cursors = Set<Text>()
-  var page = @page(path)
+  var page_path = path
   loop {
-    for listing in page.pharmacies { circle.add(listing) }
+    invariant circle.is_from_pages()
+    invariant every Directory.page(_, _) returned page {
+      every listing in page.pharmacies { circle.keeps(listing) }
+    }
+
+    page = @page(page_path)
+    spec earlier = circle
+    for at, listing in page.pharmacies {
+      invariant circle.is_from_pages()
+      invariant every other: RawJson {
+        if earlier.keeps(other) { circle.keeps(other) }
+      }
+
+      invariant every other in page.pharmacies[..at] { circle.keeps(other) }
+
+      circle.add(listing)
+    }
 
     cursor = page.next_cursor else return circle
     if cursor.is_empty() { return circle }
@@ -37,7 +97,7 @@ pub fn Directory.circle(self, center: Place, radius_meters: Int) -> Circle {
       fail error.new(502, "the directory's pages don't come to an end")
     }
 
-    page = @page(path.add_query_param("cursor", cursor))
+    page_path = path.add_query_param("cursor", cursor)
   }
 }
 
@@ -48,6 +108,21 @@ fn Directory.page(self, path: Url) -> Page {
 }
 
 fn Circle.add(edit self, listing: RawJson) {
+  claim @keeps(listing)
+  claim every other: RawJson {
+    if (old self).keeps(other) { @keeps(other) }
+  }
+
+  claim every pharmacy in @pharmacies {
+    describes(listing, pharmacy) or any kept in old @pharmacies { identical(kept, pharmacy) }
+  }
+
+  claim every damage in @damaged {
+    if damage.id is some(id) {
+      (old @damaged).has(damage) or is_damaged_listing_of(listing, id)
+    }
+  }
+
   pharmacy = listing.decode<Pharmacy>() catch e {
     ids = ids_in(listing, "id")
     if ids.is_empty() { @damaged.push(Damage { id: none, reason: "{e}" }) }
