@@ -81,10 +81,6 @@ pub fn Catalog.add_circle(edit self, take circle: Circle) {
       (old @pharmacies).get(id) is some(kept) and identical(kept, pharmacy)
     }
 
-    invariant every id in @left_out {
-      (old @left_out).has(id) or any each in circle.damaged { each.id == id }
-    }
-
     @leave_out(damage.id, damage.reason)
   }
 

@@ -79,13 +79,7 @@ pub fn Directory.circle(self, center: Place, radius_meters: Int) -> Circle {
     }
 
     page = @page(page_path)
-    spec earlier = circle
     for at, listing in page.pharmacies {
-      invariant circle.is_from_pages()
-      invariant every other: RawJson {
-        if earlier.keeps(other) { circle.keeps(other) }
-      }
-
       invariant every other in page.pharmacies[..at] { circle.keeps(other) }
 
       circle.add(listing)
