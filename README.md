@@ -86,4 +86,5 @@ about listed pharmacies are checked at run time.
 
 The whole command is compared with a minute-by-minute model, on generated towns in five zones around
 their clock changes, by each way of travel. It's also run against slow servers, under simulated network
-faults, and over real sockets on 20,000 pharmacies.
+faults, and over real sockets on 20,000 pharmacies. slow/time_limits.py tries the time limits on the
+real clock, and is run by hand since it takes a minute.
