@@ -1,7 +1,9 @@
 # Notes
 
 ## Open questions
-There are none.
+- **Should the rest of a page be read, if one listing stops it from being JSON?** One byte that isn't
+  UTF-8 does that. We take it as the page's fault and not the listing's, so its circle fails with a
+  warning, and the sound pharmacies on it are missed.
 
 ## Rules that must always hold
 1. I'm never sent to a pharmacy during a closure that the feed has reported, whatever its regular

@@ -64,7 +64,7 @@ Proved, whatever the servers reply, for every search that comes to an end withou
   least as near, or if its listings weren't trusted. The circles widen until the list is full, the
   limit is reached or the directory fails.
 - **A pharmacy is never left out because of another's listing.** Its listings are only distrusted if one
-  of its own is damaged, or two of its own disagree.
+  of its own is damaged, or two of its own disagree. A page that isn't JSON still fails its whole circle.
 - **You're never told that nothing is available** if a circle or the feed couldn't be read, or a listing
   wasn't trusted. That covers a search that ran out of time.
 - **You never wait on the servers for more than a minute,** by Stet's model of waits, which leaves out
@@ -75,7 +75,7 @@ pages, and end with the answer before it's printed. They take these as given, wh
 - turning local hours, holidays, breaks and clock changes into spans of time
 - distances, how far `--within` reaches, travel times, and which service names match
 - that with no `--at`, the journey begins just as the answer is ready
-- asking for all of a circle's pages
+- following a circle's cursors from one page to the next
 - reading the options and both servers' JSON, including what counts as damage, which pharmacy a damaged
   part names, and what each kind of change means
 - whether two listings disagree, and that a damaged listing always leaves its pharmacy out

@@ -43,13 +43,13 @@ spec fn is_damaged_listing_of(listing: RawJson, id: Str) -> Bool {
 // Each pharmacy came from a sound listing, and each that's blamed has a damaged one of its own.
 spec fn Circle.is_from_pages(self) -> Bool {
   (every pharmacy in @pharmacies {
-    any Directory.page(_, _) returned page {
+    any web.Client.get_json<Page>(_, _) returned page {
       any listing in page.pharmacies { describes(listing, pharmacy) }
     }
   })
     and every damage in @damaged {
       if damage.id is some(id) {
-        any Directory.page(_, _) returned page {
+        any web.Client.get_json<Page>(_, _) returned page {
           any listing in page.pharmacies { is_damaged_listing_of(listing, id) }
         }
       }
@@ -61,9 +61,16 @@ spec fn Circle.is_from_pages(self) -> Bool {
 pub fn Directory.circle(self, center: Place, radius_meters: Int) -> Circle {
   claim if succeeds { result.is_from_pages() }
 
+  // A circle that was cut short never passes for a whole one.
+  claim if succeeds {
+    web.Client.get_json never failed and any web.Client.get_json<Page>(_, _) returned page {
+      not (page.next_cursor is some(cursor) and not cursor.is_empty())
+    }
+  }
+
   // Damage to one listing loses no other.
   claim if succeeds {
-    every Directory.page(_, _) returned page {
+    every web.Client.get_json<Page>(_, _) returned page {
       every listing in page.pharmacies { result.keeps(listing) }
     }
   }
@@ -74,7 +81,7 @@ pub fn Directory.circle(self, center: Place, radius_meters: Int) -> Circle {
   var page_path = path
   loop {
     invariant circle.is_from_pages()
-    invariant every Directory.page(_, _) returned page {
+    invariant every web.Client.get_json<Page>(_, _) returned page {
       every listing in page.pharmacies { circle.keeps(listing) }
     }
 
