@@ -67,8 +67,8 @@ Proved, whatever the servers reply, for every search that comes to an end withou
   of its own is damaged, or two of its own disagree. A page that isn't JSON still fails its whole circle.
 - **You're never told that nothing is available** if a circle or the feed couldn't be read, or a listing
   wasn't trusted. That covers a search that ran out of time.
-- **You never wait on the servers for more than a minute,** by Stet's model of waits, which leaves out
-  the time spent computing.
+- **No server is called outside the one search that has a deadline.** That the deadline ends the wait
+  after a minute is only tested.
 
 Those proofs begin with the parsed options, the feed's decoded replies and the directory's decoded
 pages, and end with the answer before it's printed. They take these as given, which are only tested:
@@ -80,7 +80,7 @@ pages, and end with the answer before it's printed. They take these as given, wh
   part names, and what each kind of change means
 - whether two listings disagree, and that a damaged listing always leaves its pharmacy out
 
-Ties, confirmation times, the other time limits, warnings and printing are only tested too. That a zone
+Ties, confirmation times, time limits, warnings and printing are only tested too. That a zone
 exists, that a distance fits on Earth, that a date is in the calendar, and that the feed is only asked
 about listed pharmacies are checked at run time.
 

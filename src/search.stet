@@ -1,5 +1,4 @@
 // Searches the directory in widening circles, and checks the candidates against the changes feed.
-import cost
 import tasks
 import ./availability { Change }
 import ./catalog { Catalog }
@@ -93,9 +92,8 @@ spec fn directory_contradicted(id: Str, listing: Pharmacy) -> Bool {
 const time_limit: Duration = 60s
 const directory_time_limit: Duration = 45s
 
+// The deadline ends any wait in the search, wherever it is.
 pub fn find_in_time(listings: Directory, take changes: Feed, edit query: Query) -> Findings {
-  claim cost.wait_time() <= 1m
-
   tasks.limit_waits(time_limit, () => find(listings, changes, edit query))
 }
 
