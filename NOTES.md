@@ -1,21 +1,26 @@
 # Notes
 
 ## Open questions
-- **Should the rest of a page be read, if one listing stops it from being JSON?** One byte that isn't
-  UTF-8 does that. We take it as the page's fault and not the listing's, so its circle fails with a
-  warning, and the sound pharmacies on it are missed.
+- **Should a later choice be given if the feed's time or patience ran out before its call?** We treat it
+  as we do a suggestion: the unmade call counts as a failed one, so it's given, unconfirmed.
 
 ## Rules that must always hold
 1. I'm never sent to a pharmacy during a closure that the feed has reported, whatever its regular
    hours say, even when they run past midnight or into a holiday.
 2. The service that I need is available from the moment I arrive until my visit is over.
-3. If the changes feed can't be read, every suggestion tells me that it's unconfirmed.
+3. If the changes feed can't be read, every suggestion and later choice tells me that it's unconfirmed.
 4. I get the nearest usable pharmacies, nearest first, and none of them twice.
 5. The closing time that I'm given is never later than the hours and the reported changes allow.
 6. I'm never told that nothing is open when the truth is that the directory couldn't be searched, or
    that the search was cut short.
 7. I never wait on the servers for more than a minute.
 8. A pharmacy is never left out because of another's listing.
+9. If I leave when a later choice tells me to, the service is available for my whole visit, and I never
+   meet a reported closure.
+10. I'm never told to wait longer than I allowed or than I need to, or when a pharmacy that's as near
+    would serve me as soon.
+11. While the servers say the same, asking to wait never changes which pharmacies are suggested for a
+    given departure.
 
 ## Other rules
 - The servers speak the APIs in API.md. The spec's "time" is the departure, and travel time is added to it.
@@ -25,7 +30,7 @@
 - Nearest means in a straight line. A tie goes by id.
 - A journey is taken to be 30% longer than that line, at 4.5, 15 or 30 km/h, plus 2 minutes for a bike
   or 5 for a car, rounded up to a minute. With no `--at`, it begins when the answer is ready.
-- A visit may end just as the pharmacy closes. Nobody is sent to wait for one to open.
+- A visit may end just as the pharmacy closes. Nobody is sent to wait outside one.
 - A holiday's own hours run past midnight, even into a holiday that has none.
 - A break closes the whole pharmacy, on holidays too. The feed can only take hours away, and never adds any.
 - Where the clocks repeat an hour, opening and closing times take the reading that's open for less
@@ -44,6 +49,7 @@
   disagree on its place, zone, services or hours, even over two names for one zone. If they differ only
   in other details, those come from the first circle that lists it, and there from the listing with the
   oldest confirmation, or none.
+- A page that isn't JSON in UTF-8 fails its circle, even if the fault is in just one listing.
 - If the directory fails at a wider circle, the choices found so far are given, with a warning. None of
   that circle's pages count.
 - A call is tried up to three times, within 6 seconds for the feed or 15 for the directory. One try gets
@@ -55,3 +61,14 @@
 - Calls to the feed that fail get 6.5 seconds between them in one search. After that it isn't asked
   again. A call that begins while some of that is left gets at least one full try, so a dead feed may
   cost up to 10 seconds. Calls that it answers don't count toward that, however many there are.
+- `--wait` is from 1 minute to 168 hours of elapsed time. A pharmacy within the distance searched may be
+  a later choice if it won't do on leaving at once, but would on leaving up to that much later.
+- A later choice's arrival is the earliest whole minute that works, and I leave the usual journey before
+  it. Its 7 days count from that arrival.
+- A later choice is dropped if a suggestion or another later choice is as near and as soon. A tie on both
+  goes by id. They come nearest first, and `--count` doesn't limit them.
+- A later choice isn't a suggestion, so it never makes the outcome `found`.
+- The feed is asked about every later choice that's given, once the suggestions are settled. Those calls
+  count like any other, within the same time limits.
+- If the directory fails, later choices come from the circles that were read. A pharmacy that's left out
+  is in neither list.
