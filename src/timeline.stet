@@ -48,3 +48,25 @@ pub fn Timeline.available_until(self, start: Moment) -> Moment {
 
   end
 }
+
+// Returns the first whole minute from `earliest` to `latest` that begins `length` of available
+// time.
+pub fn Timeline.first_fit(self, earliest: Moment, latest: Moment, length: Duration) -> Moment? {
+  // There may be very many blocks, so they're put in order and each is passed once.
+  blocks = @blocked.filter(block => block.start < block.end).sorted_by(block => block.start)
+  var start = earliest.round_up(1m), next = 0
+  while start <= latest {
+    if next < blocks.size and blocks[next].start < start + length {
+      start = max(start, blocks[next].end.round_up(1m))
+      next += 1
+      continue
+    }
+
+    closes = covered_until(@open, start)
+    if closes >= start + length { return start }
+    reopening = try @open.filter(span => span.start > closes).min_by(span => span.start)
+    start = reopening.start.round_up(1m)
+  }
+
+  none
+}
