@@ -109,3 +109,9 @@ pub fn opening_for(
   if service_ends < visit.end { return none }
   Opening { closes, service_ends }
 }
+
+// Returns the regular hours, less every change that stops this service.
+pub fn service_hours(regular: Timeline, changes: [Change], service: Service) -> Timeline {
+  stops = changes.filter(change => change.disruption.stops(service)).map(change => change.span)
+  Timeline { ..regular, blocked: regular.blocked + stops }
+}

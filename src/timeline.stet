@@ -49,8 +49,7 @@ pub fn Timeline.available_until(self, start: Moment) -> Moment {
   end
 }
 
-// Returns the first whole minute from `earliest` to `latest` that begins `length` of available
-// time.
+// Returns the first whole minute from `earliest` to `latest` at which a stay of this length fits.
 pub fn Timeline.first_fit(self, earliest: Moment, latest: Moment, length: Duration) -> Moment? {
   // There may be very many blocks, so they're put in order and each is passed once.
   blocks = @blocked.filter(block => block.start < block.end).sorted_by(block => block.start)

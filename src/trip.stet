@@ -9,6 +9,7 @@ import ./travel { Meters, Mode, Place }
 pub const lookahead: Duration = 168h
 
 pub type VisitLength = Duration where 1m <= it <= 24h, "must be from 1m to 24h"
+pub type Wait = Duration where 1m <= it <= 168h, "must be from 1m to 168h"
 pub type Count = Int where it >= 1
 
 pub data Query {
@@ -20,6 +21,7 @@ pub data Query {
   mode: Mode,
   max_distance: Meters,
   count: Count,
+  wait: Wait? = none,  // how long they could put off leaving
 }
 
 // It's the same request, except that someone who leaves now may have been kept waiting.
