@@ -4,6 +4,7 @@ import ./availability { Change }
 import ./catalog { Catalog }
 import ./directory { Directory }
 import ./feed { Feed, Report }
+import ./later
 import ./pharmacy { Pharmacy }
 import ./shortlist { Shortlist }
 import ./travel { Meters }
@@ -11,6 +12,7 @@ import ./trip { Choice, Query }
 
 pub data Findings {
   choices: List<Choice> = [],
+  later_choices: List<Choice> = [],
   searched: Meters = 0,             // the radius of the widest circle that was read in full
   service_is_listed: Bool = false,  // whether any pharmacy in it offers the service at all
   listed: Catalog = Catalog(),      // all that the directory said
@@ -161,6 +163,7 @@ pub fn find(listings: Directory, take changes: Feed, edit query: Query) -> Findi
 
   directory_deadline = Clock.monotonic() + directory_time_limit
   var known = Shortlist(query), searched: Meters = 0, directory_problem: Text? = none
+  var later_choices = List<Choice>()
   all_radii = radii(query.max_distance)
   for at, radius in all_radii {
     invariant known.query.follows(query) and directory_problem is none
@@ -186,13 +189,16 @@ pub fn find(listings: Directory, take changes: Feed, edit query: Query) -> Findi
       listings.circle(query.place, radius + radius.ceil_div(100))
     }) catch e {
       directory_problem = e.operator_message()
-      check_circle(edit known, edit changes, searched)  // The failure took time too.
+
+      // The failure took time too.
+      later_choices = check_circle(edit known, edit changes, searched, is_last: true)
       break
     }
 
     searched = radius
     known.add_circle(circle)
-    check_circle(edit known, edit changes, radius)
+    is_last = radius == query.max_distance
+    later_choices = check_circle(edit known, edit changes, radius, is_last)
     if known.is_full_by(radius) { break }
   }
 
@@ -215,6 +221,7 @@ pub fn find(listings: Directory, take changes: Feed, edit query: Query) -> Findi
 
   Findings {
     choices,
+    later_choices,
     searched,
     service_is_listed,
     listed: known.listed,
@@ -241,7 +248,14 @@ spec fn has_heard_feed(known: Shortlist, earlier: Shortlist) -> Bool {
 
 // Time passes while the feed is asked, so this goes on until there's nothing more to ask it. That
 // comes to an end, since no pharmacy is asked about twice.
-fn check_circle(edit known: Shortlist, edit changes: Feed, radius: Meters) {
+//
+// Returns the later choices, unless the suggestions need a wider circle first.
+fn check_circle(
+  edit known: Shortlist,
+  edit changes: Feed,
+  radius: Meters,
+  is_last: Bool,
+) -> List<Choice> {
   claim has_heard_feed(known, old known) and known.query.follows(old known.query)
   claim if (old known).has_only_asked_within(radius) { known.has_only_asked_within(radius) }
   claim known.is_complete_within(radius)
@@ -254,7 +268,14 @@ fn check_circle(edit known: Shortlist, edit changes: Feed, radius: Meters) {
     if known.query.leaves_now { known.leave_at(max(Clock.now(), known.query.departure)) }
     already_asked = known.asked.size
     ask_feed(edit known, edit changes, radius)
-    if known.asked.size == already_asked { return }
+    if known.asked.size != already_asked { continue }
+    if known.query.wait is none or not (is_last or known.is_full_by(radius)) { return [] }
+
+    ranked = later.ranked_within(known, radius)
+    ids = later.next_batch(ranked, known.asked)
+    if ids.is_empty() { return later.worthwhile(ranked) }
+    report = changes.report(ids, known.query.departure)
+    known.add_report(ids, report)
   }
 }
 

@@ -8,6 +8,7 @@ with scenarios
 with Peers = Town {}
 
 // Looks for three pharmacies, walking from 0,0 at 22:00 local time for a visit of 15 minutes.
+// Given an argument, it could wait for 12 hours.
 fn print_search() -> u8 {
   var query = Query {
     place: Place { lat: 0.0, lon: 0.0 },
@@ -17,6 +18,7 @@ fn print_search() -> u8 {
     mode: :walk,
     max_distance: 10_000,
     count: 3,
+    wait: if Env.args().is_empty() { none } else { 12h },
   }
 
   findings = find(
@@ -28,6 +30,7 @@ fn print_search() -> u8 {
   }
 
   var words = findings.choices.map(choice => Text(choice.pharmacy.id))
+  words.extend(findings.later_choices.map(choice => "later:{choice.pharmacy.id}"))
   if not findings.service_is_listed { words.push("(not listed)") }
   if findings.reported.problem is not none { words.push("(feed failed)") }
   if findings.directory_problem is not none { words.push("(only {findings.searched} m)") }
@@ -35,14 +38,16 @@ fn print_search() -> u8 {
   0
 }
 
-fn search(take shops: List<Shop>) -> Text {
+fn search(take shops: List<Shop>, can_wait: Bool = false) -> Text {
   Peers.shops = shops
   var printed = ""
   scenarios.run(
     print_search,
     autostart: false,
     settings: fakes.addresses().map(line => line[..]),
-    () => { printed = run_command("").stdout.trim() },
+    () => {
+      printed = run_command(if can_wait { "wait" } else { "" }).stdout.trim()
+    },
   )
 
   printed
@@ -127,4 +132,56 @@ test "near pharmacies that only a wider circle lists still come first" {
 test "if a wider circle fails, the choices so far are kept" {
   Peers.directory_fails_beyond = 3_000
   expect search([shop("a", 500), shop("b", 3_500)]) == "a (only 2000 m)"
+}
+
+// ## Later choices
+
+fn opening_at(from: Str, id: Str, meters: Int) -> Shop {
+  Shop { id, meters, fields: daily(from, "18:00") }
+}
+
+test "each later choice is further and sooner than the last, and nearer than any suggestion" {
+  shops = [
+    opening_at("07:00", "as-far-as-open", 900),
+    opening_at("08:00", "sooner", 700),
+    opening_at("09:00", "no-sooner", 600),
+    opening_at("09:00", "tie-b", 500),
+    opening_at("09:00", "tie-a", 500),
+    opening_at("09:01", "as-near", 500),
+    shop("open", 900),
+  ]
+  expect search(shops, can_wait: true) == "open later:tie-a later:sooner"
+  expect Peers.ids_asked == ["open", "tie-a", "sooner"]
+}
+
+test "the feed is asked about later choices only after the suggestions, and no circle is added" {
+  shops = [opening_at("09:00", "x", 100), shop("a", 500), shop("b", 1_500), shop("c", 3_000)]
+  expect search(shops, can_wait: true) == "a b c later:x"
+  expect Peers.ids_asked == ["a", "b", "c", "x"]
+  expect Peers.radii_asked == [1_010, 2_020, 4_040]
+}
+
+test "with no wait, the feed isn't asked about a pharmacy that's shut" {
+  expect search([opening_at("09:00", "x", 100), shop("a", 500)]) == "a"
+  expect Peers.ids_asked == ["a"]
+}
+
+test "if a wider circle fails, later choices come from those that were read" {
+  Peers.directory_fails_beyond = 3_000
+  shops = [opening_at("09:00", "x", 2_000), opening_at("08:00", "just-outside", 2_001)]
+  expect search(shops, can_wait: true) == "later:x (only 2000 m)"
+}
+
+test "a pharmacy that's left out isn't a later choice, and doesn't displace one" {
+  sound = opening_at("08:00", "x", 100)
+  doubtful: List<Shop> = each(
+    [sound, Shop { ..sound, time_zone: "Mars/Olympus", unlisted_below: 4_000 }],
+    [sound, opening_at("07:00", "x", 100)],
+  )
+  expect search(doubtful + [opening_at("09:00", "y", 200)], can_wait: true) == "later:y"
+}
+
+test "a damaged change can't be waited out" {
+  damaged = Shop { ..opening_at("08:00", "x", 100), changes: [`"type": "closure"`] }
+  expect search([damaged, opening_at("09:00", "y", 200)], can_wait: true) == "later:y (feed failed)"
 }
