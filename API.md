@@ -55,8 +55,9 @@ confirmed its hours.
 ## What `--json` prints
 | Field | Meaning |
 |-|-|
-| `outcome` | `found`, `none_available`, or `unknown` if none was found but some may have been missed |
+| `outcome` | `found` if there's a suggestion, `none_available`, or `unknown` if none was found but some may have been missed |
 | `suggestions` | the choices, nearest first |
+| `later` | only with `--wait`: the later choices, nearest first, which may be none |
 | `searched_m` | the radius of the widest circle that was read |
 | `warnings` | sentences about what couldn't be read, or a service that nobody lists |
 
@@ -69,5 +70,8 @@ A suggestion has its listing's `id`, `name`, `address`, `phone`, `location` and 
 | `service_until` | the same for the service, which may stop sooner |
 | `status` | `confirmed` or `unconfirmed` |
 | `last_confirmed_at` | the latest confirmation from either server, or null |
+
+A later choice has a suggestion's fields, and `leaves_at`, which is when to set off. Its `travel_minutes`
+is the journey alone, and its 7 days count from its own `arrives_at`.
 
 These times are in UTC, so show them in `time_zone`.

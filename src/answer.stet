@@ -1,4 +1,5 @@
 // Turns a search's findings into what the user is told, including how far it can be trusted.
+import format { Flat }
 import json { Json }
 import ./pharmacy { ZoneName }
 import ./search { Findings }
@@ -24,12 +25,15 @@ pub data Suggestion {
   last_confirmed_at: Moment?,
 }
 
+pub data LaterChoice { details: Flat<Suggestion>, leaves_at: Moment }
+
 // `unknown` means that nothing was found, but that something may have been missed.
 pub type Outcome = found | none_available | unknown
 
 pub data Answer {
   outcome: Outcome,
   suggestions: List<Suggestion>,
+  later: List<LaterChoice>? = none,  // only for someone who can wait
   searched_m: Meters,
   warnings: List<Text>,
 }
@@ -73,6 +77,11 @@ pub fn of(findings: Findings, query: Query, now: Moment) -> Answer {
 
   feed_was_read = findings.reported.problem is none
   suggestions = findings.choices.map(choice => suggest(choice, query, feed_was_read, now))
+  later = findings.later_choices.map(choice => LaterChoice {
+    details: Flat(suggest(choice, query, feed_was_read, now)),
+    leaves_at: choice.arrival - query.mode.time_for(choice.distance),
+  })
+
   all_was_read =
     feed_was_read and findings.directory_problem is none and findings.listed.problems.is_empty()
   outcome: Outcome = if not suggestions.is_empty() {
@@ -86,6 +95,7 @@ pub fn of(findings: Findings, query: Query, now: Moment) -> Answer {
   Answer {
     outcome,
     suggestions,
+    later: if query.wait is none { none } else { later },
     searched_m: findings.searched,
     warnings: warnings(findings, query),
   }
@@ -104,7 +114,7 @@ fn suggest(choice: Choice, query: Query, feed_was_read: Bool, now: Moment) -> Su
     location: listed.location,
     time_zone: listed.time_zone,
     distance_m: choice.distance,
-    travel_minutes: (choice.arrival - query.departure) / 1m,
+    travel_minutes: query.mode.time_for(choice.distance) / 1m,
     arrives_at: choice.arrival,
     closes_at: within_lookahead(choice.opening.closes, choice.arrival),
     service_until: within_lookahead(choice.opening.service_ends, choice.arrival),

@@ -19,6 +19,13 @@ pub fn text(shown: Answer, mode: Mode, now: Moment) -> Text {
     :unknown => lines.push("No pharmacy was found, but the search was incomplete. One may be open.")
   }
 
+  for index, choice in shown.later else [] {
+    if index == 0 { lines.extend(["", "If you can wait:"]) }
+    lines.push("")
+    rank = shown.suggestions.size + index + 1
+    lines.append(suggestion_lines(rank, choice.details.value, mode, now, choice.leaves_at))
+  }
+
   if not shown.warnings.is_empty() { lines.push("") }
   lines.extend(shown.warnings)
 
@@ -26,13 +33,22 @@ pub fn text(shown: Answer, mode: Mode, now: Moment) -> Text {
   lines.map(line => printf.replace_control_chars(line) + "\n").join("")
 }
 
-fn suggestion_lines(rank: Int, suggestion: Suggestion, mode: Mode, now: Moment) -> List<Text> {
+fn suggestion_lines(
+  rank: Int,
+  suggestion: Suggestion,
+  mode: Mode,
+  now: Moment,
+  leaves_at: Moment? = none,
+) -> List<Text> {
   phone = suggestion.phone.map(number => ", tel. {number}") else ""
   distance = travel.describe_roughly(suggestion.distance_m)
   journey = "{distance}, about {suggestion.travel_minutes} min {mode.phrase}"
+  arrival = local_time(suggestion, suggestion.arrives_at)
+  times = leaves_at.map(moment => "Leave {local_time(suggestion, moment)}, and arrive {arrival}")
+    else "Arrive {arrival}"
   [
     "{rank}. {suggestion.name}, {suggestion.address}{phone}",
-    "   {journey}. Arrive {local_time(suggestion, suggestion.arrives_at)}.",
+    "   {journey}. {times}.",
     "   {closing(suggestion)}",
     "   {confirmation(suggestion, now)}",
   ]

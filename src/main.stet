@@ -28,6 +28,7 @@ data Options {
   visit: trip.VisitLength = 15m,  // how long you need there, such as 20m
   within: Kilometers?,            // how far to search, if not 5 on foot, 15 by bike or 50 by car
   count: trip.Count = 3,          // how many pharmacies to suggest
+  wait: trip.Wait?,               // how long you could put off leaving, such as 2h
   json: Bool,                     // print JSON, for an app to read
 }
 
@@ -39,6 +40,7 @@ Options is cli.Cli {
   by as "--by"
   visit as "--visit LENGTH"
   within as "--within KM"
+  wait as "--wait LENGTH"
 }
 
 type ServiceName = Text where not it.is_blank(), "can't be blank"
@@ -55,6 +57,7 @@ spec fn Options.ask_for(self, query: Query) -> Bool {
     and query.visit_length == @visit
     and query.mode == @by
     and query.count == @count
+    and query.wait == @wait
 }
 
 fn Options.query(self, now: Moment) -> Query {
@@ -69,6 +72,7 @@ fn Options.query(self, now: Moment) -> Query {
     max_distance: (kilometers * 1000.0).round().to_int(1, travel.max_meters)
       else panic("Kilometers are in range"),
     count: @count,
+    wait: @wait,
   }
 }
 
