@@ -216,27 +216,59 @@ fn first_minute_without(arrival: Int, holds: fn(Int) -> Bool) -> Moment? {
   none
 }
 
+// Returns the visit for someone who leaves at this minute, if it works.
+fn Plan.visit(self, weekend: Weekend, id: Str, request: Request, departure: Int) -> Expected? {
+  travel_minutes = request.mode.minutes_for(@meters())
+  arrival = departure + travel_minutes
+  is_served = every minute in arrival..arrival + request.visit_minutes { @serves(weekend, minute) }
+  if @meters() > request.within_km * 1_000 or not is_served { return none }
+  Expected {
+    id,
+    distance_m: @meters(),
+    travel_minutes,
+    arrives_at: moment(arrival),
+    closes_at: first_minute_without(arrival, minute => @is_open(weekend, minute)),
+    service_until: first_minute_without(arrival, minute => @serves(weekend, minute)),
+  }
+}
+
 pub fn suggestions(weekend: Weekend, plans: [Plan], request: Request) -> List<Expected> {
   var found = List<Expected>()
   for index, plan in plans {
-    travel_minutes = request.mode.minutes_for(plan.meters())
-    arrival = request.departure + travel_minutes
-    is_served = every minute in arrival..arrival + request.visit_minutes {
-      plan.serves(weekend, minute)
-    }
-
-    if plan.meters() > request.within_km * 1_000 or not is_served { continue }
-    found.push(Expected {
-      id: id_at(index),
-      distance_m: plan.meters(),
-      travel_minutes,
-      arrives_at: moment(arrival),
-      closes_at: first_minute_without(arrival, minute => plan.is_open(weekend, minute)),
-      service_until: first_minute_without(arrival, minute => plan.serves(weekend, minute)),
-    })
+    found.push(plan.visit(weekend, id_at(index), request, request.departure) else continue)
   }
 
   found.sorted_by(each => (each.distance_m, each.id[..])).first_items(request.count)
+}
+
+fn Expected.is_as_good_as(self, other: Expected) -> Bool {
+  @distance_m <= other.distance_m and @arrives_at <= other.arrives_at
+}
+
+// Returns each later choice, and when to leave for it.
+pub fn later_choices(
+  weekend: Weekend,
+  plans: [Plan],
+  request: Request,
+  wait_minutes: Int,
+) -> List<(Expected, Moment)> {
+  var possible = List<(Expected, Moment)>()
+  for index, plan in plans {
+    for departure in request.departure..=request.departure + wait_minutes {
+      visit = plan.visit(weekend, id_at(index), request, departure) else continue
+      if departure > request.departure { possible.push((visit, moment(departure))) }
+      break
+    }
+  }
+
+  suggested = suggestions(weekend, plans, request)
+  worth_it = possible.filter(((visit, _)) => {
+    not suggested.any(other => other.is_as_good_as(visit)) and not possible.any(((other, _)) => {
+      other.is_as_good_as(visit) and (other.id < visit.id or not visit.is_as_good_as(other))
+    })
+  })
+
+  worth_it.sorted_by(((visit, _)) => visit.distance_m)
 }
 
 // ## What the servers say
