@@ -51,6 +51,16 @@ pub fn ranked_within(known: Shortlist, radius: Meters) -> List<Choice> {
   choices
 }
 
+// Works out again just those that the latest reply has changes for.
+pub fn update(edit ranked: List<Choice>, known: Shortlist, latest: Report) {
+  changed = ranked.filter(choice => latest.changes.has(choice.pharmacy.id))
+  ranked.retain(choice => not latest.changes.has(choice.pharmacy.id))
+  ranked.append(
+    changed.filter_map(choice => choice_at(choice.pharmacy, known.reported, known.query))
+  )
+  rank(edit ranked)
+}
+
 fn rank(edit choices: List<Choice>) {
   choices.sort_by(choice => (choice.distance, choice.arrival, choice.pharmacy.id[..]))
 }
@@ -66,9 +76,32 @@ pub fn worthwhile(ranked: [Choice]) -> List<Choice> {
   kept
 }
 
-// Returns the pharmacies to ask the feed about next. It can only put an arrival off, so it needn't
-// be asked about one that isn't worthwhile even now.
-pub fn next_batch(ranked: [Choice], asked: Set<Text>) -> List<Text> {
-  ids = worthwhile(ranked).map(choice => Text(choice.pharmacy.id))
-  ids.filter(id => not asked.has(id)).first_items(feed.batch_size)
+// Returns the pharmacies to ask the feed about next. It can only put an arrival off, so there are
+// none once it has been asked about all that are worthwhile.
+pub fn next_batch(ranked: [Choice], known: Shortlist) -> List<Text> {
+  var ids = worthwhile(ranked).map(choice => Text(choice.pharmacy.id))
+  ids.retain(id => not known.asked.has(id))
+  ids.truncate(feed.batch_size)
+
+  // A feed that reports changes may put these off, and those behind them, which would take a call
+  // each.
+  if not ids.is_empty() and not known.reported.changes.is_empty() {
+    add_runners_up(edit ids, ranked, known.asked)
+  }
+
+  ids
+}
+
+// Fills a batch with the nearest that could yet become worthwhile.
+fn add_runners_up(edit ids: List<Text>, ranked: [Choice], asked: Set<Text>) {
+  var to_beat: Moment? = none
+  for choice in ranked {
+    if ids.size == feed.batch_size { return }
+    if to_beat is some(arrival) and arrival <= choice.arrival { continue }
+    if asked.has(choice.pharmacy.id) {
+      to_beat = choice.arrival
+    } else {
+      ids.push_unique(choice.pharmacy.id)
+    }
+  }
 }

@@ -272,10 +272,9 @@ fn check_circle(
     if known.query.wait is none or not (is_last or known.is_full_by(radius)) { return [] }
 
     ranked = later.ranked_within(known, radius)
-    ids = later.next_batch(ranked, known.asked)
-    if ids.is_empty() { return later.worthwhile(ranked) }
-    report = changes.report(ids, known.query.departure)
-    known.add_report(ids, report)
+    choices = later.worthwhile(ranked)
+    if choices.all(choice => known.asked.has(choice.pharmacy.id)) { return choices }
+    ask_about_later(edit known, edit changes, ranked)
   }
 }
 
@@ -306,5 +305,16 @@ fn ask_feed(edit known: Shortlist, edit changes: Feed, radius: Meters) {
     report = changes.report(ids, known.query.departure)
     known.add_report(ids, report)
     next = end
+  }
+}
+
+// Asks about later choices, until the feed has been asked about all that are worthwhile.
+fn ask_about_later(edit known: Shortlist, edit changes: Feed, take ranked: List<Choice>) {
+  loop {
+    ids = later.next_batch(ranked, known)
+    if ids.is_empty() { return }
+    report = changes.report(ids, known.query.departure)
+    known.add_report(ids, report)
+    later.update(edit ranked, known, report)
   }
 }

@@ -185,3 +185,11 @@ test "a damaged change can't be waited out" {
   damaged = Shop { ..opening_at("08:00", "x", 100), changes: [`"type": "closure"`] }
   expect search([damaged, opening_at("09:00", "y", 200)], can_wait: true) == "later:y (feed failed)"
 }
+
+test "when the feed closes one later choice after another, it's asked a batch at a time" {
+  var shops =
+    List.filled_by(200, i => Shop { ..opening_at("09:00", "{i}", 100 + i), feed_delay: 2.5s })
+  for edit closed in shops[..60] { closed.changes = closed_shop(closed.id, 0).changes }
+  expect search(shops, can_wait: true) == "later:60"
+  expect Peers.ids_asked.size == 1 + 3 * feed.batch_size
+}

@@ -30,9 +30,10 @@ def ask(service, *options, changes_url=url):
     return run.returncode, json.loads(run.stdout)
 
 
-def expect(result, exit_code, suggestions):
+def expect(result, exit_code, suggestions, later=()):
     actual = (result[0], [(each["id"], each["status"]) for each in result[1]["suggestions"]])
     assert actual == (exit_code, suggestions), result
+    assert [(each["id"], each["status"]) for each in result[1].get("later", [])] == list(later), result
 
 
 expect(ask("prescriptions"), 0, [("p3", "confirmed"), ("p4", "confirmed")])
@@ -40,6 +41,9 @@ expect(ask("prescriptions"), 0, [("p3", "confirmed"), ("p4", "confirmed")])
 # A long visit runs into p3's pharmacist's absence, which matters only to a service that needs one.
 expect(ask("prescriptions", "--visit", "2h"), 0, [("p4", "confirmed")])
 expect(ask("self-care", "--visit", "2h"), 0, [("p3", "confirmed"), ("p4", "confirmed")])
+
+morning = [("p1", "confirmed"), ("p2", "confirmed")]
+expect(ask("prescriptions", "--wait", "12h"), 0, [("p3", "confirmed"), ("p4", "confirmed")], later=morning)
 
 without_feed = ask("prescriptions", changes_url=url + "/missing")
 expect(without_feed, 0, [("p2", "unconfirmed"), ("p3", "unconfirmed"), ("p4", "unconfirmed")])
@@ -51,6 +55,11 @@ pharmacies[:] = [
 ]
 changes[:] = [{"pharmacy_id": each["id"], "type": "closure", "from": "2027-01-01T00:00:00Z"} for each in pharmacies[:-1]]
 expect(ask("prescriptions", "--within", "300"), 0, [("n19999", "confirmed")])
+
+# The same, but shut for the night too, so that every one is checked as a later choice.
+for each in pharmacies[1:]:
+    each["hours"]["weekly"] = servers.daily("09:00", "18:00")
+expect(ask("prescriptions", "--within", "300", "--wait", "168h"), 1, [], later=[("n19999", "confirmed")])
 
 
 def cpu_seconds():
