@@ -72,3 +72,6 @@
   count like any other, within the same time limits.
 - If the directory fails, later choices come from the circles that were read. A pharmacy that's left out
   is in neither list.
+- With `--wait` and no `--at`, the wait counts from when the answer is ready. If the search has taken a
+  second and has later choices still to ask about, it first finds a stand-in for any suggestion with
+  under a minute to spare. That may take a wider circle, which counts like any other.

@@ -12,6 +12,7 @@ pub data Shop {
   fields: Text = always_open,
   services: Text = `[{"name": "prescriptions"}]`,
   changes: List<Text> = [],
+  news_of_others: List<Text> = [],  // whole entries that only come in a reply about this shop
   confirmed_in_feed: Text? = none,
   unlisted_below: Int = 0,    // the directory wrongly leaves it out of smaller circles
   feed_delay: Duration = 0s,  // how long the feed takes when it's asked about this shop
@@ -101,6 +102,7 @@ fn Town.feed_reply(edit self, request: PeerRequest) -> FakeResponse {
   for shop in @shops.filter(each => @feed_tells_all or ids.has(each.id)) {
     delay = max(delay, shop.feed_delay)
     for fields in shop.changes { changes.push("\{\"pharmacy_id\": \"{shop.id}\", {fields}\}") }
+    for fields in shop.news_of_others { changes.push("\{{fields}\}") }
     if shop.confirmed_in_feed is some(at) {
       confirmations.push(json.object().put("pharmacy_id", shop.id).put("at", at).finish())
     }

@@ -953,3 +953,117 @@ test "the longest wait works from the first and last departures, with the longes
     expect later_in(run).size == 1
   })
 }
+
+test "whatever calls fail, a closed pharmacy is never a confirmed later choice" {
+  var shops = shut_for_the_night()
+  shops[1].changes.push(closed_for_good)
+  in_town(shops, () => {
+    run = simulate(() => ask("--json {at_night} --within 4 --wait 12h"))
+    if run.exit_code == 137 {  // The simulation killed it.
+      expect run.stdout.is_empty()
+      return
+    }
+
+    if run.exit_code == 4 {  // The simulation broke standard output.
+      expect run.stderr.contains("the answer was lost")
+      return
+    }
+
+    reply = json.decode<answer.Answer>(run.stdout)
+    later = (reply.later else []).map(each => each.details.value)
+    feed_failed = reply.warnings.any(line => line.contains("changes feed"))
+    expect run.exit_code == if reply.warnings.is_empty() { 1 } else { 3 }
+    expect later.all(each => (each.status == :unconfirmed) == feed_failed)
+    expect feed_failed or later.all(each => each.id != "B")
+    if reply.warnings.is_empty() { expect later.map(each => each.id) == ["A", "C"] }
+  })
+}
+
+// ## Suggestions come before later choices
+
+// These would open at noon, and it takes 2.5 seconds for each 25 to learn that they won't.
+fn closed_city(size: Size) -> List<Shop> {
+  fields = daily("12:00", "18:00")
+  shut_city(size).map(shop => Shop { ..shop, fields, changes: [closed_for_good] })
+}
+
+test "later choices get no more than the feed's minute" {
+  set_time_limit(120s)
+  Peers.page_size = 1_000
+  in_town(closed_city(700) + [far_and_open()], () => {
+    (reply, exit_code, waited) = timed_answer("--wait 24h")
+    expect 60s <= waited < 60.1s and exit_code == 0
+    expect reply.suggestions.map(each => (each.id, each.status)) == [("F", :unconfirmed)]
+    expect (reply.later else []).map(each => each.details.value.status) == [:unconfirmed]
+    expect reply.warnings
+      == ["The changes feed couldn't be read, so call before you go (time ran out)."]
+  })
+}
+
+test "a suggestion that lapses during calls about later choices is replaced, even after 45 seconds" {
+  set_time_limit(120s)
+  Peers.page_size = 1_000
+
+  // The journey and the visit take 21 minutes.
+  changes = [change("closure", "2027-03-01T09:21:{each("01", "50")}Z", "2027-03-09T00:00:00Z")]
+  in_town(closed_city(500) + [Shop { ..in_london("S", 200), changes }, far_and_open()], () => {
+    run = ask("--json --count 1 --wait 12h")
+    expect ids_in(run) == ["F"] and run.stdout.contains(`"warnings":[]`)
+  })
+}
+
+test "a stand-in isn't looked for unless slow servers have later choices to be asked about" {
+  changes = [change("closure", "2027-03-01T09:21:50Z", "2027-03-09T00:00:00Z")]
+  lapsing = Shop { ..in_london("S", 200), changes }
+  at_noon = in_london("A", 111, daily("12:00", "18:00"))
+  shops: List<Shop> = each([lapsing, at_noon], [Shop { ..lapsing, feed_delay: 2.5s }])
+  in_town(shops, () => {
+    expect ids_in(ask("--json --count 1 --wait 12h")) == ["S"] and Peers.radii_asked == [1_010]
+  })
+}
+
+test "a pharmacy that opens during calls about later choices is checked before they go on" {
+  set_time_limit(120s)
+  Peers.page_size = 1_000
+  opens = Shop { ..in_london("closed", 300, daily("09:07", "18:00")), changes: [closed_for_good] }
+  in_town(closed_city(700) + [in_london("S", 200), opens], () => {
+    scenarios.wait(30s)
+    expect ids_in(ask("--json --wait 12h")) == ["S"]
+  })
+}
+
+test "a suggestion that a reply about later choices closes is replaced before they go on" {
+  set_time_limit(120s)
+  Peers.page_size = 1_000
+  var shops = closed_city(500) + [in_london("S", 200), far_and_open()]
+  shops[0].news_of_others.push("\"pharmacy_id\": \"S\", {closed_for_good}")
+  in_town(shops, () => {
+    run = ask("--json {at_night} --count 1 --wait 24h")
+    expect ids_in(run) == ["F"] and run.stdout.contains(`"warnings":[]`)
+  })
+}
+
+test "however slow the feed is, both lists are right for leaving when the answer comes" (
+  plans: List<Marginal>,
+  feed_half_seconds: Step,
+  head_start: Step,
+  count: Few,
+  wait_minutes: Few,
+) {
+  var shops: List<Shop> = [Shop { id: "open", meters: 4_500 }]
+  for index, plan in plans { shops.push(plan.shop("{index}", 500ms * feed_half_seconds)) }
+
+  in_town(shops, () => {
+    scenarios.wait(59s - 1s * head_start)
+    options = "--json --by walk --count {count}"
+    slow = ask("{options} --wait {wait_minutes}m")
+    suggested = json.decode<answer.Answer>(slow.stdout).suggestions
+    departure = suggested[0].arrives_at - 1m * suggested[0].travel_minutes
+    expect 0s <= Clock.now() - departure < 10ms
+    expect Set.of(Peers.ids_asked).size == Peers.ids_asked.size
+
+    without_wait = ask("{options} --at {departure}")
+    expect json.decode<answer.Answer>(without_wait.stdout).suggestions == suggested
+    expect later_in(ask("{options} --at {departure} --wait {wait_minutes}m")) == later_in(slow)
+  })
+}

@@ -94,6 +94,9 @@ spec fn directory_contradicted(id: Str, listing: Pharmacy) -> Bool {
 const time_limit: Duration = 60s
 const directory_time_limit: Duration = 45s
 
+// Once someone who leaves now has waited this long, later choices make way for their suggestions.
+const slow_after: Duration = 1s
+
 // The deadline ends any wait in the search, wherever it is.
 pub fn find_in_time(listings: Directory, take changes: Feed, edit query: Query) -> Findings {
   tasks.limit_waits(time_limit, () => find(listings, changes, edit query))
@@ -274,7 +277,14 @@ fn check_circle(
     ranked = later.ranked_within(known, radius)
     choices = later.worthwhile(ranked)
     if choices.all(choice => known.asked.has(choice.pharmacy.id)) { return choices }
-    ask_about_later(edit known, edit changes, ranked)
+
+    // If the servers are slow, a suggestion that lapses during these calls could be too late to
+    // replace, so its stand-in is found first.
+    if known.delay() >= slow_after and known.margin < time_limit {
+      known.set_margin(time_limit)
+    } else {
+      ask_about_later(edit known, edit changes, ranked)
+    }
   }
 }
 
@@ -308,13 +318,18 @@ fn ask_feed(edit known: Shortlist, edit changes: Feed, radius: Meters) {
   }
 }
 
-// Asks about later choices, until the feed has been asked about all that are worthwhile.
+// Asks about later choices, until the worthwhile ones are settled or the suggestions may have
+// changed.
 fn ask_about_later(edit known: Shortlist, edit changes: Feed, take ranked: List<Choice>) {
+  recheck_at = Clock.monotonic() + slow_after
+  usable_count = known.usable.size
   loop {
     ids = later.next_batch(ranked, known)
     if ids.is_empty() { return }
     report = changes.report(ids, known.query.departure)
     known.add_report(ids, report)
+    if known.usable.size != usable_count { return }
+    if known.query.leaves_now and Clock.monotonic() >= recheck_at { return }
     later.update(edit ranked, known, report)
   }
 }

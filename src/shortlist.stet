@@ -14,6 +14,8 @@ pub type Shortlist {
   pub readonly asked: Set<Text> = Set(),           // those that the feed has been asked about
   pub readonly usable: Map<Text, Choice> = Map(),  // by id
   pub readonly ruled_out: Set<Text> = Set(),
+  pub readonly margin: Duration = 0s,  // the time to spare that a full list needs
+  first_departure: Moment,
 }
   claim every id, _ in @usable { @asked.has(id) }
   claim every id in @asked { @listed.pharmacies.has(id) or @listed.left_out.has(id) }
@@ -49,7 +51,14 @@ pub spec fn Shortlist.has_only_asked_within(self, radius: Meters) -> Bool {
 // A pharmacy that will do, unless the feed says otherwise.
 pub data Candidate { distance: Meters, id: Text }
 
-pub fn Shortlist.new(take query: Query) -> Shortlist { Shortlist { query } }
+pub fn Shortlist.new(take query: Query) -> Shortlist {
+  Shortlist { first_departure: query.departure, query }
+}
+
+// How long the search has kept someone who leaves now waiting.
+pub fn Shortlist.delay(self) -> Duration { @query.departure - @first_departure }
+
+pub fn Shortlist.set_margin(edit self, margin: Duration) { @margin = margin }
 
 pub fn Shortlist.add_circle(edit self, take circle: Circle) {
   claim @listed.follows(old @listed)
@@ -209,7 +218,15 @@ pub fn Shortlist.add_report(edit self, asked: [Text], report: Report) {
 
 // Whether the search can do without any pharmacy that's further away than this.
 pub fn Shortlist.is_full_by(self, distance: Meters) -> Bool {
-  @usable.size >= @query.count and @usable.all((_, choice) => choice.distance <= distance)
+  @usable.size >= @query.count
+    and @usable.all((_, choice) => choice.distance <= distance)
+    and @lasting_count() >= @query.count
+}
+
+fn Shortlist.lasting_count(self) -> Int {
+  @usable.count(
+    (_, choice) => choice.arrival + @query.visit_length + @margin <= choice.opening.service_ends
+  )
 }
 
 // Whether there are enough choices, and they all rank ahead of this candidate.
