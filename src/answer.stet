@@ -75,6 +75,16 @@ pub fn of(findings: Findings, query: Query, now: Moment) -> Answer {
 
   claim (result.outcome == :found) == not findings.choices.is_empty()
 
+  claim (result.later is none) == (query.wait is none)
+  claim if result.later is some(later) {
+    later.size == findings.later_choices.size and every i, each in later {
+      choice = findings.later_choices[i]
+      each.details.value.describes(choice)
+        and each.leaves_at == choice.arrival - query.mode.time_for(choice.distance)
+        and (findings.reported.problem is none or each.details.value.status == :unconfirmed)
+    }
+  }
+
   feed_was_read = findings.reported.problem is none
   suggestions = findings.choices.map(choice => suggest(choice, query, feed_was_read, now))
   later = findings.later_choices.map(choice => LaterChoice {

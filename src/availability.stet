@@ -112,6 +112,10 @@ pub fn opening_for(
 
 // Returns the regular hours, less every change that stops this service.
 pub fn service_hours(regular: Timeline, changes: [Change], service: Service) -> Timeline {
+  claim every moment: Moment {
+    result.is_available(moment) == is_served(regular, changes, service, moment)
+  }
+
   stops = changes.filter(change => change.disruption.stops(service)).map(change => change.span)
   Timeline { ..regular, blocked: regular.blocked + stops }
 }

@@ -1,12 +1,15 @@
 // Later choices: pharmacies that won't do for someone who leaves at once, but are worth waiting
 // for.
 import ./availability
+import ./catalog { Catalog }
 import ./feed { Report }
 import ./pharmacy { Pharmacy }
 import ./shortlist { Shortlist }
 import ./timeline { Span, Timeline }
 import ./travel { Meters }
 import ./trip { Choice, Query }
+
+part proofs/later
 
 // Returns the hours for every arrival that the wait allows, and the lookahead from the last of
 // them.
@@ -15,8 +18,176 @@ fn regular_hours(pharmacy: Pharmacy, earliest: Moment, wait: Duration) -> Timeli
   pharmacy.hours.timeline(pharmacy.local_zone(), window)
 }
 
+// ## What makes later choices right
+
+// The wait allows this arrival, and the service is available at every moment of the visit.
+spec fn works(pharmacy: Pharmacy, reported: Report, query: Query, arrival: Moment) -> Bool {
+  opaque
+  wait = query.wait else return false
+  service = pharmacy.service_named(query.service) else return false
+  earliest = query.arrival_at(pharmacy)
+  regular = regular_hours(pharmacy, earliest, wait)
+  changes = reported.changes_to(pharmacy.id)
+  earliest <= arrival <= earliest + wait
+    and timeline.is_whole_minute(arrival)
+    and arrival < arrival + query.visit_length
+    and every moment: Moment {
+      if arrival <= moment < arrival + query.visit_length {
+        availability.is_served(regular, changes, service, moment)
+      }
+    }
+}
+
+// The arrival is the first that works, and both closing times are exact.
+spec fn is_right(choice: Choice, reported: Report, query: Query) -> Bool {
+  opaque
+  wait = query.wait else return false
+  service = choice.pharmacy.service_named(query.service) else return false
+  regular = regular_hours(choice.pharmacy, query.arrival_at(choice.pharmacy), wait)
+  changes = reported.changes_to(choice.pharmacy.id)
+  choice.distance == query.distance_to(choice.pharmacy)
+    and choice.arrival + query.visit_length <= choice.opening.service_ends <= choice.opening.closes
+    and choice.opening.is_exact(regular, changes, service, choice.arrival)
+    and works(choice.pharmacy, reported, query, choice.arrival)
+    and every other: Moment {
+      if works(choice.pharmacy, reported, query, other) { choice.arrival <= other }
+    }
+}
+
+// Whatever the hours say, the wait is no longer than allowed, and no closure comes before closing
+// time.
+pub spec fn is_harmless(choice: Choice, reported: Report, query: Query) -> Bool {
+  journey = query.mode.time_for(choice.distance)
+  query.wait is some(wait)
+    and query.departure <= choice.arrival - journey <= query.departure + wait
+    and query.departure + journey <= choice.arrival
+    and choice.arrival + query.visit_length <= choice.opening.service_ends <= choice.opening.closes
+    and choice.avoids_closures(reported.changes_to(choice.pharmacy.id))
+}
+
+// However soon this pharmacy could serve, one of the choices is as near and as soon.
+spec fn cover(choices: [Choice], pharmacy: Pharmacy, reported: Report, query: Query) -> Bool {
+  every arrival: Moment {
+    if works(pharmacy, reported, query, arrival) {
+      any choice in choices {
+        choice.distance <= query.distance_to(pharmacy) and choice.arrival <= arrival
+      }
+    }
+  }
+}
+
+spec fn are_each_further_and_sooner(choices: [Choice]) -> Bool {
+  every j in 0..choices.size {
+    every i in 0..j {
+      choices[i].distance < choices[j].distance and choices[i].arrival > choices[j].arrival
+    }
+  }
+}
+
+// Each is a listed pharmacy that won't do at once but is worth waiting for, and no such one is
+// missed.
+pub spec fn are_right(
+  choices: [Choice],
+  suggested: [Choice],
+  listed: Catalog,
+  reported: Report,
+  query: Query,
+  radius: Meters,
+) -> Bool {
+  opaque
+  are_each_further_and_sooner(choices)
+    and (every choice in choices {
+      listed.pharmacies.get(choice.pharmacy.id) is some(pharmacy)
+        and identical(pharmacy, choice.pharmacy)
+        and not shortlist.is_usable(pharmacy, reported, query)
+        and is_right(choice, reported, query)
+        and choice.distance <= radius
+        and every other in suggested { choice.distance < other.distance }
+    })
+    and every _, pharmacy in listed.pharmacies {
+      distance = query.distance_to(pharmacy)
+      if distance <= radius and suggested.all(other => distance < other.distance) {
+        cover(choices, pharmacy, reported, query)
+      }
+    }
+}
+
+// ## The same, while the search goes on
+
+spec fn is_wanted(pharmacy: Pharmacy, known: Shortlist, radius: Meters) -> Bool {
+  distance = known.query.distance_to(pharmacy)
+  known.ruled_out.has(pharmacy.id)
+    and distance <= radius
+    and every _, other in known.usable { distance < other.distance }
+}
+
+spec fn is_possible(choice: Choice, known: Shortlist, radius: Meters) -> Bool {
+  opaque
+  known.listed.pharmacies.get(choice.pharmacy.id) is some(pharmacy)
+    and identical(pharmacy, choice.pharmacy)
+    and is_wanted(pharmacy, known, radius)
+    and choice.distance == known.query.distance_to(pharmacy)
+    and is_right(choice, known.reported, known.query)
+}
+
+spec fn are_complete(choices: [Choice], known: Shortlist, radius: Meters) -> Bool {
+  opaque
+  (every choice in choices { is_possible(choice, known, radius) })
+    and every _, pharmacy in known.listed.pharmacies {
+      if is_wanted(pharmacy, known, radius) {
+        cover(choices, pharmacy, known.reported, known.query)
+      }
+    }
+}
+
+pub spec fn are_settled(choices: [Choice], known: Shortlist, radius: Meters) -> Bool {
+  opaque
+  are_complete(choices, known, radius)
+    and are_each_further_and_sooner(choices)
+    and every choice in choices { known.asked.has(choice.pharmacy.id) }
+}
+
+spec fn is_ranked(choices: [Choice]) -> Bool {
+  every j in 0..choices.size {
+    every i in 0..j {
+      (choices[i].distance, choices[i].arrival) <= (choices[j].distance, choices[j].arrival)
+    }
+  }
+}
+
+// Each choice is one of `all`, and each of those has a choice that's as near and as soon.
+spec fn stand_for(choices: [Choice], all: [Choice]) -> Bool {
+  opaque
+  (every choice in choices {
+    any other in all { identical(choice, other) }
+  })
+    and every other in all {
+      any choice in choices {
+        choice.distance <= other.distance and choice.arrival <= other.arrival
+      }
+    }
+}
+
+pub spec fn has(choices: [Choice], id: Str) -> Bool {
+  choices.any(choice => choice.pharmacy.id == id)
+}
+
+// ## Finding them
+
 // Returns the first visit that begins on a whole minute and works, if the wait allows one.
 fn choice_at(pharmacy: Pharmacy, reported: Report, query: Query) -> Choice? {
+  claim if result is some(choice) {
+    identical(choice.pharmacy, pharmacy)
+      and is_right(choice, reported, query)
+      and choice.distance == query.distance_to(pharmacy)
+  }
+
+  claim every arrival: Moment {
+    if works(pharmacy, reported, query, arrival) {
+      result is some(choice) and choice.arrival <= arrival
+    }
+  }
+
   wait = try query.wait
   service = try pharmacy.service_named(query.service)
   distance = query.distance_to(pharmacy)
@@ -24,6 +195,10 @@ fn choice_at(pharmacy: Pharmacy, reported: Report, query: Query) -> Choice? {
   regular = regular_hours(pharmacy, earliest, wait)
   changes = reported.changes_to(pharmacy.id)
   serving = availability.service_hours(regular, changes, service)
+  prove every other: Moment {
+    if works(pharmacy, reported, query, other) { serving.fits(other, query.visit_length) }
+  }
+
   arrival = try serving.first_fit(earliest, earliest + wait, query.visit_length)
   visit = Span { start: arrival, end: arrival + query.visit_length }
   Choice {
@@ -37,22 +212,41 @@ fn choice_at(pharmacy: Pharmacy, reported: Report, query: Query) -> Choice? {
 
 // Returns the pharmacies in this circle that would only do later, as far as the feed has said.
 pub fn ranked_within(known: Shortlist, radius: Meters) -> List<Choice> {
+  claim is_ranked(result) and are_complete(result, known, radius)
+  claim every id: Text {
+    if has(result, id) { known.is_within(id, radius) }
+  }
+
   // A suggestion that's as near is also as soon, since its journey is no longer.
   suggested = known.usable.map((_, choice) => choice.distance).min()
   var choices = List<Choice>()
   for id, pharmacy in known.listed.pharmacies {
+    invariant every choice in choices { is_possible(choice, known, radius) }
+    invariant every other, listing in known.listed.pharmacies {
+      if not _rest.has(other) and is_wanted(listing, known, radius) {
+        cover(choices, listing, known.reported, known.query)
+      }
+    }
+
     if not known.ruled_out.has(id) { continue }
     distance = known.query.distance_to(pharmacy)
     if distance > radius or (suggested is some(nearest) and nearest <= distance) { continue }
     if choice_at(pharmacy, known.reported, known.query) is some(choice) { choices.push(choice) }
   }
 
+  spec unranked = choices
   rank(edit choices)
+  proof stay_complete(choices, unranked, known, radius)
+  proof complete_choices_are_within(choices, known, radius)
   choices
 }
 
 // Works out again just those that the latest reply has changes for.
 pub fn update(edit ranked: List<Choice>, known: Shortlist, latest: Report) {
+  claim every id: Text {
+    if has(ranked, id) { has(old ranked, id) }
+  }
+
   changed = ranked.filter(choice => latest.changes.has(choice.pharmacy.id))
   ranked.retain(choice => not latest.changes.has(choice.pharmacy.id))
   ranked.append(
@@ -62,13 +256,33 @@ pub fn update(edit ranked: List<Choice>, known: Shortlist, latest: Report) {
 }
 
 fn rank(edit choices: List<Choice>) {
+  claim is_ranked(choices) and stand_for(choices, old choices)
+
   choices.sort_by(choice => (choice.distance, choice.arrival, choice.pharmacy.id[..]))
 }
 
 // Drops each choice that one ahead of it is as soon as.
-pub fn worthwhile(ranked: [Choice]) -> List<Choice> {
+fn worthwhile(ranked: [Choice]) -> List<Choice> {
+  claim every choice in result { has(ranked, choice.pharmacy.id) }
+  claim if is_ranked(ranked) {
+    are_each_further_and_sooner(result) and stand_for(result, ranked)
+  }
+
   var kept = List<Choice>()
-  for choice in ranked {
+  for at, choice in ranked {
+    invariant every each in kept {
+      any i in 0..at { identical(each, ranked[i]) }
+    }
+
+    invariant if is_ranked(ranked) { are_each_further_and_sooner(kept) }
+    invariant if is_ranked(ranked) {
+      every i in 0..at {
+        any each in kept {
+          each.distance <= ranked[i].distance and each.arrival <= ranked[i].arrival
+        }
+      }
+    }
+
     if kept.last() is some(last) and last.arrival <= choice.arrival { continue }
     kept.push(choice)
   }
@@ -76,9 +290,33 @@ pub fn worthwhile(ranked: [Choice]) -> List<Choice> {
   kept
 }
 
+// ## Asking the feed
+
+// Returns those that are worthwhile, unless the feed has yet to be asked about one of them.
+pub fn settled(ranked: [Choice], known: Shortlist) -> List<Choice>? {
+  claim every radius: Meters {
+    if result is some(choices) and is_ranked(ranked) and are_complete(ranked, known, radius) {
+      are_settled(choices, known, radius)
+    }
+  }
+
+  choices = worthwhile(ranked)
+  prove every radius: Meters {
+    if is_ranked(ranked) and are_complete(ranked, known, radius) {
+      are_complete(choices, known, radius)
+    }
+  } by {
+    stay_complete(choices, ranked, known, radius)
+  }
+
+  if choices.all(choice => known.asked.has(choice.pharmacy.id)) { choices } else { none }
+}
+
 // Returns the pharmacies to ask the feed about next. It can only put an arrival off, so there are
 // none once it has been asked about all that are worthwhile.
 pub fn next_batch(ranked: [Choice], known: Shortlist) -> List<Text> {
+  claim every id in result { has(ranked, id) }
+
   var ids = worthwhile(ranked).map(choice => Text(choice.pharmacy.id))
   ids.retain(id => not known.asked.has(id))
   ids.truncate(feed.batch_size)
@@ -94,6 +332,8 @@ pub fn next_batch(ranked: [Choice], known: Shortlist) -> List<Text> {
 
 // Fills a batch with the nearest that could yet become worthwhile.
 fn add_runners_up(edit ids: List<Text>, ranked: [Choice], asked: Set<Text>) {
+  claim every id in ids { (old ids).has(id) or has(ranked, id) }
+
   var to_beat: Moment? = none
   for choice in ranked {
     if ids.size == feed.batch_size { return }

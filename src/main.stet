@@ -90,6 +90,21 @@ table exit_code(outcome: Outcome) -> u8 {
   :unknown        => 3
 }
 
+// The visit fits before the closing time that's given, and no reported closure comes before that.
+spec fn is_safe(suggestion: answer.Suggestion, query: Query) -> Bool {
+  stay = Span {
+    start: suggestion.arrives_at,
+    end: suggestion.closes_at else (suggestion.arrives_at + 24h * 7),
+  }
+
+  stay.start + query.visit_length <= (suggestion.service_until else stay.end) <= stay.end
+    and every change: Change {
+      if change.disruption is :closure and search.feed_reported(suggestion.id, change) {
+        min(change.span.end, stay.end) <= max(change.span.start, stay.start)
+      }
+    }
+}
+
 fn main() -> u8 {
   // The search is for what was asked, and the answer is made from just what it found.
   claim before search.find(_, _, query) {
@@ -107,19 +122,7 @@ fn main() -> u8 {
 
   // These follow the servers' replies all the way to the answer.
   claim every answer.of(_, query, _) returned reply {
-    every suggestion in reply.suggestions {
-      stay = Span {
-        start: suggestion.arrives_at,
-        end: suggestion.closes_at else (suggestion.arrives_at + 24h * 7),
-      }
-
-      stay.start + query.visit_length <= (suggestion.service_until else stay.end) <= stay.end
-        and every change: Change {
-          if change.disruption is :closure and search.feed_reported(suggestion.id, change) {
-            min(change.span.end, stay.end) <= max(change.span.start, stay.start)
-          }
-        }
-    }
+    every suggestion in reply.suggestions { is_safe(suggestion, query) }
   }
 
   claim every answer.of(_, _, _) returned reply {
@@ -129,6 +132,18 @@ fn main() -> u8 {
   claim every answer.of(_, _, _) returned reply {
     reply.outcome != :none_available
       or (Directory.circle never failed and not search.feed_had_problem())
+  }
+
+  claim every answer.of(_, query, _) returned reply {
+    if reply.later is some(later) {
+      every choice in later {
+        details = choice.details.value
+        is_safe(details, query)
+          and (not search.feed_had_problem() or details.status == :unconfirmed)
+          and query.wait is some(wait)
+          and query.departure <= choice.leaves_at <= query.departure + wait
+      }
+    }
   }
 
   options = cli.read<Options>("open-when-you-arrive") catch e { return cli.report(e) }

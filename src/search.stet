@@ -10,6 +10,8 @@ import ./shortlist { Shortlist }
 import ./travel { Meters }
 import ./trip { Choice, Query }
 
+part proofs/search
+
 pub data Findings {
   choices: List<Choice> = [],
   later_choices: List<Choice> = [],
@@ -20,11 +22,17 @@ pub data Findings {
   directory_problem: Text? = none,
 }
 
+spec fn Findings.has_right_later_choices(self, query: Query) -> Bool {
+  opaque
+  later.are_right(@later_choices, @choices, @listed, @reported, query, @searched)
+}
+
 const first_radius = 1_000
 
 // Each circle is twice as wide as the last, and the final one is the limit.
 fn radii(limit: Meters) -> List<Meters> {
   claim result.last() == limit
+  claim every radius in result { radius <= limit }
   claim every j in 0..result.size {
     every i in 0..j { result[i] <= result[j] }
   }
@@ -99,6 +107,9 @@ const slow_after: Duration = 1s
 
 // The deadline ends any wait in the search, wherever it is.
 pub fn find_in_time(listings: Directory, take changes: Feed, edit query: Query) -> Findings {
+  claim (result.reported.problem is not none) == feed_had_problem()
+  claim (result.directory_problem is not none) == (Directory.circle failed _)
+
   tasks.limit_waits(time_limit, () => find(listings, changes, edit query))
 }
 
@@ -164,9 +175,14 @@ pub fn find(listings: Directory, take changes: Feed, edit query: Query) -> Findi
     or result.directory_problem is not none
   claim every choice in result.choices { choice.distance <= result.searched <= query.max_distance }
 
+  // The later choices are just those that are worth waiting for, and were checked like the others.
+  claim result.has_right_later_choices(query)
+  claim every choice in result.later_choices { feed_was_asked_about(choice.pharmacy.id, query) }
+  claim every choice in result.later_choices { later.is_harmless(choice, result.reported, query) }
+
   directory_deadline = Clock.monotonic() + directory_time_limit
   var known = Shortlist(query), searched: Meters = 0, directory_problem: Text? = none
-  var later_choices = List<Choice>()
+  var later_choices: List<Choice>? = none
   all_radii = radii(query.max_distance)
   for at, radius in all_radii {
     invariant known.query.follows(query) and directory_problem is none
@@ -186,6 +202,7 @@ pub fn find(listings: Directory, take changes: Feed, edit query: Query) -> Findi
 
     invariant known.has_only_asked_within(searched)
     invariant known.is_complete_within(searched)
+    invariant at < all_radii.size
 
     // The directory may measure a little differently, so ask for 1% more than we use.
     circle = tasks.limit_waits(directory_deadline - Clock.monotonic(), () => {
@@ -200,9 +217,14 @@ pub fn find(listings: Directory, take changes: Feed, edit query: Query) -> Findi
 
     searched = radius
     known.add_circle(circle)
+    prove known.has_only_asked_within(radius)
+    prove every _, pharmacy in known.listed.pharmacies { directory_listed(pharmacy) }
+    prove every id in known.listed.left_out { directory_cast_doubt_on(id) }
     is_last = radius == query.max_distance
     later_choices = check_circle(edit known, edit changes, radius, is_last)
-    if known.is_full_by(radius) { break }
+    prove every _, pharmacy in known.listed.pharmacies { directory_listed(pharmacy) }
+    prove every id in known.listed.left_out { directory_cast_doubt_on(id) }
+    if later_choices is not none { break }
   }
 
   query = copy known.query
@@ -211,6 +233,7 @@ pub fn find(listings: Directory, take changes: Feed, edit query: Query) -> Findi
   })
 
   choices = known.nearest()
+  prove searched <= query.max_distance
   prove every choice in choices { known.usable.has(choice.pharmacy.id) }
   prove every id: Text {
     if known.usable.has(id) { feed_was_asked_about(id, query) }
@@ -222,15 +245,24 @@ pub fn find(listings: Directory, take changes: Feed, edit query: Query) -> Findi
     trip.right_choice_avoids_closures(choice, known.reported.changes_to(choice.pharmacy.id), query)
   }
 
-  Findings {
+  prove every id: Text {
+    if known.asked.has(id) { feed_was_asked_about(id, query) }
+  }
+
+  spec learned = known
+  spec settled = later_choices
+  findings = Findings {
     choices,
-    later_choices,
+    later_choices: later_choices else panic("the last circle settles the search"),
     searched,
     service_is_listed,
     listed: known.listed,
     reported: known.reported,
     directory_problem,
   }
+
+  proof later_choices_are_right(findings, query, settled, learned)
+  findings
 }
 
 // It's the earlier shortlist with all that the feed has said since, and nothing else.
@@ -258,10 +290,12 @@ fn check_circle(
   edit changes: Feed,
   radius: Meters,
   is_last: Bool,
-) -> List<Choice> {
+) -> List<Choice>? {
   claim has_heard_feed(known, old known) and known.query.follows(old known.query)
   claim if (old known).has_only_asked_within(radius) { known.has_only_asked_within(radius) }
   claim known.is_complete_within(radius)
+  claim if result is some(choices) { later.are_settled(choices, known, radius) }
+  claim (result is not none) == (is_last or known.is_full_by(radius))
 
   loop {
     invariant has_heard_feed(known, old known) and known.query.follows(old known.query)
@@ -272,11 +306,12 @@ fn check_circle(
     already_asked = known.asked.size
     ask_feed(edit known, edit changes, radius)
     if known.asked.size != already_asked { continue }
-    if known.query.wait is none or not (is_last or known.is_full_by(radius)) { return [] }
+    if not (is_last or known.is_full_by(radius)) { return none }
+    proof later.none_without_a_wait(known, radius)
+    if known.query.wait is none { return [] }
 
     ranked = later.ranked_within(known, radius)
-    choices = later.worthwhile(ranked)
-    if choices.all(choice => known.asked.has(choice.pharmacy.id)) { return choices }
+    if later.settled(ranked, known) is some(choices) { return choices }
 
     // If the servers are slow, a suggestion that lapses during these calls could be too late to
     // replace, so its stand-in is found first.
@@ -310,6 +345,9 @@ fn ask_feed(edit known: Shortlist, edit changes: Feed, radius: Meters) {
 
     end = min(next + feed.batch_size, candidates.size)
     ids = candidates[next..end].map(candidate => candidate.id)
+    prove every id: Text {
+      if ids.has(id) { known.is_within(id, radius) }
+    }
 
     // The feed is asked even after it has failed, since it may still report a closure.
     report = changes.report(ids, known.query.departure)
@@ -321,9 +359,23 @@ fn ask_feed(edit known: Shortlist, edit changes: Feed, radius: Meters) {
 // Asks about later choices, until the worthwhile ones are settled or the suggestions may have
 // changed.
 fn ask_about_later(edit known: Shortlist, edit changes: Feed, take ranked: List<Choice>) {
+  claim has_heard_feed(known, old known) and identical(known.query, old known.query)
+  claim every id: Text {
+    if known.asked.has(id) { (old known.asked).has(id) or later.has(old ranked, id) }
+  }
+
   recheck_at = Clock.monotonic() + slow_after
   usable_count = known.usable.size
   loop {
+    invariant has_heard_feed(known, old known) and identical(known.query, old known.query)
+    invariant every id: Text {
+      if later.has(ranked, id) { later.has(old ranked, id) }
+    }
+
+    invariant every id: Text {
+      if known.asked.has(id) { (old known.asked).has(id) or later.has(old ranked, id) }
+    }
+
     ids = later.next_batch(ranked, known)
     if ids.is_empty() { return }
     report = changes.report(ids, known.query.departure)

@@ -42,6 +42,10 @@ pub spec fn is_usable(pharmacy: Pharmacy, reported: Report, query: Query) -> Boo
 
 pub spec fn Shortlist.has_decided(self, id: Str) -> Bool { @usable.has(id) or @ruled_out.has(id) }
 
+pub spec fn Shortlist.is_within(self, id: Str, radius: Meters) -> Bool {
+  @listed.pharmacies.get(id) is some(pharmacy) and @query.distance_to(pharmacy) <= radius
+}
+
 pub spec fn Shortlist.has_only_asked_within(self, radius: Meters) -> Bool {
   every id, pharmacy in @listed.pharmacies {
     if @asked.has(id) { @query.distance_to(pharmacy) <= radius }
@@ -243,6 +247,16 @@ pub spec fn Shortlist.is_complete_within(self, radius: Meters) -> Bool {
   }
 }
 
+// These are usable, and the nearest usable distance is among them.
+pub spec fn Shortlist.is_led_by(self, choices: [Choice]) -> Bool {
+  (every choice in choices {
+    @usable.get(choice.pharmacy.id) is some(kept) and kept.distance == choice.distance
+  })
+    and every _, kept in @usable {
+      any choice in choices { choice.distance <= kept.distance }
+    }
+}
+
 pub fn Shortlist.nearest(self) -> List<Choice> {
   claim result.size == min(@usable.size, @query.count)
   claim every choice in result {
@@ -267,6 +281,14 @@ pub fn Shortlist.nearest(self) -> List<Choice> {
         or (result.size == @query.count and result.all(each => each.distance <= distance))
     }
   }
+
+  claim every radius: Meters {
+    if @has_only_asked_within(radius) {
+      every choice in result { choice.distance <= radius }
+    }
+  }
+
+  claim @is_led_by(result)
 
   var choices = @usable.values()
   choices.sort_by(choice => (choice.distance, choice.pharmacy.id[..]))

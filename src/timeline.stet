@@ -49,12 +49,41 @@ pub fn Timeline.available_until(self, start: Moment) -> Moment {
   end
 }
 
+pub spec fn is_whole_minute(moment: Moment) -> Bool { moment.round_up(1m) == moment }
+
+pub spec fn Timeline.fits(self, start: Moment, length: Duration) -> Bool {
+  every moment: Moment {
+    if start <= moment < start + length { @is_available(moment) }
+  }
+}
+
 // Returns the first whole minute from `earliest` to `latest` at which a stay of this length fits.
 pub fn Timeline.first_fit(self, earliest: Moment, latest: Moment, length: Duration) -> Moment? {
+  claim if result is some(start) {
+    earliest <= start <= latest and is_whole_minute(start) and @fits(start, length)
+  }
+
+  claim every other: Moment {
+    if earliest <= other <= latest
+        and is_whole_minute(other)
+        and other < other + length
+        and @fits(other, length) {
+      result is some(start) and start <= other
+    }
+  }
+
   // There may be very many blocks, so they're put in order and each is passed once.
   blocks = @blocked.filter(block => block.start < block.end).sorted_by(block => block.start)
   var start = earliest.round_up(1m), next = 0
   while start <= latest {
+    invariant earliest <= start and is_whole_minute(start)
+    invariant every i in 0..next { blocks[i].end <= start }
+    invariant every other: Moment {
+      if earliest <= other < start and is_whole_minute(other) and other < other + length {
+        not @fits(other, length)
+      }
+    }
+
     if next < blocks.size and blocks[next].start < start + length {
       start = max(start, blocks[next].end.round_up(1m))
       next += 1

@@ -1,0 +1,102 @@
+// Lemmas for the claims about later choices in later.stet.
+part of later
+
+pub proof fn none_without_a_wait(known: Shortlist, radius: Meters) {
+  claim if known.query.wait is none { are_settled([], known, radius) }
+}
+
+proof fn same_is_possible(choice: Choice, other: Choice, known: Shortlist, radius: Meters) {
+  require identical(choice, other), is_possible(other, known, radius)
+  claim is_possible(choice, known, radius)
+}
+
+proof fn stay_complete(choices: [Choice], all: [Choice], known: Shortlist, radius: Meters) {
+  require stand_for(choices, all), are_complete(all, known, radius)
+  claim are_complete(choices, known, radius)
+
+  prove every other in all { is_possible(other, known, radius) }
+  prove every choice in choices {
+    any other in all {
+      identical(choice, other) and is_possible(other, known, radius)
+    }
+  }
+
+  prove every choice in choices { is_possible(choice, known, radius) } by {
+    if all.first_where(each => identical(choice, each)) is some(other) {
+      same_is_possible(choice, other, known, radius)
+    }
+  }
+}
+
+proof fn complete_choices_are_within(choices: [Choice], known: Shortlist, radius: Meters) {
+  require are_complete(choices, known, radius)
+  claim every id: Text {
+    if has(choices, id) { known.is_within(id, radius) }
+  }
+}
+
+proof fn right_choice_is_harmless(choice: Choice, reported: Report, query: Query) {
+  require is_right(choice, reported, query)
+  claim is_harmless(choice, reported, query)
+}
+
+pub proof fn settled_choices_are_right(
+  choices: [Choice],
+  suggested: [Choice],
+  known: Shortlist,
+  radius: Meters,
+) {
+  require are_settled(choices, known, radius),
+    known.is_complete_within(radius),
+    known.is_led_by(suggested)
+  claim are_right(choices, suggested, known.listed, known.reported, known.query, radius)
+  claim every choice in choices {
+    known.asked.has(choice.pharmacy.id) and is_harmless(choice, known.reported, known.query)
+  }
+
+  prove are_complete(choices, known, radius)
+  prove every choice in choices { is_possible(choice, known, radius) }
+  prove every choice in choices { is_right(choice, known.reported, known.query) }
+  prove every _, pharmacy in known.listed.pharmacies {
+    if known.ruled_out.has(pharmacy.id) {
+      not shortlist.is_usable(pharmacy, known.reported, known.query)
+    }
+  }
+
+  prove every choice in choices {
+    every other in suggested { choice.distance < other.distance }
+  }
+
+  prove every choice in choices { is_harmless(choice, known.reported, known.query) } by {
+    right_choice_is_harmless(choice, known.reported, known.query)
+  }
+
+  prove every _, choice in known.usable {
+    any other in suggested { other.distance <= choice.distance }
+  }
+
+  prove every _, pharmacy in known.listed.pharmacies {
+    distance = known.query.distance_to(pharmacy)
+    if distance <= radius and suggested.all(other => distance < other.distance) {
+      is_wanted(pharmacy, known, radius)
+    }
+  }
+}
+
+pub proof fn copies_are_right(
+  choices: List<Choice>,
+  same_choices: List<Choice>,
+  suggested: List<Choice>,
+  listed: Catalog,
+  same_listed: Catalog,
+  reported: Report,
+  same_reported: Report,
+  query: Query,
+  same_query: Query,
+  radius: Meters,
+) {
+  require identical(choices, same_choices), identical(listed, same_listed)
+  require identical(reported, same_reported), identical(query, same_query)
+  require are_right(choices, suggested, listed, reported, query, radius)
+  claim are_right(same_choices, suggested, same_listed, same_reported, same_query, radius)
+}
