@@ -30,11 +30,41 @@ Build it with `stet build`, and try it against the demo's made-up pharmacies:
 | `--visit` | how long you need there, from `1m` to `24h` | `15m` |
 | `--within` | how far to search, in km in a straight line | 5 on foot, 15 by bike, 50 by car |
 | `--count` | how many to suggest | 3 |
+| `--wait` | how long you could put off leaving, from `1m` to `168h` | no later choices |
 | `--json` | print JSON, as [API.md](API.md) describes | |
 
 It exits with 0 if it has suggestions, 1 if no pharmacy will do, 2 for a wrong option or setting, 3 if
 it found none but may have missed some, and 4 if its output was lost. [API.md](API.md) also says what
 the two servers have to speak, and [NOTES.md](NOTES.md) has the finer rules.
+
+## If you can wait
+With `--wait`, the suggestions are followed by the pharmacies that are worth leaving later for:
+
+    tmp/main --lat 53.7997 --lon -1.5492 --service prescriptions --at 2027-03-05T22:00:00Z \
+      --count 1 --wait 12h
+
+```
+1. Late Night Pharmacy, 40 Otley Road
+   3.0 km, about 13 min by car. Arrive Fri 5 Mar 22:13 GMT.
+   Closes Sat 6 Mar 01:00 GMT, but this service stops Fri 5 Mar 23:30 GMT.
+   Confirmed 12 minutes ago.
+
+If you can wait:
+
+2. Corner Chemist, 2 Park Row
+   197 m, about 6 min by car. Leave Sat 6 Mar 08:54 GMT, and arrive Sat 6 Mar 09:00 GMT.
+   Closes Sat 6 Mar 13:00 GMT.
+   Confirmed 12 minutes ago.
+
+3. Station Pharmacy, 1 City Square
+   534 m, about 7 min by car. Leave Sat 6 Mar 06:53 GMT, and arrive Sat 6 Mar 07:00 GMT.
+   Closes Sun 7 Mar 02:00 GMT.
+   Confirmed 12 minutes ago.
+```
+
+Each is at the first whole minute that works for your whole visit. One is dropped if a suggestion or
+another later choice is as near and as soon, so each is further and sooner than the one before. They
+aren't suggestions: `--count` doesn't limit them, and they never make the exit 0.
 
 ## Holidays
 A holiday's hours replace the weekly hours that begin on its date. Weekly hours that run past midnight
@@ -57,8 +87,8 @@ Proved, whatever the servers reply, for every search that comes to an end withou
 - **The service lasts for your visit.** Each suggestion is a pharmacy from the directory, checked against
   its own hours and all of its own reported changes, for a visit of the length that you asked for, which
   starts after the journey. Its arrival, closing and service times are exactly those of that check.
-- **If the feed can't be read, every suggestion is unconfirmed.** That covers a failed call, and a reply
-  with any part that can't be decoded. The changes in its other parts still count.
+- **If the feed can't be read, every suggestion and later choice is unconfirmed.** That covers a failed
+  call, and a reply with any part that can't be decoded. The changes in its other parts still count.
 - **You get the nearest usable pharmacies,** nearest first, none twice, and no more than you asked for. A
   usable one in the circles that were read is only passed over for a full list of others that are at
   least as near, or if its listings weren't trusted. The circles widen until the list is full, the
@@ -67,6 +97,15 @@ Proved, whatever the servers reply, for every search that comes to an end withou
   of its own is damaged, or two of its own disagree. A page that isn't JSON still fails its whole circle.
 - **You're never told that nothing is available** if a circle or the feed couldn't be read, or a listing
   wasn't trusted. That covers a search that ran out of time.
+- **A later choice works if you leave when it says.** The service lasts for your visit, and no reported
+  closure comes before the closing time that you're given. The feed was asked about it, or else counts
+  as unread.
+- **You're never told to wait longer than you allowed, or than you need to.** A later choice won't do at
+  once, and its arrival is the first whole minute that works. It's nearer than every suggestion, and no
+  other later choice is as near and as soon.
+- **Nothing that's worth waiting for is missed.** A trusted pharmacy in the circles that were read, which
+  would do within the wait, is only passed over for a suggestion that's as near, or a later choice that's
+  as near and as soon.
 - **No server is called outside the one search that has a deadline.** That the deadline ends the wait
   after a minute is only tested.
 
@@ -80,11 +119,12 @@ pages, and end with the answer before it's printed. They take these as given, wh
   part names, and what each kind of change means
 - whether two listings disagree, and that a damaged listing always leaves its pharmacy out
 
-Ties, confirmation times, time limits, warnings and printing are only tested too. That a zone
-exists, that a distance fits on Earth, that a date is in the calendar, and that the feed is only asked
-about listed pharmacies are checked at run time.
+Ties, confirmation times, time limits, warnings and printing are only tested too. So are that `--wait`
+changes no suggestion, that it leaves the suggestions their time, and that it makes few calls. That a
+zone exists, that a distance fits on Earth, that a date is in the calendar, that the feed is only asked
+about listed pharmacies, and that the last circle settles the later choices are checked at run time.
 
 The whole command is compared with a minute-by-minute model, on generated towns in five zones around
-their clock changes, by each way of travel. It's also run against slow servers, under simulated network
-faults, and over real sockets on 20,000 pharmacies. slow/time_limits.py tries the time limits on the
-real clock, and is run by hand since it takes a minute.
+their clock changes, by each way of travel, with and without a wait. It's also run against slow servers,
+under simulated network faults, and over real sockets on 20,000 pharmacies. slow/time_limits.py tries the
+time limits on the real clock, and is run by hand since it takes a minute.
