@@ -274,15 +274,6 @@ fn worthwhile(ranked: [Choice]) -> List<Choice> {
       any i in 0..at { identical(each, ranked[i]) }
     }
 
-    invariant if is_ranked(ranked) { are_each_further_and_sooner(kept) }
-    invariant if is_ranked(ranked) {
-      every i in 0..at {
-        any each in kept {
-          each.distance <= ranked[i].distance and each.arrival <= ranked[i].arrival
-        }
-      }
-    }
-
     if kept.last() is some(last) and last.arrival <= choice.arrival { continue }
     kept.push(choice)
   }

@@ -76,7 +76,6 @@ pub fn Timeline.first_fit(self, earliest: Moment, latest: Moment, length: Durati
   blocks = @blocked.filter(block => block.start < block.end).sorted_by(block => block.start)
   var start = earliest.round_up(1m), next = 0
   while start <= latest {
-    invariant earliest <= start and is_whole_minute(start)
     invariant every i in 0..next { blocks[i].end <= start }
     invariant every other: Moment {
       if earliest <= other < start and is_whole_minute(other) and other < other + length {

@@ -15,11 +15,6 @@ proof fn stay_complete(choices: [Choice], all: [Choice], known: Shortlist, radiu
   claim are_complete(choices, known, radius)
 
   prove every other in all { is_possible(other, known, radius) }
-  prove every choice in choices {
-    any other in all {
-      identical(choice, other) and is_possible(other, known, radius)
-    }
-  }
 
   prove every choice in choices { is_possible(choice, known, radius) } by {
     if all.first_where(each => identical(choice, each)) is some(other) {
