@@ -1,8 +1,11 @@
 # Notes
 
 ## Open questions
-- **Should a later choice be given if the feed's time or patience ran out before its call?** We treat it
-  as we do a suggestion: the unmade call counts as a failed one, so it's given, unconfirmed.
+- **Should a short answer say when its pharmacies are unconfirmed?** `--short` leaves out the confirmation
+  line and sends warnings to the logs, so a text message could name a closed pharmacy with no hint of
+  doubt. SPEC.md and rule 3 forbid that if the feed can't be read, so then, and only then, each
+  pharmacy's line ends with ` UNCONFIRMED.` If the feed was read, one with no confirmation on record gets
+  no label, though the full answer gives it one.
 
 ## Rules that must always hold
 1. I'm never sent to a pharmacy during a closure that the feed has reported, whatever its regular
@@ -21,6 +24,9 @@
     would serve me as soon.
 11. While the servers say the same, asking to wait never changes which pharmacies are suggested for a
     given departure.
+12. The short answer gives me the same pharmacies, in the same order, and with the same exit, as the
+    full one.
+13. In the short answer, each pharmacy takes exactly one line, whatever its listing holds.
 
 ## Other rules
 - The servers speak the APIs in API.md. The spec's "time" is the departure, and travel time is added to it.
@@ -69,9 +75,14 @@
   goes by id. They come nearest first, and `--count` doesn't limit them.
 - A later choice isn't a suggestion, so it never makes the outcome `found`.
 - The feed is asked about every later choice that's given, once the suggestions are settled. Those calls
-  count like any other, within the same time limits.
+  count like any other, within the same time limits. If the feed's time or patience runs out first, the
+  unmade call counts as a failed one, so the later choice is still given, unconfirmed.
 - If the directory fails, later choices come from the circles that were read. A pharmacy that's left out
   is in neither list.
 - With `--wait` and no `--at`, the wait counts from when the answer is ready. If the search has taken a
   second and has later choices still to ask about, it first finds a stand-in for any suggestion with
   under a minute to spare. That may take a wider circle, which counts like any other.
+- A short line says when the service stops, even if the doors stay open, or "for at least 7 days" if
+  that isn't within 7 days of the arrival. It has no journey, arrival or confirmation time.
+- A short answer has no blank lines. Its warnings go to standard error, one on each line, in the full
+  answer's words. They're written even if the answer is lost, and losing them doesn't change the exit.
