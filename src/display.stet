@@ -5,53 +5,65 @@ import ./answer { Answer, Suggestion }
 import ./travel { Mode }
 import ./trip
 
-pub fn text(shown: Answer, mode: Mode, now: Moment) -> Text {
-  var lines = List<Text>()
+// A pharmacy in the answer. Only a later choice says when to leave.
+data Entry { rank: Int, suggestion: read Suggestion, leaves_at: Moment? = none }
+
+// Gives the answer's paragraphs, apart from its warnings. `describe` writes each pharmacy's.
+fn paragraphs(shown: Answer, describe: fn(Entry) -> Text) -> List<Text> {
+  var all = List<Text>()
   match shown.outcome {
     :found => for index, suggestion in shown.suggestions {
-      if index > 0 { lines.push("") }
-      lines.append(suggestion_lines(index + 1, suggestion, mode, now))
+      all.push(describe(Entry { rank: index + 1, suggestion }))
     }
     :none_available => {
       searched = travel.describe_exactly(shown.searched_m)
-      lines.push("No pharmacy within {searched} has that service for the whole visit.")
+      all.push("No pharmacy within {searched} has that service for the whole visit.\n")
     }
-    :unknown => lines.push("No pharmacy was found, but the search was incomplete. One may be open.")
+    :unknown => all.push("No pharmacy was found, but the search was incomplete. One may be open.\n")
   }
 
   for index, choice in shown.later else [] {
-    if index == 0 { lines.extend(["", "If you can wait:"]) }
-    lines.push("")
+    if index == 0 { all.push("If you can wait:\n") }
     rank = shown.suggestions.size + index + 1
-    lines.append(suggestion_lines(rank, choice.details.value, mode, now, choice.leaves_at))
+    all.push(describe(Entry {
+      rank,
+      suggestion: choice.details.value,
+      leaves_at: choice.leaves_at,
+    }))
   }
 
-  if not shown.warnings.is_empty() { lines.push("") }
-  lines.extend(shown.warnings)
-
-  // The servers' text mustn't be able to forge a line or steer the terminal.
-  lines.map(line => printf.replace_control_chars(line) + "\n").join("")
+  all
 }
 
-fn suggestion_lines(
-  rank: Int,
-  suggestion: Suggestion,
-  mode: Mode,
-  now: Moment,
-  leaves_at: Moment? = none,
-) -> List<Text> {
-  phone = suggestion.phone.map(number => ", tel. {number}") else ""
-  distance = travel.describe_roughly(suggestion.distance_m)
-  journey = "{distance}, about {suggestion.travel_minutes} min {mode.phrase}"
-  arrival = local_time(suggestion, suggestion.arrives_at)
-  times = leaves_at.map(moment => "Leave {local_time(suggestion, moment)}, and arrive {arrival}")
+// The servers' text mustn't be able to forge a line or steer the terminal.
+fn as_line(words: Str) -> Text { printf.replace_control_chars(words) + "\n" }
+
+pub fn text(shown: Answer, mode: Mode, now: Moment) -> Text {
+  var all = paragraphs(shown, entry => entry.in_full(mode, now))
+  if not shown.warnings.is_empty() { all.push(warnings(shown)) }
+  all.join("\n")
+}
+
+fn warnings(shown: Answer) -> Text { shown.warnings.map(warning => as_line(warning)).join("") }
+
+fn Entry.heading(self) -> Text {
+  phone = @suggestion.phone.map(number => ", tel. {number}") else ""
+  "{@rank}. {@suggestion.name}, {@suggestion.address}{phone}"
+}
+
+fn Entry.in_full(self, mode: Mode, now: Moment) -> Text {
+  distance = travel.describe_roughly(@suggestion.distance_m)
+  journey = "{distance}, about {@suggestion.travel_minutes} min {mode.phrase}"
+  arrival = local_time(@suggestion, @suggestion.arrives_at)
+  times = @leaves_at.map(moment => "Leave {local_time(@suggestion, moment)}, and arrive {arrival}")
     else "Arrive {arrival}"
-  [
-    "{rank}. {suggestion.name}, {suggestion.address}{phone}",
+  lines = [
+    @heading(),
     "   {journey}. {times}.",
-    "   {closing(suggestion)}",
-    "   {confirmation(suggestion, now)}",
+    "   {closing(@suggestion)}",
+    "   {confirmation(@suggestion, now)}",
   ]
+  lines.map(line => as_line(line)).join("")
 }
 
 fn local_time(suggestion: Suggestion, moment: Moment) -> Text {
