@@ -44,7 +44,12 @@ pub fn text(shown: Answer, mode: Mode, now: Moment) -> Text {
   all.join("\n")
 }
 
-fn warnings(shown: Answer) -> Text { shown.warnings.map(warning => as_line(warning)).join("") }
+// This is for a text message, so it has one line for each pharmacy, and no warnings.
+pub fn short_text(shown: Answer, feed_was_read: Bool) -> Text {
+  paragraphs(shown, entry => entry.in_short(feed_was_read)).join("")
+}
+
+pub fn warnings(shown: Answer) -> Text { shown.warnings.map(warning => as_line(warning)).join("") }
 
 fn Entry.heading(self) -> Text {
   phone = @suggestion.phone.map(number => ", tel. {number}") else ""
@@ -64,6 +69,17 @@ fn Entry.in_full(self, mode: Mode, now: Moment) -> Text {
     "   {confirmation(@suggestion, now)}",
   ]
   lines.map(line => as_line(line)).join("")
+}
+
+fn Entry.in_short(self, feed_was_read: Bool) -> Text {
+  distance = travel.describe_roughly(@suggestion.distance_m)
+  leave = @leaves_at.map(moment => ", leave {local_time(@suggestion, moment)}") else ""
+  lasts = @suggestion.service_until.map(end => "until {local_time(@suggestion, end)}")
+    else "for at least {trip.lookahead / 24h} days"
+
+  // The reader doesn't see the warnings, so only this tells them that it may have closed.
+  label = if feed_was_read { "" } else { " UNCONFIRMED." }
+  as_line("{@heading()}: {distance}{leave}, {lasts}.{label}")
 }
 
 fn local_time(suggestion: Suggestion, moment: Moment) -> Text {

@@ -7,6 +7,8 @@ import ./feed
 pub data Shop {
   id: Text,
   meters: Int,
+  name: Text? = none,
+  address: Text? = none,
   lists_id: Bool = true,
   time_zone: Text = "Europe/Paris",
   fields: Text = always_open,
@@ -32,8 +34,10 @@ pub fn change(kind: Str, from: Str, until: Str) -> Text {
 
 fn Shop.listing(self) -> Text {
   id = if @lists_id { "\"id\": \"{@id}\", " } else { "" }
+  name = json.encode(@name else "{@id} Pharmacy")
+  address = json.encode(@address else "{@meters} North Road")
   """
-    \{{id}"name": "{@id} Pharmacy", "address": "{@meters} North Road",
+    \{{id}"name": {name}, "address": {address},
      "location": \{"lat": {F64(@meters) / 111_195.08}, "lon": 0\}, "time_zone": "{@time_zone}",
      "services": {@services}, {@fields}\}
     """

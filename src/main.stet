@@ -30,7 +30,8 @@ data Options {
   count: trip.Count = 3,          // how many pharmacies to suggest
   wait: trip.Wait?,               // how long you could put off leaving, such as 2h
   json: Bool,                     // print JSON, for an app to read
-}
+  short: Bool,                    // print one line for each pharmacy, for a text message
+} where not (short and json), "--short can't be used with --json"
 
 Options is cli.Cli {
   lat as "--lat DEGREES"
@@ -154,8 +155,13 @@ fn main() -> u8 {
   now = Clock.now()
   reply = answer.of(findings, query, now)
 
+  // As with any log, the answer doesn't depend on this being written.
+  if options.short { _ = Stderr.write(display.warnings(reply)) }
+
   output = if options.json {
     json.encode(reply) + "\n"
+  } else if options.short {
+    display.short_text(reply, feed_was_read: findings.reported.problem is none)
   } else {
     display.text(reply, query.mode, now)
   }

@@ -381,6 +381,7 @@ test "wrong options and settings are refused before any call" {
       "--wait 59s",
       "--wait 169h",
       "--wait soon",
+      "--short --json",
     ] {
       expect ask(options).exit_code == 2
     }
@@ -1065,5 +1066,119 @@ test "however slow the feed is, both lists are right for leaving when the answer
     without_wait = ask("{options} --at {departure}")
     expect json.decode<answer.Answer>(without_wait.stdout).suggestions == suggested
     expect later_in(ask("{options} --at {departure} --wait {wait_minutes}m")) == later_in(slow)
+  })
+}
+
+// ## Short answers
+
+fn on_high_street(take shop: Shop) -> Shop { Shop { ..shop, name: shop.id, address: "1 High St" } }
+
+fn shop_a() -> Shop { Shop { ..on_high_street(with_lunch()), id: "a" } }
+fn shop_f() -> Shop { on_high_street(far_and_open()) }
+
+fn shop_b() -> Shop {
+  on_high_street(in_london("B", 1_334, daily("08:00", "18:00") + `, "phone": "0113 496 0000"`))
+}
+
+const in_the_morning = "--at 2027-03-05T10:00:00Z"
+const a_until_lunch = "1. A, 1 High St: 111 m, until Fri 5 Mar 13:00 GMT.\n"
+const f_all_week = "1. F, 1 High St: 33.4 km, for at least 7 days.\n"
+
+test "--short gives one line for each pharmacy" {
+  in_town([shop_a(), shop_b(), shop_f()], () => {
+    stdout = """
+      1. A, 1 High St: 111 m, until Fri 5 Mar 13:00 GMT.
+      2. B, 1 High St, tel. 0113 496 0000: 1.3 km, until Fri 5 Mar 18:00 GMT.
+      3. F, 1 High St: 33.4 km, for at least 7 days.
+
+      """
+    expect ask("--short {in_the_morning}") == CommandResult { stdout }
+  })
+}
+
+test "a short line says when the service stops, even if the doors stay open" {
+  changes = [change("pharmacist_absence", "2027-03-05T23:30:00Z", "2027-03-06T08:00:00Z")]
+  in_town([Shop { ..shop_f(), changes }], () => {
+    options = "--short --at 2027-03-05T20:00:00Z"
+    expect ask(options)
+      == CommandResult { stdout: "1. F, 1 High St: 33.4 km, until Fri 5 Mar 23:30 GMT.\n" }
+
+    Peers.shops[0].services = `[{"name": "prescriptions", "needs_pharmacist": false}]`
+    expect ask(options) == CommandResult { stdout: f_all_week }
+  })
+}
+
+test "a later choice's short line says when to leave" {
+  in_town([shop_a(), shop_f()], () => {
+    later = """
+      If you can wait:
+      2. A, 1 High St: 111 m, leave Fri 5 Mar 13:54 GMT, until Fri 5 Mar 18:00 GMT.
+
+      """
+    expect ask("--short {at_lunch} --wait 2m") == CommandResult { stdout: f_all_week + later }
+    expect ask("--short {at_lunch} --wait 1m") == CommandResult { stdout: f_all_week }
+  })
+}
+
+test "a short answer with no suggestions says so, and then gives the later choices" {
+  in_town([Shop { ..shop_a(), id: "z", name: "Z" }, shop_a()], () => {
+    stdout = """
+      No pharmacy within 50.0 km has that service for the whole visit.
+      If you can wait:
+      1. A, 1 High St: 111 m, leave Sat 6 Mar 08:54 GMT, until Sat 6 Mar 13:00 GMT.
+
+      """
+    expect ask("--short {at_night} --wait 12h") == CommandResult { exit_code: 1, stdout }
+  })
+}
+
+test "a short answer's warnings go to standard error" {
+  Peers.directory_fails_beyond = 3_000
+  in_town([shop_a(), shop_f()], () => {
+    stderr = "The directory couldn't be searched beyond 2.0 km (the peer responded with 500).\n"
+    expect ask("--short {in_the_morning}") == CommandResult { stdout: a_until_lunch, stderr }
+
+    stdout = "No pharmacy was found, but the search was incomplete. One may be open.\n"
+    expect ask("--short {at_night}") == CommandResult { exit_code: 3, stdout, stderr }
+  })
+}
+
+test "a line break in a name is replaced as it is in the full answer" {
+  in_town([Shop { ..shop_a(), name: "A\n2. X" }], () => {
+    heading = "1. A\u{fffd}2. X, 1 High St"
+    expect ask(in_the_morning).stdout.lines()[0] == heading
+    expect ask("--short {in_the_morning}")
+      == CommandResult { stdout: "{heading}: 111 m, until Fri 5 Mar 13:00 GMT.\n" }
+  })
+}
+
+test "if the feed can't be read, every short line is labeled unconfirmed" {
+  in_town([shop_a(), shop_f()], () => {
+    match each("every call", "one call", "one part") {
+      "every call" => set_peer("feed", each(:down, :stall, :drop, :status(500)))
+      "one call" => Peers.feed_fails_for = each("a", "F")
+      else => Peers.shops[each(0, 1)].confirmed_in_feed = "today"
+    }
+
+    run = ask("--short {at_lunch} --wait 2m")
+    expect run.exit_code == 0 and run.stdout == """
+      1. F, 1 High St: 33.4 km, for at least 7 days. UNCONFIRMED.
+      If you can wait:
+      2. A, 1 High St: 111 m, leave Fri 5 Mar 13:54 GMT, until Fri 5 Mar 18:00 GMT. UNCONFIRMED.
+
+      """
+
+    // With or without --short, the HTTP client logs a call that wasn't sent or timed out.
+    full = ask("{at_lunch} --wait 2m")
+    warning = full.stdout.lines().last() else panic("there's no answer")
+    expect warning.starts_with("The changes feed couldn't be read, so call before you go (")
+    expect run.stderr == "{full.stderr}{warning}\n"
+  })
+}
+
+test "if the feed was read, a short line says nothing of a missing confirmation" {
+  in_town([Shop { ..shop_f(), fields: fakes.always_open }], () => {
+    expect ask().stdout.contains("UNCONFIRMED. No confirmation is on record.")
+    expect ask("--short") == CommandResult { stdout: f_all_week }
   })
 }
