@@ -411,18 +411,22 @@ fn compare_with_model(
   request: model.Request,
   wait_minutes: Int? = none,
 ) {
-  run = ask(
-    "--json --by {request.mode.name} --within {request.within_km} --count {request.count}"
-      + " --visit {request.visit_minutes}m --at {model.moment(request.departure)}"
-      + (wait_minutes.map(minutes => " --wait {minutes}m") else "")
-  )
+  options = "--by {request.mode.name} --within {request.within_km} --count {request.count}"
+    + " --visit {request.visit_minutes}m --at {model.moment(request.departure)}"
+    + (wait_minutes.map(minutes => " --wait {minutes}m") else "")
+  run = ask("--json {options}")
   reply = json.decode<answer.Answer>(run.stdout)
   expected = model.suggestions(weekend, plans, request)
   expect reply.suggestions.map(as_in_model) == expected
   expect run.exit_code == if expected.is_empty() { 1 } else { 0 }
 
   later = reply.later.map(all => all.map(each => (as_in_model(each.details.value), each.leaves_at)))
-  expect later == wait_minutes.map(minutes => model.later_choices(weekend, plans, request, minutes))
+  worth_it = wait_minutes.map(minutes => model.later_choices(weekend, plans, request, minutes))
+  expect later == worth_it
+
+  short = ask("--short {options}")
+  expect short.stdout == model.short_answer(weekend, plans, request, expected, worth_it else [])
+  expect short.exit_code == run.exit_code
 }
 
 type Minutes = Int where 1 <= it <= 181
@@ -1180,5 +1184,67 @@ test "if the feed was read, a short line says nothing of a missing confirmation"
   in_town([Shop { ..shop_f(), fields: fakes.always_open }], () => {
     expect ask().stdout.contains("UNCONFIRMED. No confirmation is on record.")
     expect ask("--short") == CommandResult { stdout: f_all_week }
+  })
+}
+
+test "nothing that could end a line gets into a short answer or its warnings" {
+  odd = each("\n", "\r", "\r\n", "\u{b}", "\u{c}", "\u{1b}", "\u{85}", "\u{2028}", "\u{2029}")
+  phone = ", \"phone\": {json.encode(odd)}"
+  shop = Shop { ..shop_f(), name: odd, address: odd, fields: fakes.always_open + phone }
+  in_town([shop], () => {
+    mark = "\u{fffd}".repeat(odd.char_count())
+    stdout = "1. {mark}, {mark}, tel. {mark}: 33.4 km, for at least 7 days.\n"
+    expect ask("--short") == CommandResult { stdout }
+
+    stderr = "No pharmacy within 50.0 km lists \"a{mark}b\".\n"
+    expect run_command("--short --lat 0 --lon 0 --service 'a{odd}b'").stderr == stderr
+  })
+}
+
+data Wording { name: Text, address: Text, phone: Text? }
+type Trouble = feed_fails | damaged_change | damaged_listing | directory_fails
+
+test "whatever the listings hold and whatever fails, a short answer is the full one cut down" (
+  listings: List<(Marginal, Wording)>,
+  troubles: List<Trouble>,
+  count: Few,
+) {
+  var shops = List<Shop>()
+  for index, (plan, wording) in listings {
+    shop = plan.shop("{index}", 0s)
+    fields = "{shop.fields}, \"phone\": {json.encode(wording.phone)}"
+    shops.push(Shop { ..shop, name: wording.name, address: wording.address, fields })
+  }
+
+  troubled = Shop { id: "troubled", meters: 1_500 }
+  for trouble in troubles {
+    match trouble {
+      :feed_fails => shops.push(Shop { ..troubled, feed_fails: true })
+      :damaged_change => shops.push(Shop { ..troubled, changes: [`"type": 7`] })
+      :damaged_listing => shops.push(Shop { id: "damaged", meters: 0, time_zone: "Mars\\nOlympus" })
+      :directory_fails => Peers.directory_fails_beyond = 3_000
+    }
+  }
+
+  in_town(shops, () => {
+    options = "--by walk --count {count} --wait 5m --at 2027-03-01T09:00:00Z"
+    full = ask(options)
+    short = ask("--short {options}")
+    expect short.exit_code == full.exit_code
+
+    // All but the indented lines of the full answer begin a short line, or are its warnings.
+    kept = full.stdout.lines().filter(line => not line.is_empty() and not line.starts_with("   "))
+    lines = short.stdout.lines()
+    warnings = json.decode<answer.Answer>(ask("--json {options}").stdout).warnings
+    expect lines.size == kept.size - warnings.size and short.stderr.lines() == kept[lines.size..]
+
+    feed_failed = warnings.any(warning => warning.starts_with("The changes feed"))
+    for at, line in lines {
+      if line[0].is_digit() {
+        expect line.starts_with("{kept[at]}: ") and line.ends_with(" UNCONFIRMED.") == feed_failed
+      } else {
+        expect line == kept[at]
+      }
+    }
   })
 }

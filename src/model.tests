@@ -271,6 +271,68 @@ pub fn later_choices(
   worth_it.sorted_by(((visit, _)) => visit.distance_m)
 }
 
+// ## The short answer
+
+table Zone.abbreviation(self, is_july: Bool) -> Str {
+  :paris     | false => "CET"
+  :paris     | true  => "CEST"
+  :new_york  | false => "EST"
+  :new_york  | true  => "EDT"
+  :santiago  | false => "-03"
+  :santiago  | true  => "-04"
+  :lord_howe | false => "+11"
+  :lord_howe | true  => "+1030"
+  :kathmandu | _     => "+0545"
+}
+
+fn Zone.clock(self, at: Moment) -> Text {
+  minute = at.seconds() / 60
+  reading = @reading(minute)
+  date = time.date(moment(reading))
+  weekday = "ThuFriSatSunMonTueWed"[3 * (reading / day_minutes % 7)..][..3]
+  month = "JanFebMarAprMayJunJulAugSepOctNovDec"[3 * (date.month - 1)..][..3]
+  abbreviation = @abbreviation(@first <= minute < @second)
+  "{weekday} {date.day} {month} {time_at(reading).text()} {abbreviation}"
+}
+
+fn Expected.short_line(self, weekend: Weekend, plans: [Plan], departure: Moment?) -> Text {
+  index = @id.cut('-').1?.to_int() else panic("an id ends with its plan's index")
+  zone = plans[index].zone(weekend)
+  tenths = (@distance_m + 50) / 100
+  var parts: List<Text> = [
+    if @distance_m < 1_000 { "{@distance_m} m" } else { "{tenths / 10}.{tenths % 10} km" },
+  ]
+  if departure is some(at) { parts.push("leave {zone.clock(at)}") }
+  parts.push(@service_until.map(at => "until {zone.clock(at)}") else "for at least 7 days")
+  "{@id} Pharmacy, {@distance_m} North Road: {parts.join(", ")}."
+}
+
+pub fn short_answer(
+  weekend: Weekend,
+  plans: [Plan],
+  request: Request,
+  suggested: [Expected],
+  later: [(Expected, Moment)],
+) -> Text {
+  var message = "", number = 0
+  for visit in suggested {
+    number += 1
+    message += "{number}. {visit.short_line(weekend, plans, none)}\n"
+  }
+
+  if number == 0 {
+    message += "No pharmacy within {request.within_km}.0 km has that service for the whole visit.\n"
+  }
+
+  if not later.is_empty() { message += "If you can wait:\n" }
+  for (visit, departure) in later {
+    number += 1
+    message += "{number}. {visit.short_line(weekend, plans, departure)}\n"
+  }
+
+  message
+}
+
 // ## What the servers say
 
 // Ids aren't in the directory's order, so that a tie shows which of the two decides it.
