@@ -10,6 +10,22 @@ data Entry { rank: Int, suggestion: read Suggestion, leaves_at: Moment? = none }
 
 // Gives the answer's paragraphs, apart from its warnings. `describe` writes each pharmacy's.
 fn paragraphs(shown: Answer, describe: fn(Entry) -> Text) -> List<Text> {
+  // Each pharmacy comes once and in order, and the rest are at most two sentences.
+  spec head = if shown.outcome == :found { shown.suggestions.size } else { 1 }
+  spec later = shown.later else []
+  claim result.size == head + if later.is_empty() { 0 } else { 1 + later.size }
+  claim if shown.outcome == :found {
+    every i, suggestion in shown.suggestions {
+      result[i] == describe(Entry { rank: i + 1, suggestion })
+    }
+  }
+
+  claim every i, choice in later {
+    rank = shown.suggestions.size + i + 1
+    result[head + 1 + i]
+      == describe(Entry { rank, suggestion: choice.details.value, leaves_at: choice.leaves_at })
+  }
+
   var all = List<Text>()
   match shown.outcome {
     :found => for index, suggestion in shown.suggestions {
@@ -72,14 +88,19 @@ fn Entry.in_full(self, mode: Mode, now: Moment) -> Text {
 }
 
 fn Entry.in_short(self, feed_was_read: Bool) -> Text {
+  // It's exactly one line, whatever the listing holds.
+  claim result.ends_with("\n") and every byte in result.bytes[..result.size - 1] { byte >= ' ' }
+  claim if not feed_was_read { result.ends_with(" UNCONFIRMED.\n") }
+
   distance = travel.describe_roughly(@suggestion.distance_m)
   leave = @leaves_at.map(moment => ", leave {local_time(@suggestion, moment)}") else ""
   lasts = @suggestion.service_until.map(end => "until {local_time(@suggestion, end)}")
     else "for at least {trip.lookahead / 24h} days"
 
+  line = printf.replace_control_chars("{@heading()}: {distance}{leave}, {lasts}.")
+
   // The reader doesn't see the warnings, so only this tells them that it may have closed.
-  label = if feed_was_read { "" } else { " UNCONFIRMED." }
-  as_line("{@heading()}: {distance}{leave}, {lasts}.{label}")
+  if feed_was_read { "{line}\n" } else { "{line} UNCONFIRMED.\n" }
 }
 
 fn local_time(suggestion: Suggestion, moment: Moment) -> Text {

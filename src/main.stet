@@ -147,6 +147,12 @@ fn main() -> u8 {
     }
   }
 
+  // A short answer is written from the same answer as a full one, and is told if the feed failed.
+  claim before display.short_text(shown, feed_was_read) {
+    feed_was_read == not search.feed_had_problem()
+      and any answer.of(_, _, _) returned reply { identical(reply, shown) }
+  }
+
   options = cli.read<Options>("open-when-you-arrive") catch e { return cli.report(e) }
   (listings, changes) = connect() catch e { return io.report(2, "open-when-you-arrive: {e}") }
 
