@@ -19,14 +19,20 @@ server = servers.serve(int(os.environ["PORT"]), pharmacies, changes, confirmatio
 url = f"http://127.0.0.1:{server.server_port}"
 
 
-def ask(service, *options, changes_url=url):
+def call(service, *options, changes_url=url, stdout=subprocess.PIPE, stderr=None):
     place_and_time = ["--lat", "53.7997", "--lon", "-1.5492", "--at", "2027-03-05T22:00:00Z"]
-    run = subprocess.run(
-        [os.environ["PROGRAM"], "--json", "--service", service, *place_and_time, *options],
+    return subprocess.run(
+        [os.environ["PROGRAM"], "--service", service, *place_and_time, *options],
         env={**os.environ, "DIRECTORY_URL": url, "CHANGES_URL": changes_url},
-        stdout=subprocess.PIPE,
+        stdout=stdout,
+        stderr=stderr,
+        text=True,
         timeout=120,
     )
+
+
+def ask(service, *options, changes_url=url):
+    run = call(service, "--json", *options, changes_url=changes_url)
     return run.returncode, json.loads(run.stdout)
 
 
@@ -47,6 +53,16 @@ expect(ask("prescriptions", "--wait", "12h"), 0, [("p3", "confirmed"), ("p4", "c
 
 without_feed = ask("prescriptions", changes_url=url + "/missing")
 expect(without_feed, 0, [("p2", "unconfirmed"), ("p3", "unconfirmed"), ("p4", "unconfirmed")])
+
+# A short answer and its warnings each get through, even if nobody reads the other.
+unread, broken_pipe = os.pipe()
+os.close(unread)
+short = ["prescriptions", "--short", "--count", "1"]
+run = call(*short, changes_url=url + "/missing", stderr=broken_pipe)
+line = "1. Station Pharmacy, 1 City Square: 534 m, until Sat 6 Mar 02:00 GMT. UNCONFIRMED.\n"
+assert (run.returncode, run.stdout) == (0, line), run
+run = call(*short, changes_url=url + "/missing", stdout=broken_pipe, stderr=subprocess.PIPE)
+assert run.returncode == 4 and run.stderr.startswith("The changes feed couldn't be read"), run
 
 # A large country's worth of pharmacies, all closed but the furthest, so that every one is checked.
 pharmacies[:] = [
