@@ -32,6 +32,7 @@ Build it with `stet build`, and try it against the demo's made-up pharmacies:
 | `--count` | how many to suggest | 3 |
 | `--wait` | how long you could put off leaving, from `1m` to `168h` | no later choices |
 | `--json` | print JSON, as [API.md](API.md) describes | |
+| `--short` | print one line for each pharmacy; not with `--json` | |
 
 It exits with 0 if it has suggestions, 1 if no pharmacy will do, 2 for a wrong option or setting, 3 if
 it found none but may have missed some, and 4 if its output was lost. [API.md](API.md) also says what
@@ -65,6 +66,24 @@ If you can wait:
 Each is at the first whole minute that works for your whole visit. One is dropped if a suggestion or
 another later choice is as near and as soon, so each is further and sooner than the one before. They
 aren't suggestions: `--count` doesn't limit them, and they never make the exit 0.
+
+## For a text message
+With `--short`, each pharmacy takes one line, which says how long the service lasts:
+
+    tmp/main --lat 53.7997 --lon -1.5492 --service prescriptions --at 2027-03-05T22:00:00Z \
+      --wait 12h --short
+
+```
+1. Late Night Pharmacy, 40 Otley Road: 3.0 km, until Fri 5 Mar 23:30 GMT.
+2. Ring Road Pharmacy, 9 Ring Road: 5.5 km, for at least 7 days.
+If you can wait:
+3. Corner Chemist, 2 Park Row: 197 m, leave Sat 6 Mar 08:54 GMT, until Sat 6 Mar 13:00 GMT.
+4. Station Pharmacy, 1 City Square: 534 m, leave Sat 6 Mar 06:53 GMT, until Sun 7 Mar 02:00 GMT.
+```
+
+The pharmacies, their order and the exit are those of the full answer. If the changes feed can't be read,
+each pharmacy's line ends with `UNCONFIRMED.` Warnings go to standard error, one on each line, after any
+lines that the HTTP client logs there about calls that weren't sent or timed out.
 
 ## Holidays
 A holiday's hours replace the weekly hours that begin on its date. Weekly hours that run past midnight
@@ -119,10 +138,16 @@ pages, and end with the answer before it's printed. They take these as given, wh
   part names, and what each kind of change means
 - whether two listings disagree, and that a damaged listing always leaves its pharmacy out
 
-Ties, confirmation times, time limits, warnings and printing are only tested too. So are that `--wait`
-changes no suggestion, that it leaves the suggestions their time, and that it makes few calls. That a
-zone exists, that a distance fits on Earth, that a date is in the calendar, that the feed is only asked
-about listed pharmacies, and that the last circle settles the later choices are checked at run time.
+Of the printing, it's proved that the outline which short and full answers share has each pharmacy once
+and in order. A pharmacy's short line has no line feed or carriage return before its end, and ends with
+`UNCONFIRMED.` if the feed can't be read. Its other words, Unicode's other line breaks, joining the lines,
+and that `--short` changes no exit are only tested.
+
+Ties, confirmation times, time limits, warnings and the rest of the printing are only tested too. So are
+that `--wait` changes no suggestion, that it leaves the suggestions their time, and that it makes few
+calls. That a zone exists, that a distance fits on Earth, that a date is in the calendar, that the feed
+is only asked about listed pharmacies, and that the last circle settles the later choices are checked at
+run time.
 
 The whole command is compared with a minute-by-minute model, on generated towns in five zones around
 their clock changes, by each way of travel, with and without a wait. It's also run against slow servers,
