@@ -80,6 +80,7 @@ pub fn Directory.circle(self, center: Place, radius_meters: Int) -> Circle {
   var circle = Circle {}, cursors = Set<Text>()
   var page_path = path
   loop {
+    // The circle holds only what the pages so far said, and loses none of their listings.
     invariant circle.is_from_pages()
     invariant every web.Client.get_json<Page>(_, _) returned page {
       every listing in page.pharmacies { circle.keeps(listing) }
