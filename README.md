@@ -100,54 +100,59 @@ before a holiday has to list that date too.
   suggested, as unconfirmed.
 
 ## What's proved, and what's tested
-Proved, whatever the servers reply, for every search that comes to an end without a panic:
-- **You're never sent into a reported closure.** None that was read from any of the feed's replies falls
-  between your arrival and the closing time that you're given, or in the next 7 days if there's none.
-- **The service lasts for your visit.** Each suggestion is a pharmacy from the directory, checked against
-  its own hours and all of its own reported changes, for a visit of the length that you asked for, which
-  starts after the journey. Its arrival, closing and service times are exactly those of that check.
+These are proved of the answer before it's printed, for every search that ends without a crash:
+- **You're never sent into a reported closure.** No closure that was read from the feed falls between
+  your arrival and the closing time that you're given, or in the next 7 days if there's none.
+- **The service lasts for your visit,** which starts after the journey. Each suggestion comes from the
+  directory, and its closing times follow exactly from its own hours and reported changes.
 - **If the feed can't be read, every suggestion and later choice is unconfirmed.** That covers a failed
-  call, and a reply with any part that can't be decoded. The changes in its other parts still count.
-- **You get the nearest usable pharmacies,** nearest first, none twice, and no more than you asked for. A
-  usable one in the circles that were read is only passed over for a full list of others that are at
-  least as near, or if its listings weren't trusted. The circles widen until the list is full, the
-  limit is reached or the directory fails.
-- **A pharmacy is never left out because of another's listing.** Its listings are only distrusted if one
-  of its own is damaged, or two of its own disagree. A page that isn't JSON still fails its whole circle.
-- **You're never told that nothing is available** if a circle or the feed couldn't be read, or a listing
-  wasn't trusted. That covers a search that ran out of time.
+  call, and a reply with a damaged change or confirmation. The reply's other changes still count.
+- **You get the nearest usable pharmacies,** nearest first, none twice, and no more than you asked for.
+  The search widens until it has enough, reaches its limit, or the directory fails or runs out of time.
+- **A pharmacy is never left out because of another's listing.** It's only left out if one of its own
+  listings is damaged, or two of them disagree.
+- **You're never told that nothing is available** if either server couldn't be read in time, or a
+  listing was left out.
 - **A later choice works if you leave when it says.** The service lasts for your visit, and no reported
-  closure comes before the closing time that you're given. The feed was asked about it, or else counts
-  as unread.
+  closure comes before the closing time that you're given. The feed was asked about it, or else it's
+  unconfirmed.
 - **You're never told to wait longer than you allowed, or than you need to.** A later choice won't do at
   once, and its arrival is the first whole minute that works. It's nearer than every suggestion, and no
   other later choice is as near and as soon.
-- **Nothing that's worth waiting for is missed.** A trusted pharmacy in the circles that were read, which
-  would do within the wait, is only passed over for a suggestion that's as near, or a later choice that's
-  as near and as soon.
-- **No server is called outside the one search that has a deadline.** That the deadline ends the wait
-  after a minute is only tested.
+- **Nothing that's worth waiting for is missed.** A pharmacy that would do within the wait is only passed
+  over for a suggestion that's as near, or a later choice that's as near and as soon.
 
-Those proofs begin with the parsed options, the feed's decoded replies and the directory's decoded
-pages, and end with the answer before it's printed. They take these as given, which are only tested:
+Those rules share two gaps:
+- A reply is lost whole if it's over 16 MiB, or isn't JSON in UTF-8 of the shape that API.md gives, even
+  if one listing or change is to blame. That counts as a failed call, so none of its pharmacies or
+  closures are used.
+- "Nearest" and "nothing is missed" are about the pharmacies within the distance searched that weren't
+  left out. If the directory fails partway, it's only tested that this distance takes in every circle
+  that was read.
+
+The proofs also rely on these, which are only tested:
+- reading the options and both servers' JSON, including what counts as damage, which pharmacy a damaged
+  part names, and what each kind of change means
+- asking the directory for the right place and radius, and following its pages
 - turning local hours, holidays, breaks and clock changes into spans of time
 - distances, how far `--within` reaches, travel times, and which service names match
 - that with no `--at`, the journey begins just as the answer is ready
-- following a circle's cursors from one page to the next
-- reading the options and both servers' JSON, including what counts as damage, which pharmacy a damaged
-  part names, and what each kind of change means
 - whether two listings disagree, and that a damaged listing always leaves its pharmacy out
 
-Of the printing, it's proved that the outline which short and full answers share has each pharmacy once
-and in order. A pharmacy's short line has no line feed or carriage return before its end, and ends with
-`UNCONFIRMED.` if the feed can't be read. Its other words, Unicode's other line breaks, joining the lines,
-and that `--short` changes no exit are only tested.
+A little of the printing is proved. Short and full answers are built from one list, which has each
+pharmacy once and in order. A pharmacy's short line has no line feed or carriage return inside it, and
+ends with `UNCONFIRMED.` if the feed can't be read.
 
-Ties, confirmation times, time limits, warnings and the rest of the printing are only tested too. So are
-that `--wait` changes no suggestion, that it leaves the suggestions their time, and that it makes few
-calls. That a zone exists, that a distance fits on Earth, that a date is in the calendar, that the feed
-is only asked about listed pharmacies, and that the last circle settles the later choices are checked at
-run time.
+These are only tested:
+- the rest of the printing, including Unicode's other line breaks, the warnings and the distance searched
+- the exit code, with or without `--short`
+- ties, and when each pharmacy was last confirmed
+- the time limits, though it's proved that the servers are only called during the one search
+- that `--wait` changes no suggestion, takes none of the suggestions' time, and makes few calls
+
+A few assumptions are checked as it runs, and it would crash if one were false: a zone exists, a distance
+fits on Earth, a date is in the calendar, the feed is only asked about listed pharmacies, and the later
+choices are settled when the search ends.
 
 The whole command is compared with a minute-by-minute model, on generated towns in five zones around
 their clock changes, by each way of travel, with and without a wait. It's also run against slow servers,
