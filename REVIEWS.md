@@ -60,3 +60,59 @@ These miss an open pharmacy:
   50.0 km has that service for the whole visit.", and only the logs say that nobody lists it.
 
 Lastly, `"phone": ""` prints a bare `tel.`, and a line break in an address prints as `�`.
+
+## 8 January 2027, a second review, at bf14903
+I ran the built program against my own servers, where the first review hadn't looked. I found no new
+bug. The code hasn't changed, so the two above are still open.
+
+### What I tried
+- 600 generated towns on the real clock, with no `--at`, slow servers, and pharmacies that open or close
+  during the search, with and without `--wait`. All agreed with a model, for leaving when the answer came.
+- Closing times around each clock change of 2027, 2040 and 9000, in 201 zones. They agreed with a model,
+  except in 15 zone names, such as Vancouver, Casablanca and Chisinau. I put that down to the model's older
+  zone database, since the program's clocks there don't change when the model's do.
+- 20,000 pharmacies with 21 services and 14 holidays each, on the real clock, with `--wait 168h` or
+  `--count 20000`: at most 11 seconds.
+- HTTPS with a good, an untrusted and a misnamed certificate, a key in the URL (it wasn't printed), both
+  APIs on one host, 429s, byte order marks, and many ways to write a time, a date, a zone or an option.
+- Closed, full and non-blocking output streams, and the ticket's six cases.
+
+### For the owner to decide
+I saw each of these. They may be as you want, but each could hurt someone. They run with the first
+review's place, time and pharmacies, and `--service rx`, unless they say otherwise.
+
+These send someone to a pharmacy that may not serve them, with no label or warning:
+- **A suspension in Greek capitals is missed,** much as in bug 1 above. Greek drops its accents in
+  capitals, so suspending `ΕΜΒΟΛΙΟ` leaves `εμβόλιο` suggested. So does `women’s health`, with a curly
+  apostrophe, for `women's health`.
+- **A feed that says its reply is partial is taken as fully read.** With status 206 or a `next_cursor`, and
+  `"changes": []`, `a` is confirmed. API.md rules such a feed out, but nothing would notice one.
+- **A misplaced holiday is ignored,** as an unknown field. With `holidays` beside `hours` and not inside
+  it, `a` is "Open for at least 7 days" on its closed day.
+
+This suggests a pharmacy that the feed would have closed, labeled unconfirmed:
+- **A call's three tries are used up in a third of a second,** though it's allowed 6 or 15 seconds. If the
+  feed replies 503 for half a second and is then well, it isn't asked about `a` again, and `a`'s closure is
+  missed. The same half second at the directory gives no suggestions, and exit 3.
+
+These miss an open pharmacy, and the reader isn't told:
+- **A change of an unknown type closes the pharmacy silently.** `"type": "extended_hours"` for `a` gives
+  "No pharmacy within 50.0 km has that service", exit 1, and no warning, even in the logs.
+- **A fault in a detail leaves the pharmacy out.** If `a`'s `phone` is a number, `--short` sends the reader
+  33 km to the next one, and only the logs say that one was left out.
+- **All day written as `00:00` to `23:59` shuts for a minute each night.** Leaving at 23:40 finds nothing,
+  with exit 1.
+
+These give no suggestions, and exit 3, from a directory that API.md allows:
+- **A cursor that's a number, or that stays the same from page to page,** as a scroll id may. `"next_cursor": 2`
+  fails the circle, and so does `"scroll1"` twice, though the third page is the last.
+- **A directory that ignores the radius is read again in full for each circle.** With 12,000 listings, 100
+  to a page at 150 ms, time ran out beyond 2 km. An open pharmacy at 3.3 km had been listed three times.
+
+Lastly:
+- **A directory that pages forever took 6.5 GiB of memory** before its 45 seconds ran out. It sent the same
+  500 listings with a new cursor each time. That could take down a machine that runs several searches.
+- **A mistyped year isn't noticed.** `--at 2026-03-05T22:00:00Z` is answered for last March with no warning,
+  and the text gives no year.
+- **`0001-01-01T00:00:00Z`, which some servers write for "never", counts as a confirmation.** The status
+  is `confirmed`, "739988 days ago".
