@@ -1,11 +1,7 @@
 # Notes
 
 ## Open questions
-- **Should a short answer say when its pharmacies are unconfirmed?** `--short` leaves out the confirmation
-  line and sends warnings to the logs, so a text message could name a closed pharmacy with no hint of
-  doubt. SPEC.md and rule 3 forbid that if the feed can't be read, so then, and only then, each
-  pharmacy's line ends with ` UNCONFIRMED.` If the feed was read, one with no confirmation on record gets
-  no label, though the full answer gives it one.
+None.
 
 ## Rules that must always hold
 1. I'm never sent to a pharmacy during a closure that the feed has reported, whatever its regular
@@ -84,5 +80,7 @@
   under a minute to spare. That may take a wider circle, which counts like any other.
 - A short line says when the service stops, even if the doors stay open, or "for at least 7 days" if
   that isn't within 7 days of the arrival. It has no journey, arrival or confirmation time.
+- If the feed can't be read, and only then, each pharmacy's short line ends with ` UNCONFIRMED.` If it was
+  read, one with no confirmation on record gets no label, though the full answer gives it one.
 - A short answer has no blank lines. Its warnings go to standard error, one on each line, in the full
   answer's words. They're written even if the answer is lost, and losing them doesn't change the exit.
