@@ -1248,3 +1248,72 @@ test "whatever the listings hold and whatever fails, a short answer is the full 
     }
   })
 }
+
+// ## Service names
+
+fn listing_only(service: Str, id: Str, meters: Int) -> Shop {
+  Shop { ..in_london(id, meters), services: "[\{\"name\": {json.encode(service)}\}]" }
+}
+
+fn suspension_of(service: Str) -> Text {
+  "\"type\": \"suspension\", \"service\": {json.encode(service)}, \"from\": \"2027-03-05T21:00:00Z\""
+}
+
+fn ask_for(service: Str) -> CommandResult {
+  run_command("--json --lat 0 --lon 0 {at_night} --service \"{service}\"")
+}
+
+// Returns the ids in an answer that leaves no doubt.
+fn confirmed_in(run: CommandResult) -> List<Text> {
+  reply = json.decode<answer.Answer>(run.stdout)
+  expect run.exit_code == 0 and reply.warnings.is_empty() and run.stderr.is_empty()
+  expect reply.suggestions.all(each => each.status == :confirmed)
+  ids_in(run)
+}
+
+test "a suspension counts whatever its case, accents, spaces or punctuation" {
+  (listed, suspended) = each(
+    ("aşı", "AŞI"),
+    ("ilaç", "İlaç"),
+    ("εμβόλιο", "ΕΜΒΟΛΙΟ"),
+    ("women's health", "women\u{2019}s health"),
+    ("flu jab", "flu  jab"),
+    ("flu jab", "flu\u{a0}jab"),
+    ("self-care", "Self Care"),
+    ("self-care", "self\u{2011}care"),
+  )
+  in_town([listing_only(listed, "A", 111), listing_only(listed, "C", 1_334)], () => {
+    for name in [listed, suspended] { expect confirmed_in(ask_for(name)) == ["A", "C"] }
+
+    Peers.shops[0].changes.push(suspension_of(suspended))
+    for name in [listed, suspended] { expect confirmed_in(ask_for(name)) == ["C"] }
+  })
+}
+
+test "other wording is another service" {
+  (listed, other) = each(
+    ("flu jab", "flu vaccine"),
+    ("flu jab", "flu"),
+    ("dose 1", "dose 2"),
+    ("εμβόλιο", "συνταγή"),
+  )
+  in_town([Shop { ..listing_only(listed, "A", 111), changes: [suspension_of(other)] }], () => {
+    expect confirmed_in(ask_for(listed)) == ["A"]
+
+    run = ask_for(other)
+    expect run.exit_code == 1
+    expect json.decode<answer.Answer>(run.stdout).warnings
+      == ["No pharmacy within 50.0 km lists \"{other}\"."]
+  })
+}
+
+test "a name that's only spaces and punctuation is blank" {
+  name = each("-", " . ", "\u{2014}\u{a0}?")
+  in_town([Shop { ..in_london("A", 111), changes: [suspension_of(name)] }], () => {
+    refused = ask_for(name)
+    expect refused.exit_code == 2 and refused.stderr.contains("can't be blank")
+
+    // A suspension that names no service is a closure.
+    expect ask_for("prescriptions").exit_code == 1
+  })
+}
