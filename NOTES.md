@@ -23,6 +23,7 @@ None.
 12. The short answer gives me the same pharmacies, in the same order, and with the same exit, as the
     full one.
 13. In the short answer, each pharmacy takes exactly one line, whatever its listing holds.
+14. A suspension stops the service that it names, whatever the name's case, accents, spaces or punctuation.
 
 ## Other rules
 - The servers speak the APIs in API.md. The spec's "time" is the departure, and travel time is added to it.
@@ -37,8 +38,11 @@ None.
 - A break closes the whole pharmacy, on holidays too. The feed can only take hours away, and never adds any.
 - Where the clocks repeat an hour, opening and closing times take the reading that's open for less
   time. A time that the clocks skip comes as they jump. Zones come from a database built into the program.
-- Service names are matched whole, ignoring case, spaces at either end, invisible characters, and how an
-  accent is encoded. The service is never sent to either server.
+- Service names are matched whole, ignoring case, accents, spaces, punctuation and invisible characters.
+  Turkish dotted and dotless i are one letter. A name that has nothing else is blank, which `--service`
+  refuses. The service is never sent to either server.
+- A stroke, as in ł, and the optional vowels of Arabic and Hebrew are accents. The marks that spell Hindi,
+  Thai or Japanese aren't, й isn't и, and a symbol such as + isn't punctuation.
 - A change counts whichever of a search's replies it came in.
 - A change of an unknown type counts as a closure, and so does a suspension that names no service.
 - If any call to the feed fails, or any part of a reply is damaged, the feed "can't be read". The changes

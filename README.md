@@ -96,6 +96,8 @@ before a holiday has to list that date too.
   was found so far, with a warning that time ran out.
 - Ids match exactly. If the directory lists `p1` and the feed closes `P1`, then `p1` is still suggested,
   and may be shown as confirmed.
+- Service names match if they're the same apart from case, accents, spaces and punctuation. Other wording,
+  such as `flu vaccine` for `flu jab`, is another service, so suspending it leaves the pharmacy suggested.
 - A feed that needs over 3 seconds to reply isn't heard, so a pharmacy that it would have closed can be
   suggested, as unconfirmed.
 

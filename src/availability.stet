@@ -1,16 +1,28 @@
 // Decides whether one visit to one pharmacy will work, from its regular hours and temporary
 // changes.
 import json { Json }
+import text_search
 import unicode
 import ./timeline { Span, Timeline }
 
 // Unless the directory says otherwise, a service stops when the pharmacist is away.
 pub data Service is Json { name: Text, needs_pharmacist: Bool = true }
 
-// People type and paste these names, so case, the spaces around them and invisible characters don't
-// count. Always compare them by this key.
+// People type and paste these names, so case, accents, spaces, punctuation and invisible characters
+// don't count. Always compare them by this key, which is empty if the name is blank.
 pub fn service_key(name: Str) -> Text {
-  unicode.name_key(unicode.split_where(name, unicode.is_default_ignorable).join(""))
+  visible = unicode.split_where(name, unicode.is_default_ignorable).join("")
+
+  // `fold` drops accents, and joins the Turkish i's, but doesn't know every capital or accented
+  // letter.
+  plain = text_search.fold(unicode.nfd(unicode.name_key(visible)))
+  unicode.split_where(plain, is_space_or_punctuation).join("")
+}
+
+// A modifier symbol is an accent by itself, such as ´, which often stands in for an apostrophe.
+fn is_space_or_punctuation(char: Char) -> Bool {
+  category = unicode.category(char)
+  char.is_space() or category.label.starts_with("P") or category == :modifier_symbol
 }
 
 pub fn Service.is_named(self, name: Str) -> Bool { service_key(@name) == service_key(name) }

@@ -56,7 +56,7 @@ test "no invisible character changes a name, and nor does any space at its ends"
     expect service.is_named("{char}flu jab{char}")
   }
 
-  expect not service.is_named("flujab")
+  expect service.is_named("flujab") and not service.is_named("flu")
 }
 
 fn suspends(suspended: Str, listed: Str) -> Bool {

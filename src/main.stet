@@ -44,7 +44,7 @@ Options is cli.Cli {
   wait as "--wait LENGTH"
 }
 
-type ServiceName = Text where not it.is_blank(), "can't be blank"
+type ServiceName = Text where not availability.service_key(it).is_empty(), "can't be blank"
 type Kilometers = F64 where 0.001 <= it <= 20_000.0, "must be from 0.001 to 20000"
 
 // This leaves room in the calendar for the day before, the longest journey and the lookahead.
