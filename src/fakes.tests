@@ -57,6 +57,7 @@ pub shared type Town {
   pub ids_asked: List<Text> = [],
   pub directory_fails_beyond: Int? = none,  // a radius
   pub feed_fails_for: Text? = none,         // an id
+  pub failure_status: Int = 500,            // for either of those
   pub feed_tells_all: Bool = false,         // whether each reply covers every shop
 }
 
@@ -76,7 +77,7 @@ fn Town.directory_page(edit self, request: PeerRequest) -> FakeResponse {
   @center_asked = "{request.query.get("lat") else ""},{request.query.get("lon") else ""}"
   if first == 0 { @radii_asked.push(radius) }
   if @directory_fails_beyond is some(limit) and radius > limit {
-    return FakeResponse { status: 500, delay_ms: @directory_delay.ms() }
+    return FakeResponse { status: @failure_status, delay_ms: @directory_delay.ms() }
   }
 
   if @pages_never_end {
@@ -100,7 +101,7 @@ fn Town.feed_reply(edit self, request: PeerRequest) -> FakeResponse {
   ids = json.try_decode<feed.Question>(request.body)?.pharmacy_ids
     else return FakeResponse { status: 400 }
   @ids_asked.extend(ids)
-  if @feed_fails_for is some(id) and ids.has(id) { return FakeResponse { status: 500 } }
+  if @feed_fails_for is some(id) and ids.has(id) { return FakeResponse { status: @failure_status } }
 
   var changes = List<Text>(), confirmations = List<Text>(), delay = 0s
   for shop in @shops.filter(each => @feed_tells_all or ids.has(each.id)) {

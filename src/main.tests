@@ -1,6 +1,7 @@
 // These tests run the real main against the fake town, whose clocks are an hour ahead of UTC. Each
 // begins on Monday 2027-03-01 at 10:00 there.
-import server/scenarios { CommandResult, Peers, run_command, set_peer }
+import tasks
+import server/scenarios { CommandResult, PeerResponse, Peers, run_command, set_peer }
 import ./fakes { Shop, Town, change, daily }
 import ./model
 
@@ -1315,5 +1316,65 @@ test "a name that's only spaces and punctuation is blank" {
 
     // A suspension that names no service is a closure.
     expect ask_for("prescriptions").exit_code == 1
+  })
+}
+
+// ## Brief outages
+
+table Fault    | response: PeerResponse {
+  too_many     | :status(429)
+  server_error | :status(500)
+  bad_gateway  | :status(502)
+  unavailable  | :status(503)
+  timeout      | :status(504)
+  refused      | :down
+}
+
+table Server | peer: Str {
+  directory  | "directory"
+  feed       | "feed"
+}
+
+// `start` counts from when the command is run.
+data Outage { server: Server, fault: Fault, start: Duration = 0s, length: Duration }
+
+fn Outage.happen(self) {
+  if @start > 0s { _ = tasks.sleep(@start) }
+  set_peer(@server.peer, @fault.response, optional: true)
+  _ = tasks.sleep(@length)
+  set_peer(@server.peer, :ok, optional: true)
+}
+
+fn ask_during(outage: Outage, options: Str) -> CommandResult {
+  tasks.all(() => outage.happen(), () => ask(options)).1
+}
+
+test "a closure is heard, with no warning, though either server is out for 2 seconds" {
+  shops = [Shop { ..in_london("A", 111), changes: [closed_for_good] }, in_london("C", 1_334)]
+  outage = Outage { server: each(Server.all), fault: each(Fault.all), length: each(500ms, 2.01s) }
+  in_town(shops, () => {
+    expect confirmed_in(ask_during(outage, "--json {at_night}")) == ["C"]
+  })
+}
+
+test "a feed that's out for good is given up on within 10 seconds" {
+  in_town([in_london("A", 111), in_london("C", 1_334)], () => {
+    set_peer("feed", :status(503))
+    (reply, exit_code, waited) = timed_answer()
+    expect exit_code == 0 and waited < 10s
+    expect reply.suggestions.map(each => (each.id, each.status))
+      == [("A", :unconfirmed), ("C", :unconfirmed)]
+    expect reply.warnings
+      == ["The changes feed couldn't be read, so call before you go (the peer responded with 503)."]
+  })
+}
+
+test "a directory that's out for good gets five calls, and one that refuses the call gets one" {
+  Peers.directory_fails_beyond = 0
+  Peers.failure_status = each(429, 500, 502, 503, 504, 400, 404, 501)
+  in_town([in_london("A", 111), in_london("C", 1_334)], () => {
+    (_, exit_code, waited) = timed_answer()
+    expect exit_code == 3 and waited < 15s
+    expect Peers.radii_asked.size == if Peers.failure_status is 400 | 404 | 501 { 1 } else { 5 }
   })
 }
