@@ -1378,3 +1378,55 @@ test "a directory that's out for good gets five calls, and one that refuses the 
     expect Peers.radii_asked.size == if Peers.failure_status is 400 | 404 | 501 { 1 } else { 5 }
   })
 }
+
+type Hundredths = Int where 0 <= it <= 200
+
+// The search has three circles, several pages and a later choice, and is quick enough that no time
+// limit runs out.
+test "wherever an outage of up to 2 seconds falls, the answer is that of healthy servers" (
+  server: Server,
+  fault: Fault,
+  start: Hundredths,
+  shortfall: Hundredths,
+  page_pace: Step,
+  feed_pace: Step,
+) {
+  var shops: List<Shop> = [
+    with_lunch(),
+    Shop { ..in_london("closed", 500), changes: [closed_for_good] },
+    in_london("B", 1_334),
+    Shop { ..in_london("also closed", 3_000), changes: [closed_for_good] },
+    in_london("C", 3_336),
+  ]
+  for edit shop in shops { shop.feed_delay = 300ms * feed_pace }
+  Peers.page_size = 2
+  Peers.directory_delay = 200ms * page_pace
+  in_town(shops, () => {
+    options = "{at_night} --count 2 --wait 12h"
+    started = Clock.now()
+    healthy = ask("--json {options}")
+    expect confirmed_in(healthy) == ["B", "C"] and later_in(healthy).size == 1
+
+    offset = (Clock.now() - started) * start / 200
+    outage = Outage { server, fault, start: offset, length: 2s - 10ms * shortfall }
+    expect ask_during(outage, "--json {options}") == healthy
+  })
+}
+
+test "a server that asks for a longer wait gets it, unless time would run out" {
+  (server, seconds) = (each(Server.all), each(3, 20))
+  in_town([in_london("A", 111)], () => {
+    headers: List<(Text, Text)> = [("retry-after", "{seconds}")]
+    response = each(Fault.too_many, Fault.unavailable).response
+    scenarios.set_peer_behavior(server.peer, scenarios.Behavior { response, headers })
+    (_, (reply, _, waited)) = tasks.all(
+      () => {
+        _ = tasks.sleep(1s)
+        set_peer(server.peer, :ok, optional: true)
+      },
+      () => timed_answer("--count 1"),
+    )
+    expect reply.warnings.is_empty() == (seconds == 3)
+    expect if seconds == 3 { 3s <= waited < 3.1s } else { waited < 1s }
+  })
+}
