@@ -24,6 +24,7 @@ None.
     full one.
 13. In the short answer, each pharmacy takes exactly one line, whatever its listing holds.
 14. A suspension stops the service that it names, whatever the name's case, accents, spaces or punctuation.
+15. One outage of up to 2 seconds never changes my answer for a given departure, while time remains.
 
 ## Other rules
 - The servers speak the APIs in API.md. The spec's "time" is the departure, and travel time is added to it.
@@ -58,15 +59,18 @@ None.
 - A page that isn't JSON in UTF-8 fails its circle, even if the fault is in just one listing.
 - If the directory fails at a wider circle, the choices found so far are given, with a warning. None of
   that circle's pages count.
-- A call is tried up to three times, within 6 seconds for the feed or 15 for the directory. One try gets
+- A call is tried up to five times, within 6 seconds for the feed or 15 for the directory. One try gets
   3 seconds or 5, so a feed that needs over 3 isn't heard.
+- It's tried again if it gets no reply, or a 429, 500, 502, 503 or 504. The waits are 150, 300, 600 and
+  1,200 ms, or longer if the server asks. If it asks for more time than the call has, the call fails.
+  A try that fails isn't logged.
 - The directory gets until 45 seconds after the search begins. A circle that's needed and unfinished
   then has failed, even one that wasn't begun, and the warning says that time ran out.
 - The feed gets until 60 seconds, even if that cuts a try short. If a call that's needed is unanswered
   or unmade by then, the feed can't be read. The changes that it has already reported still count.
-- Calls to the feed that fail get 6.5 seconds between them in one search. After that it isn't asked
-  again. A call that begins while some of that is left gets at least one full try, so a dead feed may
-  cost up to 10 seconds. Calls that it answers don't count toward that, however many there are.
+- Calls to the feed that fail get 6.5 seconds between them in one search, with their waits. After that
+  it isn't asked again. A call that begins while some of that is left gets at least one full try, so a
+  dead feed may cost up to 10 seconds. Calls that it answers don't count, however many there are.
 - `--wait` is from 1 minute to 168 hours of elapsed time. A pharmacy within the distance searched may be
   a later choice if it won't do on leaving at once, but would on leaving up to that much later.
 - A later choice's arrival is the earliest whole minute that works, and I leave the usual journey before

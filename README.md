@@ -82,8 +82,7 @@ If you can wait:
 ```
 
 The pharmacies, their order and the exit are those of the full answer. If the changes feed can't be read,
-each pharmacy's line ends with `UNCONFIRMED.` Warnings go to standard error, one on each line, after any
-lines that the HTTP client logs there about calls that weren't sent or timed out.
+each pharmacy's line ends with `UNCONFIRMED.` Warnings go to standard error, one on each line.
 
 ## Holidays
 A holiday's hours replace the weekly hours that begin on its date. Weekly hours that run past midnight
@@ -94,6 +93,8 @@ before a holiday has to list that date too.
 ## Limits
 - The directory gets until 45 seconds after the search begins, and the feed until 60. You then get what
   was found so far, with a warning that time ran out.
+- A server that refuses connections, or replies 429, 500, 502, 503 or 504, for up to 2 seconds is waited
+  for. A longer outage may give a warning, as may one that a time limit cuts into.
 - Ids match exactly. If the directory lists `p1` and the feed closes `P1`, then `p1` is still suggested,
   and may be shown as confirmed.
 - Service names match if they're the same apart from case, accents, spaces and punctuation. Other wording,

@@ -3,13 +3,14 @@ import error
 import json { Json, RawJson }
 import tasks
 import web
+import ./outage
 import ./pharmacy { Pharmacy, ids_in }
 import ./travel { Place }
 
 pub type Directory { api: web.Client }
 
 pub fn at(url: Url) -> Directory {
-  retry = web.Retry { max_attempts: 3, time_limit: 15s }
+  retry = outage.retry_within(15s)
   Directory { api: web.Client { site: web.site(url), timeout: 5s, retry } }
 }
 

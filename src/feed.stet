@@ -5,6 +5,7 @@ import tasks
 import time
 import web
 import ./availability { Change, Disruption, service_key }
+import ./outage
 import ./pharmacy { Id }
 import ./timeline { Span }
 
@@ -165,7 +166,7 @@ pub fn Feed.report(edit self, ids: [Text], since: Moment) -> Report {
 
   // However little patience is left, a feed that has recovered needs a whole try to be heard.
   time_limit = min(call_time_limit, max(@patience, try_time_limit))
-  @api.retry = web.Retry { max_attempts: 3, time_limit }
+  @api.retry = outage.retry_within(time_limit)
   started = Clock.monotonic()
   body = json.encode(Question { pharmacy_ids: ids, since })
   reply = @api.post_json<Reply>("/changes/search", body, effect: :reads) catch e {

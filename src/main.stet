@@ -2,6 +2,7 @@
 //
 // DIRECTORY_URL and CHANGES_URL say where the pharmacy directory and the changes feed are.
 import cli
+import client
 import error
 import io
 import json
@@ -157,7 +158,13 @@ fn main() -> u8 {
   (listings, changes) = connect() catch e { return io.report(2, "open-when-you-arrive: {e}") }
 
   var query = options.query(Clock.now())
-  findings = search.find_in_time(listings, changes, edit query)
+
+  // The client would log a try that failed even if the next one worked. A call that fails for good
+  // is in the answer's warnings.
+  findings = with Http = client.new_pool(quiet: true) {
+    search.find_in_time(listings, changes, edit query)
+  }
+
   now = Clock.now()
   reply = answer.of(findings, query, now)
 

@@ -210,8 +210,12 @@ test "a pharmacy isn't suggested if a slow search has used up the time to get th
 test "the time that a circle takes to fail counts too" {
   Peers.directory_delay = 4s
   Peers.directory_fails_beyond = 1_500
+
+  // A 500 is tried again, until the call's 15 seconds are over.
+  (status, seconds) = each((404, "08"), (500, "19"))
+  Peers.failure_status = status
   in_town([Shop { id: "a", meters: 0 }], () => {
-    expect ask("--json --by walk").stdout.contains(`"arrives_at":"2027-03-01T09:00:08.`)
+    expect ask("--json --by walk").stdout.contains("\"arrives_at\":\"2027-03-01T09:00:{seconds}.")
   })
 }
 
@@ -1173,11 +1177,10 @@ test "if the feed can't be read, every short line is labeled unconfirmed" {
 
       """
 
-    // With or without --short, the HTTP client logs a call that wasn't sent or timed out.
     full = ask("{at_lunch} --wait 2m")
     warning = full.stdout.lines().last() else panic("there's no answer")
     expect warning.starts_with("The changes feed couldn't be read, so call before you go (")
-    expect run.stderr == "{full.stderr}{warning}\n"
+    expect run.stderr == "{warning}\n" and full.stderr.is_empty()
   })
 }
 

@@ -7,6 +7,7 @@ import pathlib
 import resource
 import subprocess
 import sys
+import threading
 
 sys.dont_write_bytecode = True
 sys.path.insert(0, str(pathlib.Path(__file__).resolve().parent.parent / "demo"))
@@ -63,6 +64,13 @@ line = "1. Station Pharmacy, 1 City Square: 534 m, until Sat 6 Mar 02:00 GMT. UN
 assert (run.returncode, run.stdout) == (0, line), run
 run = call(*short, changes_url=url + "/missing", stdout=broken_pipe, stderr=subprocess.PIPE)
 assert run.returncode == 4 and run.stderr.startswith("The changes feed couldn't be read"), run
+
+# A feed that refuses connections for 2 seconds is still heard, and nothing is logged.
+late_port = server.server_port + 1
+threading.Timer(2, servers.serve, [late_port]).start()
+run = call(*short, changes_url=f"http://127.0.0.1:{late_port}", stderr=subprocess.PIPE)
+line = "1. Late Night Pharmacy, 40 Otley Road: 3.0 km, until Fri 5 Mar 23:30 GMT.\n"
+assert (run.returncode, run.stdout, run.stderr) == (0, line, ""), run
 
 # A large country's worth of pharmacies, all closed but the furthest, so that every one is checked.
 pharmacies[:] = [
