@@ -1433,3 +1433,47 @@ test "a server that asks for a longer wait gets it, unless time would run out" {
     expect if seconds == 3 { 3s <= waited < 3.1s } else { waited < 1s }
   })
 }
+
+// ## Details that can't be read
+
+// A is always open, and `members` are the rest of its listing.
+fn a_with(members: Str) -> Shop {
+  Shop { ..shop_a(), fields: "{fakes.always_open}, {members}" }
+}
+
+test "a phone that's blank or isn't text counts as absent" {
+  phone = each("1134960000", `""`, `" "`)
+  in_town([a_with("\"phone\": {phone}"), shop_f()], () => {
+    (reply, _, _) = timed_answer()
+    expect reply.suggestions.map(each => (each.id, each.phone is none))
+      == [("a", true), ("F", true)]
+    expect reply.warnings.is_empty()
+    expect ask("--short {at_night}").stdout.lines()[0]
+      == "1. A, 1 High St: 111 m, for at least 7 days."
+  })
+}
+
+test "a confirmation time that can't be read counts as absent" {
+  in_town([a_with("\"confirmed_at\": \"{each("", "last week")}\""), shop_f()], () => {
+    (reply, _, _) = timed_answer()
+    expect reply.suggestions.map(each => (each.id, each.status))
+      == [("a", :unconfirmed), ("F", :confirmed)]
+    expect reply.suggestions[0].last_confirmed_at is none and reply.warnings.is_empty()
+  })
+}
+
+test "a null needs_pharmacist counts as true, and any other wrong value is damage" {
+  services = `[{"name": "prescriptions", "needs_pharmacist": null}]`
+  in_town([Shop { ..in_london("A", 111), services }, far_and_open()], () => {
+    expect confirmed_in(ask_for("prescriptions")) == ["A", "F"]
+
+    Peers.shops[0].changes.push(`"type": "pharmacist_absence", "from": "2027-03-05T21:00:00Z"`)
+    expect confirmed_in(ask_for("prescriptions")) == ["F"]
+
+    Peers.shops[0] = Shop { ..in_london("A", 111), services: services.replace("null", `"no"`) }
+    (reply, _, _) = timed_answer()
+    reason = `A: "services[0].needs_pharmacist": must be true or false`
+    expect reply.suggestions.map(each => each.id) == ["F"]
+    expect reply.warnings == ["Left out 1 listing that couldn't be read ({reason})."]
+  })
+}
