@@ -27,6 +27,7 @@ circle, in any order. While `next_cursor` has a value, the call is made again wi
 }
 ```
 - `phone`, `breaks`, `holidays` and `confirmed_at` are optional. `needs_pharmacist` is true by default.
+  Null counts as absent for each of them, and so does a `phone` or `confirmed_at` that's blank or can't be read.
 - Hours are local. A `to` that's before its `from` is on the next day. All day is `00:00` to `24:00`,
   and equal times aren't allowed.
 - `days` are those on which a period begins, so a 01:00 break in Friday night's shift is on `sat`.

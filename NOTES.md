@@ -25,6 +25,7 @@ None.
 13. In the short answer, each pharmacy takes exactly one line, whatever its listing holds.
 14. A suspension stops the service that it names, whatever the name's case, accents, spaces or punctuation.
 15. One outage of up to 2 seconds never changes my answer for a given departure, while time remains.
+16. An open pharmacy is never left out over its phone number or its confirmation time.
 
 ## Other rules
 - The servers speak the APIs in API.md. The spec's "time" is the departure, and travel time is added to it.
@@ -56,6 +57,8 @@ None.
   disagree on its place, zone, services or hours, even over two names for one zone. If they differ only
   in other details, those come from the first circle that lists it, and there from the listing with the
   oldest confirmation, or none.
+- A listing's `phone` or `confirmed_at` that's blank, repeated or can't be read counts as absent, with no
+  warning. So does a null `needs_pharmacist`, which is then true. Any other fault is damage.
 - A page that isn't JSON in UTF-8 fails its circle, even if the fault is in just one listing.
 - If the directory fails at a wider circle, the choices found so far are given, with a warning. None of
   that circle's pages count.

@@ -6,7 +6,20 @@ import unicode
 import ./timeline { Span, Timeline }
 
 // Unless the directory says otherwise, a service stops when the pharmacist is away.
-pub data Service is Json { name: Text, needs_pharmacist: Bool = true }
+pub data Service { name: Text, needs_pharmacist: Bool = true }
+
+// A listing may write null, which says nothing.
+pub data ListedService is Json { name: Text, needs_pharmacist: Bool? = none }
+
+pub Service is StandIn {
+  fn stand_in(self) -> ListedService {
+    ListedService { name: @name, needs_pharmacist: @needs_pharmacist }
+  }
+
+  fn from_stand_in(take listed: ListedService) -> Service? {
+    Service { name: listed.name, needs_pharmacist: listed.needs_pharmacist else true }
+  }
+}
 
 // People type and paste these names, so case, accents, spaces, punctuation and invisible characters
 // don't count. Always compare them by this key, which is empty if the name is blank.

@@ -4,7 +4,7 @@ import json { Json, RawJson }
 import tasks
 import web
 import ./outage
-import ./pharmacy { Pharmacy, ids_in }
+import ./pharmacy { Pharmacy, from_listing, ids_in }
 import ./travel { Place }
 
 pub type Directory { api: web.Client }
@@ -24,7 +24,7 @@ pub data Circle { pharmacies: List<Pharmacy> = [], damaged: List<Damage> = [] }
 
 // A sound listing is kept, and a damaged one doesn't go unnoticed.
 spec fn Circle.keeps(self, listing: RawJson) -> Bool {
-  if listing.decode<Pharmacy>() returns pharmacy {
+  if from_listing(listing) returns pharmacy {
     any kept in @pharmacies { identical(kept, pharmacy) }
   } else {
     not @damaged.is_empty()
@@ -33,12 +33,12 @@ spec fn Circle.keeps(self, listing: RawJson) -> Bool {
 
 spec fn describes(listing: RawJson, pharmacy: Pharmacy) -> Bool {
   opaque
-  listing.decode<Pharmacy>() returns decoded and identical(decoded, pharmacy)
+  from_listing(listing) returns decoded and identical(decoded, pharmacy)
 }
 
 spec fn is_damaged_listing_of(listing: RawJson, id: Str) -> Bool {
   opaque
-  not (listing.decode<Pharmacy>() returns _) and ids_in(listing, "id").has(id)
+  not (from_listing(listing) returns _) and ids_in(listing, "id").has(id)
 }
 
 // Each pharmacy came from a sound listing, and each that's blamed has a damaged one of its own.
@@ -126,7 +126,7 @@ fn Circle.add(edit self, listing: RawJson) {
     }
   }
 
-  pharmacy = listing.decode<Pharmacy>() catch e {
+  pharmacy = from_listing(listing) catch e {
     ids = ids_in(listing, "id")
     if ids.is_empty() { @damaged.push(Damage { id: none, reason: "{e}" }) }
     for id in ids { @damaged.push(Damage { id, reason: "{e}" }) }

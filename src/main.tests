@@ -1193,11 +1193,11 @@ test "if the feed was read, a short line says nothing of a missing confirmation"
 
 test "nothing that could end a line gets into a short answer or its warnings" {
   odd = each("\n", "\r", "\r\n", "\u{b}", "\u{c}", "\u{1b}", "\u{85}", "\u{2028}", "\u{2029}")
-  phone = ", \"phone\": {json.encode(odd)}"
+  phone = ", \"phone\": {json.encode("1{odd}")}"
   shop = Shop { ..shop_f(), name: odd, address: odd, fields: fakes.always_open + phone }
   in_town([shop], () => {
     mark = "\u{fffd}".repeat(odd.char_count())
-    stdout = "1. {mark}, {mark}, tel. {mark}: 33.4 km, for at least 7 days.\n"
+    stdout = "1. {mark}, {mark}, tel. 1{mark}: 33.4 km, for at least 7 days.\n"
     expect ask("--short") == CommandResult { stdout }
 
     stderr = "No pharmacy within 50.0 km lists \"a{mark}b\".\n"

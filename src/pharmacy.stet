@@ -1,6 +1,7 @@
 // A pharmacy, as the directory lists it.
 import json { Json, RawJson }
 import tzdata
+import unicode
 import zone { Zone }
 import ./availability { Service }
 import ./hours { Hours }
@@ -9,7 +10,7 @@ import ./travel { Place }
 pub type Id = Text where not it.is_blank(), "can't be blank"
 pub type ZoneName = Text where tzdata.load(it) is not none, "must be an IANA time zone"
 
-pub data Pharmacy is Json {
+pub data Pharmacy {
   id: Id,
   name: Text,
   address: Text,
@@ -19,6 +20,26 @@ pub data Pharmacy is Json {
   services: List<Service>,
   hours: Hours,
   confirmed_at: Moment? = none,
+}
+
+// A visit doesn't depend on these two, so each is decoded by itself, and can't damage the listing.
+Pharmacy is Json {
+  skip phone
+  skip confirmed_at
+}
+
+data ListedPhone is Json { phone: Phone? = none }
+data ListedConfirmation is Json { confirmed_at: Moment? = none }
+
+type Phone = Text where not it.chars.all(c => c.is_space() or unicode.is_default_ignorable(c))
+
+// Fails if the listing is damaged.
+pub fn from_listing(listing: RawJson) -> Pharmacy {
+  Pharmacy {
+    ..listing.decode<Pharmacy>(),
+    phone: json.try_decode<ListedPhone>(listing.text())?.phone,
+    confirmed_at: json.try_decode<ListedConfirmation>(listing.text())?.confirmed_at,
+  }
 }
 
 // Returns the ids in the member `name` of an object that couldn't be decoded. The damage may be in
