@@ -1477,3 +1477,22 @@ test "a null needs_pharmacist counts as true, and any other wrong value is damag
     expect reply.warnings == ["Left out 1 listing that couldn't be read ({reason})."]
   })
 }
+
+// ## Circles that a departure doesn't need
+
+test "a damaged listing in a stand-in's circle doesn't cost the suggestion" {
+  // The journey and the visit take 22 minutes.
+  changes: List<Text> = [`"type": "closure", "from": "2027-03-01T09:22:40Z"`]
+  b = Shop { ..in_london("B", 556), changes, feed_delay: 1.2s }
+  shops = [
+    Shop { ..in_london("A", 111, daily("11:00", "13:00")), feed_delay: 1.2s },
+    b,
+    Shop { ..b, fields: `"hours": 3`, unlisted_below: 2_000 },
+  ]
+  in_town(shops, () => {
+    expect confirmed_in(ask("--json --count 1")) == ["B"]
+
+    run = ask("--json --count 1 --wait 24h")
+    expect confirmed_in(run) == ["B"] and later_in(run) == ["A 01T10:54 01T11:00 01T13:00"]
+  })
+}
