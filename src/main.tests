@@ -1496,3 +1496,62 @@ test "a damaged listing in a stand-in's circle doesn't cost the suggestion" {
     expect confirmed_in(run) == ["B"] and later_in(run) == ["A 01T10:54 01T11:00 01T13:00"]
   })
 }
+
+// What the directory says of a pharmacy from some circle on, which the narrower ones didn't say.
+type Surprise = nothing | damaged | other_hours | first_listed
+
+// Each shop opens or closes a few seconds after the run begins, for someone who walks there.
+data Fleeting { distance: Step, opens: Bool, seconds: Seconds, surprise: Surprise, circle: Step }
+type Seconds = Int where 0 <= it <= 12
+
+fn Fleeting.listings(self, id: Str, now: Moment, feed_delay: Duration) -> List<Shop> {
+  arrival = now + 13m * @distance + 1s * @seconds
+  closure = if @opens {
+    change("closure", "2027-03-01T00:00:00Z", "{arrival}")
+  } else {
+    change("closure", "{arrival + 15m}", "2027-03-09T00:00:00Z")
+  }
+
+  shop = Shop { id, meters: 750 * @distance, changes: [closure], feed_delay }
+  wider = Shop { ..shop, unlisted_below: 1_000 << @circle }
+  match @surprise {
+    :nothing => [shop]
+    :damaged => [shop, Shop { ..wider, fields: `"hours": 3` }]
+    :other_hours => [shop, Shop { ..wider, fields: daily("09:00", "18:00") }]
+    :first_listed => [wider]
+  }
+}
+
+test "whatever the wider circles say, a wait changes no suggestion, and not the exit" (
+  plans: [Fleeting; 4],
+  fails_beyond: Step,
+  feed_half_seconds: Step,
+  count: Step,
+) {
+  Peers.directory_fails_beyond = 1_500 << fails_beyond
+  Peers.failure_status = 404
+  in_town([], () => {
+    // This one gives the feed a later choice to be asked about.
+    feed_delay = 500ms * (feed_half_seconds + 1)
+    Peers.shops = [Shop { id: "noon", meters: 0, fields: daily("12:00", "18:00"), feed_delay }]
+    for index, plan in plans {
+      Peers.shops.extend(plan.listings("{index}", Clock.now(), feed_delay))
+    }
+
+    options = "--json --by walk --count {max(count, 1)}"
+    run = ask("{options} --wait 12h")
+    reply = json.decode<answer.Answer>(run.stdout)
+    departure = reply.suggestions.first().map(each => each.arrives_at - 1m * each.travel_minutes)
+      else Clock.now()
+    expect 0s <= Clock.now() - departure < 10ms
+
+    // Neither server is asked the same thing twice.
+    expect Set.of(Peers.ids_asked).size == Peers.ids_asked.size
+    expect Set.of(Peers.radii_asked).size == Peers.radii_asked.size
+
+    without_wait = ask("{options} --at {departure}")
+    expect answer.Answer { ..reply, later: none } == json.decode<answer.Answer>(without_wait.stdout)
+    expect run.exit_code == without_wait.exit_code
+    expect later_in(run) == later_in(ask("{options} --at {departure} --wait 12h"))
+  })
+}
