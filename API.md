@@ -59,7 +59,7 @@ confirmed its hours.
 | `outcome` | `found` if there's a suggestion, `none_available`, or `unknown` if none was found but some may have been missed |
 | `suggestions` | the choices, nearest first |
 | `later` | only with `--wait`: the later choices, nearest first, which may be none |
-| `searched_m` | the radius of the widest circle that was read |
+| `searched_m` | the radius of the widest circle that was read and counted |
 | `warnings` | sentences about what couldn't be read, or a service that nobody lists |
 
 A suggestion has its listing's `id`, `name`, `address`, `phone`, `location` and `time_zone`, and:

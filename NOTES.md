@@ -53,10 +53,10 @@ None.
 - An id that's repeated in one object, or written as a number, is damage, but still names its pharmacy.
 - A pharmacy with no confirmation on record is unconfirmed, even if the feed was read. A confirmation
   of any age counts, and its age is shown. One that's more than 5 minutes in the future is ignored.
-- A pharmacy is left out, with a warning, if any of its listings in a search is damaged, or if two
-  disagree on its place, zone, services or hours, even over two names for one zone. If they differ only
-  in other details, those come from the first circle that lists it, and there from the listing with the
-  oldest confirmation, or none.
+- A pharmacy is left out, with a warning, if any of its listings in the circles that count is damaged,
+  or if two disagree on its place, zone, services or hours, even over two names for one zone. If they
+  differ only in other details, those come from the first circle that lists it, and there from the
+  listing with the oldest confirmation, or none.
 - A listing's `phone` or `confirmed_at` that's blank, repeated or can't be read counts as absent, with no
   warning. So does a null `needs_pharmacist`, which is then true. Any other fault is damage.
 - A page that isn't JSON in UTF-8 fails its circle, even if the fault is in just one listing.
@@ -88,7 +88,10 @@ None.
   is in neither list.
 - With `--wait` and no `--at`, the wait counts from when the answer is ready. If the search has taken a
   second and has later choices still to ask about, it first finds a stand-in for any suggestion with
-  under a minute to spare. That may take a wider circle, which counts like any other.
+  under a minute to spare. That may take a wider circle.
+- With `--wait` and no `--at`, only the circles that the final departure needs count. Any wider one that
+  was read adds no pharmacy, leaves none out, gives no warning, and isn't part of the distance searched.
+  What the feed said about its pharmacies still counts, and so does a call to the feed that failed.
 - A short line says when the service stops, even if the doors stay open, or "for at least 7 days" if
   that isn't within 7 days of the arrival. It has no journey, arrival or confirmation time.
 - If the feed can't be read, and only then, each pharmacy's short line ends with ` UNCONFIRMED.` If it was

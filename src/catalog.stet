@@ -66,6 +66,30 @@ pub spec fn Catalog.has_cause_in(self, circle: Circle, earlier: Catalog) -> Bool
   }
 }
 
+// It has what the first `count` circles said. Nothing is lost, made up or left out without cause.
+pub spec fn Catalog.is_made_of(self, circles: [Circle], count: Int) -> Bool {
+  0 <= count <= circles.size
+    and (every _, pharmacy in @pharmacies {
+      any at in 0..count {
+        any listing in circles[at].pharmacies { identical(listing, pharmacy) }
+      }
+    })
+    and (every at in 0..count {
+      (circles[at].damaged.is_empty() or not @problems.is_empty())
+        and every listing in circles[at].pharmacies { @accounts_for(listing) }
+    })
+    and every id in @left_out {
+      any at in 0..count {
+        (any damage in circles[at].damaged { damage.id == id })
+          or any listing in circles[at].pharmacies {
+            any other_at in 0..count {
+              any other in circles[other_at].pharmacies { disagree_about(id, other, listing) }
+            }
+          }
+      }
+    }
+}
+
 pub fn Catalog.add_circle(edit self, take circle: Circle) {
   claim @follows(old self)
   claim @adds(old circle, old self)

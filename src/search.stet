@@ -2,6 +2,7 @@
 import tasks
 import ./availability { Change }
 import ./catalog { Catalog }
+import ./circles { Circles, with_slack }
 import ./directory { Directory }
 import ./feed { Feed, Report }
 import ./later
@@ -29,13 +30,17 @@ spec fn Findings.has_right_later_choices(self, query: Query) -> Bool {
 
 const first_radius = 1_000
 
+spec fn are_widening(all: [Meters]) -> Bool {
+  every j in 0..all.size {
+    every i in 0..j { all[i] < all[j] }
+  }
+}
+
 // Each circle is twice as wide as the last, and the final one is the limit.
 fn radii(limit: Meters) -> List<Meters> {
   claim result.last() == limit
-  claim every radius in result { radius <= limit }
-  claim every j in 0..result.size {
-    every i in 0..j { result[i] <= result[j] }
-  }
+  claim every radius in result { min(limit, first_radius) <= radius <= limit }
+  claim are_widening(result)
 
   var all = List<Meters>(), radius = first_radius
   while radius < limit {
@@ -74,11 +79,19 @@ spec fn directory_was_read_within(distance: Meters, query: Query) -> Bool {
     }
 }
 
-spec fn has_every_listing(listed: Catalog) -> Bool {
-  every Directory.circle(_, _, _) returned circle {
-    (circle.damaged.is_empty() or not listed.problems.is_empty())
-      and every listing in circle.pharmacies { listed.accounts_for(listing) }
+// Only a search that may start over can leave out a circle, and only one beyond those it searched.
+spec fn has_every_listing(listed: Catalog, searched: Meters, query: Query) -> Bool {
+  every Directory.circle(_, _, radius) returned circle {
+    (may_start_over(query) and radius > with_slack(searched))
+      or ((circle.damaged.is_empty() or not listed.problems.is_empty())
+        and every listing in circle.pharmacies { listed.accounts_for(listing) })
   }
+}
+
+// The directory's failure is only left out if the search had enough choices without that circle.
+spec fn Findings.tells_of_directory_failure(self, query: Query) -> Bool {
+  (@directory_problem is not none) == (Directory.circle failed _)
+    or (@directory_problem is none and may_start_over(query) and @choices.size == query.count)
 }
 
 // One of this pharmacy's own listings was damaged, or two of them disagreed.
@@ -105,10 +118,15 @@ const directory_time_limit: Duration = 45s
 // Once someone who leaves now has waited this long, later choices make way for their suggestions.
 const slow_after: Duration = 1s
 
+// Someone who leaves now and could wait may have had circles read that their final departure
+// doesn't need, such as for a stand-in, and those mustn't count. So their search starts over, from
+// what the servers have said, until it gets through with nothing more to ask.
+fn may_start_over(query: Query) -> Bool { query.leaves_now and query.wait is not none }
+
 // The deadline ends any wait in the search, wherever it is.
 pub fn find_in_time(listings: Directory, take changes: Feed, edit query: Query) -> Findings {
   claim (result.reported.problem is not none) == feed_had_problem()
-  claim (result.directory_problem is not none) == (Directory.circle failed _)
+  claim result.tells_of_directory_failure(query)
 
   tasks.limit_waits(time_limit, () => find(listings, changes, edit query))
 }
@@ -123,14 +141,14 @@ pub fn find(listings: Directory, take changes: Feed, edit query: Query) -> Findi
   }
 
   claim every _, pharmacy in result.listed.pharmacies { directory_listed(pharmacy) }
-  claim has_every_listing(result.listed)
+  claim has_every_listing(result.listed, result.searched, query)
 
   // A pharmacy is never left out because of another's listing.
   claim every id in result.listed.left_out { directory_cast_doubt_on(id) }
 
   // No failure is forgotten, even if later calls succeed.
   claim (result.reported.problem is not none) == feed_had_problem()
-  claim (result.directory_problem is not none) == (Directory.circle failed _)
+  claim result.tells_of_directory_failure(query)
 
   // Each choice is a listed pharmacy, and was checked against its own changes.
   claim every choice in result.choices {
@@ -180,53 +198,9 @@ pub fn find(listings: Directory, take changes: Feed, edit query: Query) -> Findi
   claim every choice in result.later_choices { feed_was_asked_about(choice.pharmacy.id, query) }
   claim every choice in result.later_choices { later.is_harmless(choice, result.reported, query) }
 
-  directory_deadline = Clock.monotonic() + directory_time_limit
-  var known = Shortlist(query), searched: Meters = 0, directory_problem: Text? = none
-  var later_choices: List<Choice>? = none
-  all_radii = radii(query.max_distance)
-  for at, radius in all_radii {
-    invariant known.query.follows(query) and directory_problem is none
-    invariant searched == if at == 0 { 0 } else { all_radii[at - 1] }
-    invariant every id: Text, change: Change {
-      known.reported.has(id, change) == feed_reported(id, change)
-    }
-
-    invariant (known.reported.problem is not none) == feed_had_problem()
-    invariant every _, pharmacy in known.listed.pharmacies { directory_listed(pharmacy) }
-    invariant has_every_listing(known.listed)
-    invariant every id in known.listed.left_out { directory_cast_doubt_on(id) }
-    invariant directory_was_read_within(searched, query)
-    invariant every id: Text {
-      if known.asked.has(id) { feed_was_asked_about(id, known.query) }
-    }
-
-    invariant known.has_only_asked_within(searched)
-    invariant known.is_complete_within(searched)
-    invariant at < all_radii.size
-
-    // The directory may measure a little differently, so ask for 1% more than we use.
-    circle = tasks.limit_waits(directory_deadline - Clock.monotonic(), () => {
-      listings.circle(query.place, radius + radius.ceil_div(100))
-    }) catch e {
-      directory_problem = e.operator_message()
-
-      // The failure took time too.
-      later_choices = check_circle(edit known, edit changes, searched, is_last: true)
-      break
-    }
-
-    searched = radius
-    known.add_circle(circle)
-    prove known.has_only_asked_within(radius)
-    prove every _, pharmacy in known.listed.pharmacies { directory_listed(pharmacy) }
-    prove every id in known.listed.left_out { directory_cast_doubt_on(id) }
-    is_last = radius == query.max_distance
-    later_choices = check_circle(edit known, edit changes, radius, is_last)
-    prove every _, pharmacy in known.listed.pharmacies { directory_listed(pharmacy) }
-    prove every id in known.listed.left_out { directory_cast_doubt_on(id) }
-    if later_choices is not none { break }
-  }
-
+  var known = Shortlist(query)
+  reach = settle(edit known, listings, edit changes)
+  searched = reach.radius
   query = copy known.query
   service_is_listed = known.listed.pharmacies.any((_, pharmacy) => {
     query.distance_to(pharmacy) <= searched and pharmacy.service_named(query.service) is not none
@@ -250,35 +224,163 @@ pub fn find(listings: Directory, take changes: Feed, edit query: Query) -> Findi
   }
 
   spec learned = known
-  spec settled = later_choices
+  spec settled = reach.later_choices
   findings = Findings {
     choices,
-    later_choices: later_choices else panic("the last circle settles the search"),
+    later_choices: reach.later_choices,
     searched,
     service_is_listed,
     listed: known.listed,
     reported: known.reported,
-    directory_problem,
+    directory_problem: reach.problem,
   }
 
   proof later_choices_are_right(findings, query, settled, learned)
   findings
 }
 
-// It's the earlier shortlist with all that the feed has said since, and nothing else.
+// How far one pass through the circles went, and the later choices that it settled on.
+data Reach {
+  count: Size,  // of the circles that were read
+  radius: Meters,
+  problem: Text?,  // with the next one
+  later_choices: List<Choice>,
+  may_be_too_wide: Bool,  // for the departure that it ended with
+}
+
+spec fn Reach.is_settled(self, known: Shortlist) -> Bool {
+  known.has_only_asked_within(@radius)
+    and known.is_complete_within(@radius)
+    and later.are_settled(@later_choices, known, @radius)
+}
+
+spec fn Reach.is_right(self, known: Shortlist, circles: Circles) -> Bool {
+  @count <= circles.given.size
+    and @radius == (if @count == 0 { 0 } else { circles.radii[@count - 1] })
+    and known.listed.is_made_of(circles.given, @count)
+    and if @problem is none {
+      @count == circles.radii.size or known.is_full_by(@radius)
+    } else {
+      circles.problem is not none
+    }
+}
+
+// Widens the circles, and starts over for as long as it may have gone too far. That comes to an
+// end, since no circle or pharmacy is asked about twice, and stand-ins are only looked for once.
+fn settle(edit known: Shortlist, listings: Directory, edit changes: Feed) -> Reach {
+  proved require known.listed.is_made_of([], 0) and known.asked.is_empty()
+  claim has_heard_feed(known, old known) and known.query.follows(old known.query)
+  claim result.is_settled(known)
+  claim every _, pharmacy in known.listed.pharmacies { directory_listed(pharmacy) }
+  claim every id in known.listed.left_out { directory_cast_doubt_on(id) }
+  claim has_every_listing(known.listed, result.radius, known.query)
+  claim directory_was_read_within(result.radius, known.query)
+  claim result.radius <= known.query.max_distance
+  claim result.problem is not none
+    or result.radius == known.query.max_distance
+    or known.is_full_by(result.radius)
+  claim (result.problem is not none) == (Directory.circle failed _)
+    or (result.problem is none and may_start_over(known.query) and known.is_full_by(result.radius))
+
+  all_radii = radii(known.query.max_distance)
+  var circles =
+    Circles(known.query.place, all_radii, directory_time_limit, may_start_over(known.query))
+  spec unread = circles
+  loop {
+    invariant circles.has_heard_directory(unread) and has_heard_feed(known, old known)
+    invariant known.query.follows(old known.query)
+    invariant known.listed.is_made_of(circles.given, 0) and known.asked.is_empty()
+    invariant circles.are_kept or (circles.given.is_empty() and circles.problem is none)
+
+    reach = widen(edit known, edit circles, listings, edit changes)
+    if circles.are_kept and reach.may_be_too_wide {
+      known.start_over()
+      continue
+    }
+
+    prove every at in reach.count..circles.given.size {
+      with_slack(circles.radii[at]) > with_slack(reach.radius)
+    } by {
+      slack_keeps_order(reach.radius, circles.radii[at])
+    }
+
+    prove every Directory.circle(_, _, radius) returned circle {
+      (circles.are_kept and radius > with_slack(reach.radius))
+        or any at in 0..reach.count { identical(circle, circles.given[at]) }
+    }
+
+    return reach
+  }
+}
+
+// Takes in one circle after another, until there are enough choices or no more circles.
+fn widen(
+  edit known: Shortlist,
+  edit circles: Circles,
+  listings: Directory,
+  edit changes: Feed,
+) -> Reach {
+  proved require known.listed.is_made_of(circles.given, 0) and known.asked.is_empty()
+  proved require circles.are_kept or (circles.given.is_empty() and circles.problem is none)
+  proved require not circles.radii.is_empty() and are_widening(circles.radii)
+  claim circles.has_heard_directory(old circles) and has_heard_feed(known, old known)
+  claim known.query.follows(old known.query) and result.is_right(known, circles)
+  claim result.is_settled(known)
+  claim circles.are_kept or result.count == circles.given.size
+  claim circles.are_kept or (result.problem is none) == (circles.problem is none)
+
+  already_asked = circles.asked_count
+  var count: Size = 0, searched: Meters = 0
+  loop {
+    invariant circles.has_heard_directory(old circles) and has_heard_feed(known, old known)
+    invariant known.query.follows(old known.query)
+    invariant count < circles.radii.size and count <= circles.given.size
+    invariant circles.are_kept or (count == circles.given.size and circles.problem is none)
+    invariant searched == if count == 0 { 0 } else { circles.radii[count - 1] }
+    invariant known.listed.is_made_of(circles.given, count)
+    invariant known.has_only_asked_within(searched)
+
+    narrower = searched  // the circle before this one
+    var problem: Text? = none
+    if circles.get(listings, count) is some(circle) {
+      searched = circles.radii[count]
+      known.add_circle(circle)
+      known.recall_within(searched)
+      count += 1
+    } else {
+      problem = circles.problem
+    }
+
+    prove known.has_only_asked_within(searched)
+    prove known.listed.is_made_of(circles.given, count)
+
+    // A failure takes time too, so the last circle is checked again after one.
+    is_last = problem is not none or count == circles.radii.size
+    later_choices = check_circle(edit known, edit changes, searched, is_last) else continue
+    is_replay = circles.asked_count == already_asked and known.has_only_recalled()
+    may_be_too_wide = not is_replay and known.might_do_with(narrower)
+    return Reach { count, radius: searched, problem, later_choices, may_be_too_wide }
+  }
+}
+
+// It has all that the earlier shortlist and the feed have said, and nothing else.
 spec fn has_heard_feed(known: Shortlist, earlier: Shortlist) -> Bool {
-  identical(known.listed, earlier.listed)
-    and (known.reported.problem is not none)
+  (known.reported.problem is not none)
       == (earlier.reported.problem is not none or feed_had_problem())
     and (every id: Text, change: Change {
       known.reported.has(id, change)
         == (earlier.reported.has(id, change) or feed_reported(id, change))
     })
     and every id: Text {
-      if known.asked.has(id) {
-        earlier.asked.has(id) or feed_was_asked_about(id, known.query)
+      if known.has_ever_asked(id) {
+        earlier.has_ever_asked(id) or feed_was_asked_about(id, known.query)
       }
     }
+}
+
+// It has heard the feed, and nothing from the directory.
+spec fn has_heard_only_feed(known: Shortlist, earlier: Shortlist) -> Bool {
+  identical(known.listed, earlier.listed) and has_heard_feed(known, earlier)
 }
 
 // Time passes while the feed is asked, so this goes on until there's nothing more to ask it. That
@@ -291,14 +393,14 @@ fn check_circle(
   radius: Meters,
   is_last: Bool,
 ) -> List<Choice>? {
-  claim has_heard_feed(known, old known) and known.query.follows(old known.query)
+  claim has_heard_only_feed(known, old known) and known.query.follows(old known.query)
   claim if (old known).has_only_asked_within(radius) { known.has_only_asked_within(radius) }
   claim known.is_complete_within(radius)
   claim if result is some(choices) { later.are_settled(choices, known, radius) }
   claim (result is not none) == (is_last or known.is_full_by(radius))
 
   loop {
-    invariant has_heard_feed(known, old known) and known.query.follows(old known.query)
+    invariant has_heard_only_feed(known, old known) and known.query.follows(old known.query)
     invariant if (old known).has_only_asked_within(radius) { known.has_only_asked_within(radius) }
 
     // If the clock is set back, the feed hasn't been asked about that earlier time.
@@ -315,7 +417,7 @@ fn check_circle(
 
     // If the servers are slow, a suggestion that lapses during these calls could be too late to
     // replace, so its stand-in is found first.
-    if known.delay() >= slow_after and known.margin < time_limit {
+    if known.delay() >= slow_after and not known.has_had_margin {
       known.set_margin(time_limit)
     } else {
       ask_about_later(edit known, edit changes, ranked)
@@ -325,7 +427,7 @@ fn check_circle(
 
 // Asks about the candidates in a circle, nearest first, until there are enough choices.
 fn ask_feed(edit known: Shortlist, edit changes: Feed, radius: Meters) {
-  claim has_heard_feed(known, old known) and identical(known.query, old known.query)
+  claim has_heard_only_feed(known, old known) and identical(known.query, old known.query)
   claim if (old known).has_only_asked_within(radius) { known.has_only_asked_within(radius) }
   claim known.is_complete_within(radius)
 
@@ -333,7 +435,7 @@ fn ask_feed(edit known: Shortlist, edit changes: Feed, radius: Meters) {
   var next = 0
   while next < candidates.size and not known.is_full_before(candidates[next]) {
     // Each batch adds only what the feed said, about candidates inside the circle.
-    invariant has_heard_feed(known, old known)
+    invariant has_heard_only_feed(known, old known)
       and if (old known).has_only_asked_within(radius) { known.has_only_asked_within(radius) }
 
     invariant every i in 0..next { known.has_decided(candidates[i].id) }
@@ -359,7 +461,7 @@ fn ask_feed(edit known: Shortlist, edit changes: Feed, radius: Meters) {
 // Asks about later choices, until the worthwhile ones are settled or the suggestions may have
 // changed.
 fn ask_about_later(edit known: Shortlist, edit changes: Feed, take ranked: List<Choice>) {
-  claim has_heard_feed(known, old known) and identical(known.query, old known.query)
+  claim has_heard_only_feed(known, old known) and identical(known.query, old known.query)
   claim every id: Text {
     if known.asked.has(id) { (old known.asked).has(id) or later.has(old ranked, id) }
   }
@@ -367,7 +469,7 @@ fn ask_about_later(edit known: Shortlist, edit changes: Feed, take ranked: List<
   recheck_at = Clock.monotonic() + slow_after
   usable_count = known.usable.size
   loop {
-    invariant has_heard_feed(known, old known) and identical(known.query, old known.query)
+    invariant has_heard_only_feed(known, old known) and identical(known.query, old known.query)
     invariant every id: Text {
       if later.has(ranked, id) { later.has(old ranked, id) }
     }

@@ -15,6 +15,8 @@ pub type Shortlist {
   pub readonly usable: Map<Text, Choice> = Map(),  // by id
   pub readonly ruled_out: Set<Text> = Set(),
   pub readonly margin: Duration = 0s,  // the time to spare that a full list needs
+  pub readonly has_had_margin: Bool = false,
+  pub readonly asked_earlier: Set<Text> = Set(),  // before the search started over
   first_departure: Moment,
 }
   claim every id, _ in @usable { @asked.has(id) }
@@ -42,6 +44,10 @@ pub spec fn is_usable(pharmacy: Pharmacy, reported: Report, query: Query) -> Boo
 
 pub spec fn Shortlist.has_decided(self, id: Str) -> Bool { @usable.has(id) or @ruled_out.has(id) }
 
+pub spec fn Shortlist.has_ever_asked(self, id: Str) -> Bool {
+  @asked.has(id) or @asked_earlier.has(id)
+}
+
 pub spec fn Shortlist.is_within(self, id: Str, radius: Meters) -> Bool {
   @listed.pharmacies.get(id) is some(pharmacy) and @query.distance_to(pharmacy) <= radius
 }
@@ -62,7 +68,39 @@ pub fn Shortlist.new(take query: Query) -> Shortlist {
 // How long the search has kept someone who leaves now waiting.
 pub fn Shortlist.delay(self) -> Duration { @query.departure - @first_departure }
 
-pub fn Shortlist.set_margin(edit self, margin: Duration) { @margin = margin }
+pub fn Shortlist.set_margin(edit self, margin: Duration) {
+  @margin = margin
+  @has_had_margin = true
+}
+
+// Forgets the circles and the margin, but not what the feed has said.
+pub fn Shortlist.start_over(edit self) {
+  @asked_earlier.add_all(@asked)
+  @listed = Catalog()
+  @asked.clear()
+  @usable.clear()
+  @ruled_out.clear()
+  @margin = 0s
+}
+
+// Those in this circle that the feed was asked about earlier needn't be asked about again.
+pub fn Shortlist.recall_within(edit self, radius: Meters) {
+  claim identical(self, Shortlist { ..old self, asked: @asked })
+  claim every id in @asked {
+    (old @asked).has(id) or (@asked_earlier.has(id) and @is_within(id, radius))
+  }
+
+  for id in @asked_earlier {
+    if @listed.pharmacies.get(id) is some(pharmacy) and @query.distance_to(pharmacy) <= radius {
+      @asked.add(id)
+    }
+  }
+}
+
+// Whether it has neither asked the feed nor looked for a stand-in since it started over.
+pub fn Shortlist.has_only_recalled(self) -> Bool {
+  @margin == 0s and @asked_earlier.has_all(@asked)
+}
 
 pub fn Shortlist.add_circle(edit self, take circle: Circle) {
   claim @listed.follows(old @listed)
@@ -225,6 +263,11 @@ pub fn Shortlist.is_full_by(self, distance: Meters) -> Bool {
   @usable.size >= @query.count
     and @usable.all((_, choice) => choice.distance <= distance)
     and @lasting_count() >= @query.count
+}
+
+// Whether this circle might have enough choices, if it weren't for what wider ones left out.
+pub fn Shortlist.might_do_with(self, radius: Meters) -> Bool {
+  @usable.count((_, choice) => choice.distance <= radius) + @listed.left_out.size >= @query.count
 }
 
 fn Shortlist.lasting_count(self) -> Int {

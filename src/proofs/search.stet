@@ -1,14 +1,17 @@
 // Lemmas for the claims about later choices in search.stet.
 part of search
 
+proof fn slack_keeps_order(narrower: Meters, wider: Meters) {
+  claim if narrower < wider { with_slack(narrower) < with_slack(wider) }
+}
+
 proof fn later_choices_are_right(
   findings: Findings,
   query: Query,
-  settled: List<Choice>?,
+  choices: List<Choice>,
   known: Shortlist,
 ) {
-  spec is_from_known = settled is some(choices)
-    and later.are_settled(choices, known, findings.searched)
+  spec is_from_known = later.are_settled(choices, known, findings.searched)
     and known.is_complete_within(findings.searched)
     and identical(findings.later_choices, choices)
     and identical(findings.listed, known.listed)
@@ -22,7 +25,7 @@ proof fn later_choices_are_right(
     }
   }
 
-  if is_from_known and settled is some(choices) {
+  if is_from_known {
     later.settled_choices_are_right(choices, findings.choices, known, findings.searched)
     later.copies_are_right(
       choices, findings.later_choices, findings.choices, known.listed, findings.listed,
