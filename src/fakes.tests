@@ -16,9 +16,10 @@ pub data Shop {
   changes: List<Text> = [],
   news_of_others: List<Text> = [],  // whole entries that only come in a reply about this shop
   confirmed_in_feed: Text? = none,
-  unlisted_below: Int = 0,    // the directory wrongly leaves it out of smaller circles
+  confirms_others: List<(Text, Moment)> = [],  // by id, and only in a reply about this shop
+  unlisted_below: Int = 0,  // the directory wrongly leaves it out of smaller circles
   feed_delay: Duration = 0s,  // how long the feed takes when it's asked about this shop
-  feed_fails: Bool = false,   // whether it then replies with an error
+  feed_fails: Bool = false,  // whether it then replies with an error
 }
 
 pub const every_day = `["mon", "tue", "wed", "thu", "fri", "sat", "sun"]`
@@ -108,6 +109,10 @@ fn Town.feed_reply(edit self, request: PeerRequest) -> FakeResponse {
     delay = max(delay, shop.feed_delay)
     for fields in shop.changes { changes.push("\{\"pharmacy_id\": \"{shop.id}\", {fields}\}") }
     for fields in shop.news_of_others { changes.push("\{{fields}\}") }
+    for (id, at) in shop.confirms_others {
+      confirmations.push(json.object().put("pharmacy_id", id).put("at", at).finish())
+    }
+
     if shop.confirmed_in_feed is some(at) {
       confirmations.push(json.object().put("pharmacy_id", shop.id).put("at", at).finish())
     }

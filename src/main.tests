@@ -1555,3 +1555,26 @@ test "whatever the wider circles say, a wait changes no suggestion, and not the 
     expect later_in(run) == later_in(ask("{options} --at {departure} --wait 12h"))
   })
 }
+
+// ## Confirmations in a reply about another pharmacy
+
+test "a confirmation counts if it comes in a reply about another pharmacy" {
+  at = Moment.from_seconds(1_799_312_400)  // 2027-01-07 at 09:00
+  shops = [
+    Shop { id: "a", meters: 111 },
+    Shop { ..in_london("C", 1_334), confirms_others: [("a", at)] },
+  ]
+  in_town(shops, () => {
+    (reply, _, _) = timed_answer()
+    expect reply.suggestions.map(each => each.status) == [:confirmed, :confirmed]
+    expect reply.suggestions[0].last_confirmed_at == at and reply.warnings.is_empty()
+
+    Peers.feed_fails_for = "a"
+    Peers.failure_status = 404
+    (doubtful, _, _) = timed_answer()
+    expect doubtful.suggestions.map(each => each.status) == [:unconfirmed, :unconfirmed]
+    expect doubtful.suggestions[0].last_confirmed_at == at
+    expect doubtful.warnings
+      == ["The changes feed couldn't be read, so call before you go (the peer refused it: 404)."]
+  })
+}
