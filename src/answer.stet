@@ -1,6 +1,7 @@
 // Turns a search's findings into what the user is told, including how far it can be trusted.
 import format { Flat }
 import json { Json }
+import ./feed { Report }
 import ./pharmacy { ZoneName }
 import ./search { Findings }
 import ./travel { Meters, Place }
@@ -59,9 +60,17 @@ spec fn Suggestion.describes(self, choice: Choice) -> Bool {
     and shows(@service_until, choice.opening.service_ends, choice.arrival)
 }
 
+// No confirmation from the feed is later than the one that's shown, unless it's from the future.
+spec fn Suggestion.is_up_to_date(self, reported: Report, now: Moment) -> Bool {
+  every moment in reported.confirmations_of(@id) {
+    moment > now + 5m or (@last_confirmed_at is some(shown) and shown >= moment)
+  }
+}
+
 pub fn of(findings: Findings, query: Query, now: Moment) -> Answer {
   claim result.suggestions.size == findings.choices.size
   claim every i, suggestion in result.suggestions { suggestion.describes(findings.choices[i]) }
+  claim every suggestion in result.suggestions { suggestion.is_up_to_date(findings.reported, now) }
 
   claim if findings.reported.problem is not none {
     every suggestion in result.suggestions { suggestion.status == :unconfirmed }
@@ -80,6 +89,7 @@ pub fn of(findings: Findings, query: Query, now: Moment) -> Answer {
     later.size == findings.later_choices.size and every i, each in later {
       choice = findings.later_choices[i]
       each.details.value.describes(choice)
+        and each.details.value.is_up_to_date(findings.reported, now)
         and each.leaves_at == choice.arrival - query.mode.time_for(choice.distance)
         and (findings.reported.problem is none or each.details.value.status == :unconfirmed)
     }

@@ -2,7 +2,6 @@ import ./availability { Opening }
 import ./catalog { Catalog }
 import ./directory { Circle, Damage }
 import ./display
-import ./feed { Report }
 import ./hours { Hours }
 import ./pharmacy { Pharmacy }
 

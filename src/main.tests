@@ -1578,3 +1578,41 @@ test "a confirmation counts if it comes in a reply about another pharmacy" {
       == ["The changes feed couldn't be read, so call before you go (the peer refused it: 404)."]
   })
 }
+
+// Three are suggested, each from its own circle, and then two are later choices.
+test "each pharmacy has its latest confirmation, whichever reply it came in" (
+  confirmations: [(Step, Step, Minutes); 8],  // in whose reply, of whom, and how long ago
+  refused: Step?,
+  leaves_now: Bool,
+) {
+  var shops = [
+    Shop { id: "0", meters: 900 },
+    Shop { id: "1", meters: 1_500 },
+    Shop { id: "2", meters: 3_000 },
+    Shop { id: "3", meters: 100, fields: daily("12:00", "18:00") },
+    Shop { id: "4", meters: 200, fields: daily("11:00", "18:00") },
+  ]
+  Peers.feed_fails_for = refused.map(index => "{index}")
+  Peers.failure_status = 404
+  in_town([], () => {
+    var latest = Map<Text, Moment>()
+    for (reply, of, minutes) in confirmations {
+      at = Clock.now() - 1m * minutes
+      shops[reply].confirms_others.push(("{of}", at))
+
+      // The later choices share a call.
+      if refused is some(index) and min(index, 3) == min(reply, 3) { continue }
+      latest["{of}"] = max(at, latest.get("{of}") else at)
+    }
+
+    Peers.shops = shops
+    at = if leaves_now { "" } else { "--at 2027-03-01T09:00:00Z" }
+    reply = json.decode<answer.Answer>(ask("--json --wait 3h {at}").stdout)
+    shown = reply.suggestions + (reply.later else []).map(each => each.details.value)
+    expect shown.map(each => each.id) == ["0", "1", "2", "3", "4"]
+    for pharmacy in shown {
+      expect pharmacy.last_confirmed_at == latest.get(pharmacy.id)
+      expect (pharmacy.status == :confirmed) == (latest.has(pharmacy.id) and refused is none)
+    }
+  })
+}
