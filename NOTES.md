@@ -45,7 +45,7 @@ None.
   refuses. The service is never sent to either server.
 - A stroke, as in ł, and the optional vowels of Arabic and Hebrew are accents. The marks that spell Hindi,
   Thai or Japanese aren't, й isn't и, and a symbol such as + isn't punctuation.
-- A change counts whichever of a search's replies it came in.
+- A change or a confirmation counts whichever of a search's replies it came in.
 - A change of an unknown type counts as a closure, and so does a suspension that names no service.
 - If any call to the feed fails, or any part of a reply is damaged, the feed "can't be read". The changes
   and confirmations that could be read still apply, and a pharmacy that a damaged change names is left out.

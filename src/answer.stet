@@ -2,7 +2,7 @@
 import format { Flat }
 import json { Json }
 import ./feed { Report }
-import ./pharmacy { ZoneName }
+import ./pharmacy { Pharmacy, ZoneName }
 import ./search { Findings }
 import ./travel { Meters, Place }
 import ./trip { Choice, Query }
@@ -95,15 +95,15 @@ pub fn of(findings: Findings, query: Query, now: Moment) -> Answer {
     }
   }
 
-  feed_was_read = findings.reported.problem is none
-  suggestions = findings.choices.map(choice => suggest(choice, query, feed_was_read, now))
+  suggestions = findings.choices.map(choice => suggest(choice, query, findings.reported, now))
   later = findings.later_choices.map(choice => LaterChoice {
-    details: Flat(suggest(choice, query, feed_was_read, now)),
+    details: Flat(suggest(choice, query, findings.reported, now)),
     leaves_at: choice.arrival - query.mode.time_for(choice.distance),
   })
 
-  all_was_read =
-    feed_was_read and findings.directory_problem is none and findings.listed.problems.is_empty()
+  all_was_read = findings.reported.problem is none
+    and findings.directory_problem is none
+    and findings.listed.problems.is_empty()
   outcome: Outcome = if not suggestions.is_empty() {
     :found
   } else if all_was_read {
@@ -121,11 +121,13 @@ pub fn of(findings: Findings, query: Query, now: Moment) -> Answer {
   }
 }
 
-fn suggest(choice: Choice, query: Query, feed_was_read: Bool, now: Moment) -> Suggestion {
-  claim (result.status == :confirmed) == (feed_was_read and result.last_confirmed_at is not none)
+fn suggest(choice: Choice, query: Query, reported: Report, now: Moment) -> Suggestion {
+  claim (result.status == :confirmed)
+    == (reported.problem is none and result.last_confirmed_at is not none)
 
   listed = choice.pharmacy
-  last_confirmed_at = last_confirmed(choice, now)
+  feed_was_read = reported.problem is none
+  last_confirmed_at = last_confirmed(listed, reported, now)
   Suggestion {
     id: listed.id,
     name: listed.name,
@@ -150,9 +152,9 @@ fn within_lookahead(moment: Moment, arrival: Moment) -> Moment? {
 // A confirmation from further in the future is a mistake, which would look fresh until that day.
 const clock_skew: Duration = 5m
 
-fn last_confirmed(choice: Choice, now: Moment) -> Moment? {
-  var moments = copy choice.feed_confirmations
-  if choice.pharmacy.confirmed_at is some(moment) { moments.push(moment) }
+fn last_confirmed(listed: Pharmacy, reported: Report, now: Moment) -> Moment? {
+  var moments = copy reported.confirmations_of(listed.id)
+  if listed.confirmed_at is some(moment) { moments.push(moment) }
   moments.filter(moment => moment <= now + clock_skew).max()
 }
 

@@ -3,7 +3,6 @@ import ./catalog { Catalog }
 import ./directory { Circle, Damage }
 import ./display
 import ./hours { Hours }
-import ./pharmacy { Pharmacy }
 
 const now = Moment.epoch() + 1000h
 const here = Place { lat: 0.0, lon: 0.0 }
@@ -22,7 +21,7 @@ fn answer_to(findings: Findings) -> Answer {
   of(findings, query, now)
 }
 
-fn choice(listed: Moment? = none, in_feed: [Moment] = [], open_for: Duration = 1h) -> Choice {
+fn choice(listed: Moment? = none, open_for: Duration = 1h) -> Choice {
   pharmacy = Pharmacy {
     id: "a",
     name: "Quay",
@@ -35,27 +34,32 @@ fn choice(listed: Moment? = none, in_feed: [Moment] = [], open_for: Duration = 1
   }
 
   opening = Opening { closes: now + open_for, service_ends: now + 30m }
-  Choice { pharmacy, distance: 0, arrival: now, opening, feed_confirmations: in_feed }
+  Choice { pharmacy, distance: 0, arrival: now, opening }
 }
 
-fn suggested(take only: Choice) -> Suggestion {
-  answer_to(Findings { choices: [only] }).suggestions[0]
+fn confirming(take moments: List<Moment>) -> Report {
+  Report { confirmations: Map.of_pairs([("a", moments)]) }
+}
+
+fn suggested(take only: Choice, take in_feed: List<Moment> = []) -> Suggestion {
+  answer_to(Findings { choices: [only], reported: confirming(in_feed) }).suggestions[0]
 }
 
 test "the latest confirmation counts, from either server" {
-  expect suggested(choice(now - 9h, [now - 2h, now - 5h])).last_confirmed_at == now - 2h
-  expect suggested(choice(now - 1h, [now - 2h])).last_confirmed_at == now - 1h
+  expect suggested(choice(now - 9h), [now - 2h, now - 5h]).last_confirmed_at == now - 2h
+  expect suggested(choice(now - 1h), [now - 2h]).last_confirmed_at == now - 1h
   expect suggested(choice(now - 1h)).status == :confirmed
 }
 
 test "a confirmation from the future doesn't count" {
-  expect suggested(choice(now - 9h, [now + 6m])).last_confirmed_at == now - 9h
+  expect suggested(choice(now - 9h), [now + 6m]).last_confirmed_at == now - 9h
   expect suggested(choice(now + 5m)).status == :confirmed
   expect suggested(choice(each(none, now + 6m))).status == :unconfirmed
 }
 
 test "without the feed, even a fresh confirmation is labeled unconfirmed" {
-  findings = Findings { choices: [choice(now, [now])], reported: Report { problem: "timed out" } }
+  reported = Report { ..confirming([now]), problem: "timed out" }
+  findings = Findings { choices: [choice(now)], reported }
   answer = answer_to(findings)
   expect answer.suggestions[0].status == :unconfirmed
   expect answer.warnings

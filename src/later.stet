@@ -201,13 +201,8 @@ fn choice_at(pharmacy: Pharmacy, reported: Report, query: Query) -> Choice? {
 
   arrival = try serving.first_fit(earliest, earliest + wait, query.visit_length)
   visit = Span { start: arrival, end: arrival + query.visit_length }
-  Choice {
-    pharmacy,
-    distance,
-    arrival,
-    opening: try availability.opening_for(regular, changes, service, visit),
-    feed_confirmations: reported.confirmations_of(pharmacy.id),
-  }
+  opening = try availability.opening_for(regular, changes, service, visit)
+  Choice { pharmacy, distance, arrival, opening }
 }
 
 // Returns the pharmacies in this circle that would only do later, as far as the feed has said.

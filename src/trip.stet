@@ -30,13 +30,7 @@ pub spec fn Query.follows(self, earlier: Query) -> Bool {
     and (@departure == earlier.departure or (@leaves_now and @departure > earlier.departure))
 }
 
-pub data Choice {
-  pharmacy: Pharmacy,
-  distance: Meters,
-  arrival: Moment,
-  opening: Opening,
-  feed_confirmations: List<Moment> = [],
-}
+pub data Choice { pharmacy: Pharmacy, distance: Meters, arrival: Moment, opening: Opening }
 
 pub fn Query.distance_to(self, pharmacy: Pharmacy) -> Meters { @place.meters_to(pharmacy.location) }
 
@@ -114,11 +108,5 @@ pub fn choice_at(pharmacy: Pharmacy, reported: Report, query: Query) -> Choice? 
   visit = Span { start: arrival, end: arrival + query.visit_length }
   changes = reported.changes_to(pharmacy.id)
   opening = try availability.opening_for(regular_hours(pharmacy, arrival), changes, service, visit)
-  Choice {
-    pharmacy,
-    distance,
-    arrival,
-    opening,
-    feed_confirmations: reported.confirmations_of(pharmacy.id),
-  }
+  Choice { pharmacy, distance, arrival, opening }
 }
