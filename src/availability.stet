@@ -24,12 +24,21 @@ pub Service is StandIn {
 // People type and paste these names, so case, accents, spaces, punctuation and invisible characters
 // don't count. Always compare them by this key, which is empty if the name is blank.
 pub fn service_key(name: Str) -> Text {
+  plain = if name.is_ascii() { name.lower_ascii() } else { without_case_or_accents(name) }
+  var key = ""
+  for char in plain.chars {
+    if not is_space_or_punctuation(char) { key.push_char(char) }
+  }
+
+  key
+}
+
+fn without_case_or_accents(name: Str) -> Text {
   visible = unicode.split_where(name, unicode.is_default_ignorable).join("")
 
   // `fold` drops accents, and joins the Turkish i's, but doesn't know every capital or accented
   // letter.
-  plain = text_search.fold(unicode.nfd(unicode.name_key(visible)))
-  unicode.split_where(plain, is_space_or_punctuation).join("")
+  text_search.fold(unicode.nfd(unicode.name_key(visible)))
 }
 
 // A modifier symbol is an accent by itself, such as ´, which often stands in for an apostrophe.

@@ -126,3 +126,9 @@ test "no space, punctuation mark or common accent hides a suspension" {
   others = all_chars_where(each => each.is_space() or each is '\u{300}'..='\u{344}')
   for char in punctuation + others { expect suspends("flu{char}jab{char}", "flu jab") }
 }
+
+test "an ASCII name has the key that it would have the long way round" {
+  for char in all_chars_where(each => Int(each) < 128) {
+    expect service_key("{char}a{char}B{char}") == service_key("{char}a{char}B{char}\u{200b}")
+  }
+}
