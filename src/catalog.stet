@@ -30,6 +30,8 @@ pub spec fn Catalog.follows(self, earlier: Catalog) -> Bool {
 
 pub fn Catalog.new() -> Catalog { Catalog {} }
 
+pub spec fn Catalog.is_empty(self) -> Bool { @pharmacies.is_empty() and @left_out.is_empty() }
+
 pub fn Catalog.left_out_count(self) -> Int { @left_out.size + @nameless }
 
 // It's the earlier catalog with this circle added. Nothing is lost, and nothing is made up.
@@ -68,6 +70,7 @@ pub spec fn Catalog.has_cause_in(self, circle: Circle, earlier: Catalog) -> Bool
 
 // It has what the first `count` circles said. Nothing is lost, made up or left out without cause.
 pub spec fn Catalog.is_made_of(self, circles: [Circle], count: Int) -> Bool {
+  opaque
   0 <= count <= circles.size
     and (every _, pharmacy in @pharmacies {
       any at in 0..count {

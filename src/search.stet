@@ -3,7 +3,7 @@ import tasks
 import ./availability { Change }
 import ./catalog { Catalog }
 import ./circles { Circles, with_slack }
-import ./directory { Directory }
+import ./directory { Circle, Directory }
 import ./feed { Feed, Report }
 import ./later
 import ./pharmacy { Pharmacy }
@@ -26,30 +26,6 @@ pub data Findings {
 spec fn Findings.has_right_later_choices(self, query: Query) -> Bool {
   opaque
   later.are_right(@later_choices, @choices, @listed, @reported, query, @searched)
-}
-
-const first_radius = 1_000
-
-spec fn are_widening(all: [Meters]) -> Bool {
-  every j in 0..all.size {
-    every i in 0..j { all[i] < all[j] }
-  }
-}
-
-// Each circle is twice as wide as the last, and the final one is the limit.
-fn radii(limit: Meters) -> List<Meters> {
-  claim result.last() == limit
-  claim every radius in result { min(limit, first_radius) <= radius <= limit }
-  claim are_widening(result)
-
-  var all = List<Meters>(), radius = first_radius
-  while radius < limit {
-    all.push(radius)
-    radius *= 2
-  }
-
-  all.push(limit)
-  all
 }
 
 // ## What the servers have said so far
@@ -268,7 +244,6 @@ spec fn Reach.is_right(self, known: Shortlist, circles: Circles) -> Bool {
 // Widens the circles, and starts over for as long as it may have gone too far. That comes to an
 // end, since no circle or pharmacy is asked about twice, and stand-ins are only looked for once.
 fn settle(edit known: Shortlist, listings: Directory, edit changes: Feed) -> Reach {
-  proved require known.listed.is_made_of([], 0) and known.asked.is_empty()
   claim has_heard_feed(known, old known) and known.query.follows(old known.query)
   claim result.is_settled(known)
   claim every _, pharmacy in known.listed.pharmacies { directory_listed(pharmacy) }
@@ -282,20 +257,48 @@ fn settle(edit known: Shortlist, listings: Directory, edit changes: Feed) -> Rea
   claim (result.problem is not none) == (Directory.circle failed _)
     or (result.problem is none and may_start_over(known.query) and known.is_full_by(result.radius))
 
-  all_radii = radii(known.query.max_distance)
-  var circles =
-    Circles(known.query.place, all_radii, directory_time_limit, may_start_over(known.query))
+  var circles = Circles(
+    known.query.place,
+    known.query.max_distance,
+    directory_time_limit,
+    are_kept: may_start_over(known.query),
+  )
   spec unread = circles
   loop {
     invariant circles.has_heard_directory(unread) and has_heard_feed(known, old known)
     invariant known.query.follows(old known.query)
-    invariant known.listed.is_made_of(circles.given, 0) and known.asked.is_empty()
-    invariant circles.are_kept or (circles.given.is_empty() and circles.problem is none)
 
     reach = widen(edit known, edit circles, listings, edit changes)
-    if circles.are_kept and reach.may_be_too_wide {
-      known.start_over()
-      continue
+    if circles.are_kept and reach.may_be_too_wide { continue }
+
+    // What holds of the circles that were given holds of the directory's replies.
+    prove every circle in circles.given {
+      every listing in circle.pharmacies { directory_listed(listing) }
+    }
+
+    prove every circle in circles.given {
+      every other in circle.pharmacies {
+        every id: Text, listing: Pharmacy {
+          if catalog.disagree_about(id, other, listing) { directory_contradicted(id, listing) }
+        }
+      }
+    }
+
+    prove every circle in circles.given {
+      every id: Text {
+        if (any damage in circle.damaged { damage.id == id })
+            or any listing in circle.pharmacies { directory_contradicted(id, listing) } {
+          directory_cast_doubt_on(id)
+        }
+      }
+    }
+
+    prove every _, pharmacy in known.listed.pharmacies { directory_listed(pharmacy) } by {
+      unfold known.listed.is_made_of(circles.given, reach.count)
+    }
+
+    prove every id in known.listed.left_out { directory_cast_doubt_on(id) } by {
+      unfold known.listed.is_made_of(circles.given, reach.count)
     }
 
     prove every at in reach.count..circles.given.size {
@@ -313,54 +316,87 @@ fn settle(edit known: Shortlist, listings: Directory, edit changes: Feed) -> Rea
   }
 }
 
-// Takes in one circle after another, until there are enough choices or no more circles.
+// Takes in one circle after another, from the first, until there are enough choices or no more
+// circles.
 fn widen(
   edit known: Shortlist,
   edit circles: Circles,
   listings: Directory,
   edit changes: Feed,
 ) -> Reach {
-  proved require known.listed.is_made_of(circles.given, 0) and known.asked.is_empty()
-  proved require circles.are_kept or (circles.given.is_empty() and circles.problem is none)
-  proved require not circles.radii.is_empty() and are_widening(circles.radii)
   claim circles.has_heard_directory(old circles) and has_heard_feed(known, old known)
   claim known.query.follows(old known.query) and result.is_right(known, circles)
   claim result.is_settled(known)
   claim circles.are_kept or result.count == circles.given.size
   claim circles.are_kept or (result.problem is none) == (circles.problem is none)
 
-  already_asked = circles.asked_count
+  known.start_over()
+  already_asked = circles.asked_count()
   var count: Size = 0, searched: Meters = 0
   loop {
     invariant circles.has_heard_directory(old circles) and has_heard_feed(known, old known)
     invariant known.query.follows(old known.query)
     invariant count < circles.radii.size and count <= circles.given.size
-    invariant circles.are_kept or (count == circles.given.size and circles.problem is none)
     invariant searched == if count == 0 { 0 } else { circles.radii[count - 1] }
     invariant known.listed.is_made_of(circles.given, count)
     invariant known.has_only_asked_within(searched)
 
     narrower = searched  // the circle before this one
     var problem: Text? = none
-    if circles.get(listings, count) is some(circle) {
+    if add_circle(edit known, edit circles, listings, count) {
       searched = circles.radii[count]
-      known.add_circle(circle)
-      known.recall_within(searched)
       count += 1
     } else {
       problem = circles.problem
     }
 
     prove known.has_only_asked_within(searched)
-    prove known.listed.is_made_of(circles.given, count)
 
     // A failure takes time too, so the last circle is checked again after one.
     is_last = problem is not none or count == circles.radii.size
     later_choices = check_circle(edit known, edit changes, searched, is_last) else continue
-    is_replay = circles.asked_count == already_asked and known.has_only_recalled()
+    is_replay = circles.asked_count() == already_asked and known.has_only_recalled()
     may_be_too_wide = not is_replay and known.might_do_with(narrower)
     return Reach { count, radius: searched, problem, later_choices, may_be_too_wide }
   }
+}
+
+// Adds the circle at this position, unless the directory has failed.
+fn add_circle(edit known: Shortlist, edit circles: Circles, listings: Directory, at: Size) -> Bool {
+  require at < circles.radii.size
+  claim circles.has_heard_directory(old circles) and has_heard_feed(known, old known)
+  claim identical(known.query, old known.query)
+  claim if (old known.listed).is_made_of(old circles.given, at) {
+    known.listed.is_made_of(circles.given, if result { at + 1 } else { at })
+  }
+
+  claim if result {
+    at < circles.given.size
+      and (circles.are_kept or (circles.given.size == at + 1 and circles.problem is none))
+  } else {
+    at == circles.given.size and circles.problem is not none and identical(known, old known)
+  }
+
+  claim every radius: Meters {
+    if radius <= circles.radii[at] and (old known).has_only_asked_within(radius) {
+      known.has_only_asked_within(circles.radii[at])
+    }
+  }
+
+  spec (earlier, given) = (known.listed, circles.given)
+  next = circles.get(listings, at)
+  prove if earlier.is_made_of(given, at) { earlier.is_made_of(circles.given, at) } by {
+    stays_made_of(earlier, given, circles.given, at)
+  }
+
+  circle = next else return false
+  known.add_circle(circle)
+  known.recall_within(circles.radii[at])
+  prove if earlier.is_made_of(given, at) { known.listed.is_made_of(circles.given, at + 1) } by {
+    is_made_of_one_more(known.listed, earlier, circles.given, at, circle)
+  }
+
+  true
 }
 
 // It has all that the earlier shortlist and the feed have said, and nothing else.

@@ -75,6 +75,10 @@ pub fn Shortlist.set_margin(edit self, margin: Duration) {
 
 // Forgets the circles and the margin, but not what the feed has said.
 pub fn Shortlist.start_over(edit self) {
+  claim @listed.is_empty() and @asked.is_empty()
+  claim identical(@query, old @query) and identical(@reported, old @reported)
+  claim every id: Text { @has_ever_asked(id) == (old self).has_ever_asked(id) }
+
   @asked_earlier.add_all(@asked)
   @listed = Catalog()
   @asked.clear()
@@ -86,9 +90,8 @@ pub fn Shortlist.start_over(edit self) {
 // Those in this circle that the feed was asked about earlier needn't be asked about again.
 pub fn Shortlist.recall_within(edit self, radius: Meters) {
   claim identical(self, Shortlist { ..old self, asked: @asked })
-  claim every id in @asked {
-    (old @asked).has(id) or (@asked_earlier.has(id) and @is_within(id, radius))
-  }
+  claim every id: Text { @has_ever_asked(id) == (old self).has_ever_asked(id) }
+  claim if (old self).has_only_asked_within(radius) { @has_only_asked_within(radius) }
 
   for id in @asked_earlier {
     if @listed.pharmacies.get(id) is some(pharmacy) and @query.distance_to(pharmacy) <= radius {
