@@ -114,6 +114,8 @@ These are proved of the answer before it's printed, for every search that ends w
   The search widens until it has enough, reaches its limit, or the directory fails or runs out of time.
 - **A pharmacy is never left out because of another's listing.** It's only left out if one of its own
   listings is damaged, or two of them disagree.
+- **You're shown the latest confirmation that the search kept** from the feed, or a later one, unless it's
+  from the future. That it keeps those of every reply is only tested.
 - **You're never told that nothing is available** if either server couldn't be read in time, or a
   listing was left out.
 - **A later choice works if you leave when it says.** The service lasts for your visit, and no reported
@@ -131,13 +133,14 @@ Those rules share two gaps:
   closures are used.
 - "Nearest" and "nothing is missed" are about the pharmacies within the distance searched that weren't
   left out. If the directory fails partway, it's only tested that this distance takes in every circle
-  that was read.
+  that was read. With `--wait` and no `--at`, wider circles may have been read and not counted.
 
 The proofs also rely on these, which are only tested:
 - reading the options and both servers' JSON, including what counts as damage, which pharmacy a damaged
   part names, and what each kind of change means
 - asking the directory for the right place and radius, and following its pages
 - turning local hours, holidays, breaks and clock changes into spans of time
+- that a phone or a confirmation time that can't be read isn't damage
 - distances, how far `--within` reaches, travel times, and which service names match
 - that with no `--at`, the journey begins just as the answer is ready
 - whether two listings disagree, and that a damaged listing always leaves its pharmacy out
@@ -149,13 +152,15 @@ ends with `UNCONFIRMED.` if the feed can't be read.
 These are only tested:
 - the rest of the printing, including Unicode's other line breaks, the warnings and the distance searched
 - the exit code, with or without `--short`
-- ties, and when each pharmacy was last confirmed
+- ties, and the rest of when each pharmacy was last confirmed
+- that a brief outage changes nothing
 - the time limits, though it's proved that the servers are only called during the one search
-- that `--wait` changes no suggestion, takes none of the suggestions' time, and makes few calls
+- that `--wait` changes no suggestion, whatever the wider circles say, takes none of the suggestions'
+  time, and makes few calls
 
 A few assumptions are checked as it runs, and it would crash if one were false: a zone exists, a distance
-fits on Earth, a date is in the calendar, the feed is only asked about listed pharmacies, and the later
-choices are settled when the search ends.
+fits on Earth, a date is in the calendar, the feed is only asked about listed pharmacies, and the circles
+are read in order, and no further than the last.
 
 The whole command is compared with a minute-by-minute model, on generated towns in five zones around
 their clock changes, by each way of travel, with and without a wait. It's also run against slow servers,
