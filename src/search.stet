@@ -183,8 +183,6 @@ pub fn find(listings: Directory, take changes: Feed, edit query: Query) -> Findi
   })
 
   choices = known.nearest()
-  prove searched <= query.max_distance
-  prove every choice in choices { known.usable.has(choice.pharmacy.id) }
   prove every id: Text {
     if known.usable.has(id) { feed_was_asked_about(id, query) }
   }

@@ -14,8 +14,6 @@ proof fn stay_complete(choices: [Choice], all: [Choice], known: Shortlist, radiu
   require stand_for(choices, all), are_complete(all, known, radius)
   claim are_complete(choices, known, radius)
 
-  prove every other in all { is_possible(other, known, radius) }
-
   prove every choice in choices { is_possible(choice, known, radius) } by {
     if all.first_where(each => identical(choice, each)) is some(other) {
       same_is_possible(choice, other, known, radius)
