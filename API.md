@@ -2,9 +2,16 @@
 Times are RFC 3339. Unknown fields are ignored. Each path is added to the server's URL. An id is a
 string that isn't blank, and both servers have to write it in exactly the same way.
 
+Any reply must be JSON in UTF-8, and at most 16 MiB. One that isn't is lost whole, and counts as a failed
+call, even if a single listing or change is to blame.
+
 ## The directory, at DIRECTORY_URL
 `GET /pharmacies?lat=53.799700&lon=-1.549200&radius_m=1010` lists at least every pharmacy in that
 circle, in any order. While `next_cursor` has a value, the call is made again with `&cursor=` and it.
+A cursor must be a string, and mustn't repeat within a circle, or that circle fails.
+
+Each circle is read afresh, so a directory that ignores the radius is read again in full for each one.
+One that pages forever can take gigabytes of memory before its 45 seconds run out.
 
 ```json
 {
@@ -34,10 +41,12 @@ circle, in any order. While `next_cursor` has a value, the call is made again wi
 - An `id` may be listed again, but only with the same `location`, `time_zone`, `services` and `hours`.
 - A holiday replaces that date's weekly hours, and is closed if it has none. List each date once.
   Only one that has none cuts the weekly hours of the night before at midnight.
+- `holidays` belongs inside `hours`. Anywhere else it's an unknown field, and is ignored.
 
 ## The changes feed, at CHANGES_URL
 `POST /changes/search` with `{"pharmacy_ids": ["p1", "p2"], "since": "2027-03-05T22:00:00.000Z"}` lists,
 in one reply, all of those pharmacies' changes that haven't ended by `since`, including future ones.
+A reply is taken as whole, even if it has the status 206 or a `next_cursor`.
 
 ```json
 {

@@ -91,16 +91,32 @@ its usual end. Breaks and reported changes still apply. So a pharmacy that close
 before a holiday has to list that date too.
 
 ## Limits
+Some limits come from slow or failing servers:
 - The directory gets until 45 seconds after the search begins, and the feed until 60. You then get what
   was found so far, with a warning that time ran out.
 - A server that refuses connections, or replies 429, 500, 502, 503 or 504, for up to 2 seconds is waited
   for. A longer outage may give a warning, as may one that a time limit cuts into.
-- Ids match exactly. If the directory lists `p1` and the feed closes `P1`, then `p1` is still suggested,
-  and may be shown as confirmed.
-- Service names match if they're the same apart from case, accents, spaces and punctuation. Other wording,
-  such as `flu vaccine` for `flu jab`, is another service, so suspending it leaves the pharmacy suggested.
 - A feed that needs over 3 seconds to reply isn't heard, so a pharmacy that it would have closed can be
   suggested, as unconfirmed.
+- Three calls that fail on every try can use up the feed's patience. It isn't asked again, so closures
+  that later calls would have reported are missed, and the whole answer is unconfirmed.
+
+Others come from taking you and the servers at your word:
+- Ids match exactly. If the directory lists `p1` and the feed closes `P1`, then `p1` is still suggested,
+  and may be shown as confirmed.
+- Service names match if they're the same apart from case, accents, spaces and punctuation, so `dose 1.5`
+  and `dose 15` are one service. Other wording, such as `flu vaccine` for `flu jab`, is another service,
+  so suspending it leaves the pharmacy suggested.
+- A change of an unknown type, even one such as `extended_hours`, closes its pharmacy, with no warning.
+- Hours from `00:00` to `23:59` shut for a minute each night, so no visit can span midnight.
+- An `--at` in the past gets no warning. A confirmation of any age counts, even one from the year 1.
+
+Two come from the printing:
+- With `--short`, only standard error says that nobody lists the service, so the text for a misspelled
+  service reads as if everything were shut.
+- Except in JSON, a line break in a name or an address prints as the replacement character, U+FFFD.
+
+[API.md](API.md) gives the limits on what the servers may send.
 
 ## What's proved, and what's tested
 These are proved of the answer before it's printed, for every search that ends without a crash:
