@@ -3,7 +3,7 @@ import json
 import server/scenarios { FakeResponse, PeerRequest, Peers, peer_address }
 import ./feed
 
-// `fields` is the rest of its listing, and `changes` are its entries in the feed.
+// A pharmacy, as the directory lists it and as the feed reports on it.
 pub data Shop {
   id: Text,
   meters: Int,
@@ -11,9 +11,11 @@ pub data Shop {
   address: Text? = none,
   lists_id: Bool = true,
   time_zone: Text = "Europe/Paris",
-  fields: Text = always_open,
+  phone: Phone = :absent,
+  confirmed_at: Text? = none,
+  hours: Text = always_open,  // as JSON, like `services`, so that a test can damage it
   services: Text = `[{"name": "prescriptions"}]`,
-  changes: List<Text> = [],
+  changes: List<Text> = [],  // the members of each of its entries in the feed, apart from its id
   news_of_others: List<Text> = [],  // whole entries that only come in a reply about this shop
   confirmed_in_feed: Text? = none,
   confirms_others: List<(Text, Moment)> = [],  // by id, and only in a reply about this shop
@@ -22,11 +24,26 @@ pub data Shop {
   feed_fails: Bool = false,  // whether it then replies with an error
 }
 
+pub type Phone = absent | null | text(Text) | number(Int)
+
 pub const every_day = `["mon", "tue", "wed", "thu", "fri", "sat", "sun"]`
 pub const always_open: Text = daily("00:00", "24:00")
 
 pub fn daily(from: Str, to: Str) -> Text {
-  "\"hours\": \{\"weekly\": [\{\"days\": {every_day}, \"from\": \"{from}\", \"to\": \"{to}\"\}]\}"
+  json.object().raw_list("weekly", [each_day(from, to)]).finish()
+}
+
+// Returns one period of the weekly hours or breaks.
+pub fn each_day(from: Str, to: Str) -> Text {
+  json.object().raw("days", every_day).text("from", from).text("to", to).finish()
+}
+
+pub fn hours_of(weekly: [Text], breaks: [Text] = [], holidays: [Text] = []) -> Text {
+  json.object()
+    .raw_list("weekly", weekly)
+    .raw_list("breaks", breaks)
+    .raw_list("holidays", holidays)
+    .finish()
 }
 
 pub fn change(kind: Str, from: Str, until: Str) -> Text {
@@ -34,14 +51,21 @@ pub fn change(kind: Str, from: Str, until: Str) -> Text {
 }
 
 fn Shop.listing(self) -> Text {
-  id = if @lists_id { "\"id\": \"{@id}\", " } else { "" }
-  name = json.encode(@name else "{@id} Pharmacy")
-  address = json.encode(@address else "{@meters} North Road")
-  """
-    \{{id}"name": {name}, "address": {address},
-     "location": \{"lat": {F64(@meters) / 111_195.08}, "lon": 0\}, "time_zone": "{@time_zone}",
-     "services": {@services}, {@fields}\}
-    """
+  var listing = json.object()
+    .text("name", @name else "{@id} Pharmacy")
+    .text("address", @address else "{@meters} North Road")
+    .object("location", json.object().float("lat", F64(@meters) / 111_195.08).int("lon", 0))
+    .text("time_zone", @time_zone)
+    .raw("services", @services)
+    .raw("hours", @hours)
+  if @lists_id { listing = listing.text("id", @id) }
+  if @confirmed_at is some(at) { listing = listing.text("confirmed_at", at) }
+  match @phone {
+    :absent => listing.finish()
+    :null => listing.raw("phone", "null").finish()
+    :text(phone) => listing.text("phone", phone).finish()
+    :number(phone) => listing.int("phone", phone).finish()
+  }
 }
 
 pub fn addresses() -> List<Text> {

@@ -17,7 +17,8 @@ fn change(take disruption: Disruption, from: Str, until: Str) -> Change {
 fn visit(wait: trip.Wait, take changes: List<Change> = []) -> (Moment, Moment, Moment)? {
   listing = """
     \{"id": "a", "name": "Quay", "address": "1 Quay Street", "location": \{"lat": 0, "lon": 0\},
-     "time_zone": "UTC", "services": [\{"name": "flu"\}], {fakes.daily("09:00", "18:00")}\}
+     "time_zone": "UTC", "services": [\{"name": "flu"\}],
+     "hours": {fakes.daily("09:00", "18:00")}\}
     """
   query = Query {
     place: Place { lat: 0.0, lon: 0.0 },

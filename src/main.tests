@@ -2,7 +2,7 @@
 // begins on Monday 2027-03-01 at 10:00 there.
 import tasks
 import server/scenarios { CommandResult, PeerResponse, Peers, run_command, set_peer }
-import ./fakes { Shop, Town, change, daily }
+import ./fakes { Phone, Shop, Town, change, daily, each_day, hours_of }
 import ./model
 
 with scenarios
@@ -22,13 +22,14 @@ test "it shows the journey, the closing time and the last confirmation" {
     Shop {
       id: "Quay",
       meters: 800,
-      fields: daily("09:00", "02:00")
-        + `, "phone": "555 0101", "confirmed_at": "2027-02-20T09:00:00Z"`,
+      hours: daily("09:00", "02:00"),
+      phone: :text("555 0101"),
+      confirmed_at: "2027-02-20T09:00:00Z",
       changes: [
         change("pharmacist_absence", "2027-03-01T23:00:00+01:00", "2027-03-02T09:00:00+01:00"),
       ],
     },
-    Shop { id: "Day", meters: 900, fields: daily("09:00", "18:00") },
+    Shop { id: "Day", meters: 900, hours: daily("09:00", "18:00") },
     Shop { id: "Night", meters: 6_000, confirmed_in_feed: "2027-03-01T08:48:00Z" },
     Shop { id: "New", meters: 9_000 },
   ]
@@ -55,7 +56,7 @@ test "it shows the journey, the closing time and the last confirmation" {
 }
 
 test "--json gives an app the same answer" {
-  shop = Shop { id: "a", meters: 0, fields: daily("09:00", "18:00") }
+  shop = Shop { id: "a", meters: 0, hours: daily("09:00", "18:00") }
   in_town([shop], () => {
     stdout = `{"outcome":"found","suggestions":[{"id":"a","name":"a Pharmacy",`
       + `"address":"0 North Road","phone":null,"location":{"lat":0,"lon":0},`
@@ -75,7 +76,7 @@ test "--json gives an app the same answer" {
 test "a closure overrides hours that run past midnight" {
   closure = change("closure", "2027-03-02T00:30:00+01:00", "2027-03-02T01:00:00+01:00")
   in_town(
-    [Shop { id: "Late", meters: 0, fields: daily("20:00", "03:00"), changes: [closure] }],
+    [Shop { id: "Late", meters: 0, hours: daily("20:00", "03:00"), changes: [closure] }],
     () => {
       expect ask("--by walk --at 2027-03-01T23:50:00+01:00").stdout
         .contains("Closes Tue 2 Mar 00:30")
@@ -119,9 +120,9 @@ test "a zero-width space doesn't hide a suspension" {
 }
 
 test "however the feed fails, every suggestion is unconfirmed, and comes soon" {
-  fields = fakes.always_open + `, "confirmed_at": "2027-03-01T07:00:00Z"`
+  confirmed_at = "2027-03-01T07:00:00Z"
   distances = each([100, 200, 300], [500, 1_500, 3_000])  // one circle, or three
-  in_town(distances.map(meters => Shop { id: "{meters}", meters, fields }), () => {
+  in_town(distances.map(meters => Shop { id: "{meters}", meters, confirmed_at }), () => {
     set_peer("feed", each(:down, :stall, :drop, :status(404), :status(500), :status(503)))
     started = Clock.now()
     run = ask()
@@ -199,7 +200,7 @@ test "a directory that pages forever gets 45 seconds" {
 
 test "a pharmacy isn't suggested if a slow search has used up the time to get there" {
   Peers.directory_delay = 4s
-  shops = List.filled_by(20, i => Shop { id: "{i}", meters: 0, fields: daily("09:00", "10:21") })
+  shops = List.filled_by(20, i => Shop { id: "{i}", meters: 0, hours: daily("09:00", "10:21") })
   in_town(shops, () => {
     // The journey and the visit take 20 minutes, which leaves 30 seconds, and the search takes 45.
     scenarios.wait(30s)
@@ -221,7 +222,7 @@ test "the time that a circle takes to fail counts too" {
 
 test "a tie goes by id, even to a pharmacy that opens during the search" {
   shops = [
-    Shop { id: "a", meters: 0, fields: daily("10:01", "18:00") },
+    Shop { id: "a", meters: 0, hours: daily("10:01", "18:00") },
     Shop { id: "b", meters: 0, feed_delay: 2s },
   ]
   in_town(shops, () => {
@@ -241,8 +242,8 @@ fn Marginal.shop(self, id: Str, feed_delay: Duration) -> Shop {
   arrival = 13 * @distance + @minutes_later
   shop = Shop { id, meters: 750 * @distance, feed_delay }
   match @edge {
-    :opens => Shop { ..shop, fields: daily(after_ten(arrival), "18:00") }
-    :closes => Shop { ..shop, fields: daily("09:00", after_ten(arrival + 15)) }
+    :opens => Shop { ..shop, hours: daily(after_ten(arrival), "18:00") }
+    :closes => Shop { ..shop, hours: daily("09:00", after_ten(arrival + 15)) }
     :reopens => {
       until = "2027-03-01T{after_ten(arrival)}:00+01:00"
       Shop { ..shop, changes: [change("closure", "2027-03-01T00:00:00Z", until)] }
@@ -285,8 +286,8 @@ test "however slow the servers are, the answer is right for leaving when it come
 test "a pharmacy whose listings disagree is left out with a warning, in either order" {
   open = Shop { id: "a", meters: 100 }
   other = each(
-    Shop { ..open, fields: `"hours": {"weekly": []}` },
-    Shop { ..open, fields: daily("09:00", "18:00") },
+    Shop { ..open, hours: `{"weekly": []}` },
+    Shop { ..open, hours: daily("09:00", "18:00") },
     Shop { ..open, services: "[]" },
     Shop { ..open, services: `[{"name": "prescriptions", "needs_pharmacist": false}]` },
     Shop { ..open, time_zone: "Europe/London" },
@@ -314,14 +315,16 @@ test "listings that spell a service in two ways agree" {
 
 test "a pharmacy with one damaged listing is left out, in either order" {
   open = Shop { id: "a", meters: 100 }
-  damaged = Shop { ..open, fields: `"hours": "closed for good"` }
+  damaged = Shop { ..open, hours: `"closed for good"` }
   in_town(each([open, damaged], [damaged, open]), () => { expect ask().exit_code == 3 })
 }
 
 test "listings that differ only in their details give one suggestion, the same in either order" {
   plain = Shop { id: "a", meters: 100 }
-  detail = each(`"phone": "555 0101"`, `"confirmed_at": "2027-02-20T12:00:00Z"`)
-  detailed = Shop { ..plain, fields: "{plain.fields}, {detail}" }
+  detailed = each(
+    Shop { ..plain, phone: :text("555 0101") },
+    Shop { ..plain, confirmed_at: "2027-02-20T12:00:00Z" },
+  )
   in_town([plain, detailed], () => {
     first = ask()
     expect first.stdout.lines().size == 4 and first.exit_code == 0
@@ -349,7 +352,7 @@ test "the search is around the place that's given, and as wide as suits the way 
 }
 
 test "times are printed on the pharmacy's own clock" {
-  shop = Shop { id: "a", meters: 0, time_zone: "America/New_York", fields: daily("20:00", "04:00") }
+  shop = Shop { id: "a", meters: 0, time_zone: "America/New_York", hours: daily("20:00", "04:00") }
   in_town([shop], () => {
     expect ask("--at 2027-03-14T04:00:00Z").stdout
       .contains("Arrive Sat 13 Mar 23:05 EST.\n   Closes Sun 14 Mar 04:00 EDT.")
@@ -357,8 +360,7 @@ test "times are printed on the pharmacy's own clock" {
 }
 
 test "a server's text can't forge a line or steer the terminal" {
-  fields = fakes.always_open + `, "phone": "1\n   Confirmed\u001b[2J"`
-  in_town([Shop { id: "a", meters: 100, fields }], () => {
+  in_town([Shop { id: "a", meters: 100, phone: :text("1\n   Confirmed\u{1b}[2J") }], () => {
     printed = ask().stdout
     expect printed.lines().size == 4 and not printed.has(27)
   })
@@ -521,11 +523,11 @@ test "matches the model for hours and breaks that begin or end around a clock ch
 }
 
 test "whatever calls fail, a closed pharmacy is never shown as confirmed" {
-  fields = fakes.always_open + `, "confirmed_at": "2027-03-01T07:00:00Z"`
+  confirmed_at = "2027-03-01T07:00:00Z"
   shops = [
-    Shop { id: "a", meters: 500, fields },
-    Shop { id: "closed", meters: 1_500, fields, changes: closed_today() },
-    Shop { id: "b", meters: 3_000, fields },
+    Shop { id: "a", meters: 500, confirmed_at },
+    Shop { id: "closed", meters: 1_500, confirmed_at, changes: closed_today() },
+    Shop { id: "b", meters: 3_000, confirmed_at },
   ]
   in_town(shops, () => {
     run = simulate(() => ask("--json --count 2"))
@@ -552,21 +554,15 @@ test "whatever calls fail, a closed pharmacy is never shown as confirmed" {
 // ## Holiday nights
 
 // Returns a confirmed pharmacy in London's zone.
-fn in_london(id: Str, meters: Int, fields: Str = fakes.always_open) -> Shop {
-  Shop {
-    id,
-    meters,
-    time_zone: "Europe/London",
-    fields: "{fields}, \"confirmed_at\": \"2027-03-01T07:00:00Z\"",
-  }
+fn in_london(id: Str, meters: Int, hours: Str = fakes.always_open) -> Shop {
+  Shop { id, meters, time_zone: "Europe/London", hours, confirmed_at: "2027-03-01T07:00:00Z" }
 }
 
 const all_night = `{"from": "20:00", "to": "08:00"}`
 
 fn night_pharmacy(christmas_hours: Str) -> Shop {
-  weekly = "\{\"days\": {fakes.every_day}, \"from\": \"20:00\", \"to\": \"08:00\"\}"
   holiday = "\{\"date\": \"2027-12-25\", \"hours\": [{christmas_hours}]\}"
-  in_london("A", 111, "\"hours\": \{\"weekly\": [{weekly}], \"holidays\": [{holiday}]\}")
+  in_london("A", 111, hours_of([each_day("20:00", "08:00")], holidays: [holiday]))
 }
 
 test "the night before a holiday that has hours runs to its usual end" {
@@ -751,8 +747,8 @@ fn Listing.shop(self) -> Shop {
   shop = Shop { id: "{@pharmacy}", meters: 100 * @pharmacy, unlisted_below: 1_000 << @circle }
   match @kind {
     :plain => shop
-    :with_phone => Shop { ..shop, fields: fakes.always_open + `, "phone": "555 0101"` }
-    :other_hours => Shop { ..shop, fields: daily("20:00", "08:00") }
+    :with_phone => Shop { ..shop, phone: :text("555 0101") }
+    :other_hours => Shop { ..shop, hours: daily("20:00", "08:00") }
     :damaged => Shop { ..shop, time_zone: "Mars/Olympus" }
     :no_id => Shop { ..shop, lists_id: false }
   }
@@ -776,11 +772,12 @@ test "a pharmacy is left out exactly if its own listings are damaged or disagree
 
 // ## Later choices
 
-fn with_lunch(holidays: Str = "") -> Shop {
-  weekly = "\{\"days\": {fakes.every_day}, \"from\": \"09:00\", \"to\": \"18:00\"\}"
-  lunch = "\{\"days\": {fakes.every_day}, \"from\": \"13:00\", \"to\": \"14:00\"\}"
-  hours = "\"weekly\": [{weekly}], \"breaks\": [{lunch}], \"holidays\": [{holidays}]"
-  in_london("A", 111, "\"hours\": \{{hours}\}")
+fn with_lunch(holidays: [Text] = []) -> Shop {
+  in_london(
+    "A",
+    111,
+    hours_of([each_day("09:00", "18:00")], [each_day("13:00", "14:00")], holidays),
+  )
 }
 
 fn far_and_open() -> Shop { in_london("F", 33_359) }
@@ -899,8 +896,11 @@ test "an opening is skipped if the pharmacist leaves before the visit is over" {
 }
 
 test "a wait can span holidays, and counts elapsed time across a clock change" {
-  holidays = `{"date": "2027-12-25"}, {"date": "2027-12-26"},`
-    + `{"date": "2027-12-27", "hours": [{"from": "10:00", "to": "12:00"}]}`
+  holidays: List<Text> = [
+    `{"date": "2027-12-25"}`,
+    `{"date": "2027-12-26"}`,
+    `{"date": "2027-12-27", "hours": [{"from": "10:00", "to": "12:00"}]}`,
+  ]
   in_town([with_lunch(holidays)], () => {
     expect later_in(ask("--json --at 2027-12-24T17:45:00Z --wait 168h"))
       == ["A 27T09:54 27T10:00 27T12:00"]
@@ -957,7 +957,7 @@ test "a city of shut pharmacies takes one call to the feed" {
 }
 
 test "the longest wait works from the first and last departures, with the longest journey" {
-  in_town([Shop { id: "a", meters: 10_000_000, fields: daily("09:00", "08:59") }], () => {
+  in_town([Shop { id: "a", meters: 10_000_000, hours: daily("09:00", "08:59") }], () => {
     at = each("0001-01-01T00:00:00Z", "9997-12-31T23:59:59Z")
     run = ask("--json --by walk --within 20000 --visit 1438m --wait 168h --at {at}")
     expect later_in(run).size == 1
@@ -993,8 +993,9 @@ test "whatever calls fail, a closed pharmacy is never a confirmed later choice" 
 
 // These would open at noon, and it takes 2.5 seconds for each 25 to learn that they won't.
 fn closed_city(size: Size) -> List<Shop> {
-  fields = daily("12:00", "18:00")
-  shut_city(size).map(shop => Shop { ..shop, fields, changes: [closed_for_good] })
+  hours = daily("12:00", "18:00")
+  shut_city(size)
+    .map(shop => Shop { ..shop, hours, confirmed_at: none, changes: [closed_for_good] })
 }
 
 test "later choices get no more than the feed's minute" {
@@ -1086,7 +1087,10 @@ fn shop_a() -> Shop { Shop { ..on_high_street(with_lunch()), id: "a" } }
 fn shop_f() -> Shop { on_high_street(far_and_open()) }
 
 fn shop_b() -> Shop {
-  on_high_street(in_london("B", 1_334, daily("08:00", "18:00") + `, "phone": "0113 496 0000"`))
+  on_high_street(Shop {
+    ..in_london("B", 1_334, daily("08:00", "18:00")),
+    phone: :text("0113 496 0000"),
+  })
 }
 
 const in_the_morning = "--at 2027-03-05T10:00:00Z"
@@ -1185,7 +1189,7 @@ test "if the feed can't be read, every short line is labeled unconfirmed" {
 }
 
 test "if the feed was read, a short line says nothing of a missing confirmation" {
-  in_town([Shop { ..shop_f(), fields: fakes.always_open }], () => {
+  in_town([Shop { ..shop_f(), confirmed_at: none }], () => {
     expect ask().stdout.contains("UNCONFIRMED. No confirmation is on record.")
     expect ask("--short") == CommandResult { stdout: f_all_week }
   })
@@ -1193,8 +1197,7 @@ test "if the feed was read, a short line says nothing of a missing confirmation"
 
 test "nothing that could end a line gets into a short answer or its warnings" {
   odd = each("\n", "\r", "\r\n", "\u{b}", "\u{c}", "\u{1b}", "\u{85}", "\u{2028}", "\u{2029}")
-  phone = ", \"phone\": {json.encode("1{odd}")}"
-  shop = Shop { ..shop_f(), name: odd, address: odd, fields: fakes.always_open + phone }
+  shop = Shop { ..shop_f(), name: odd, address: odd, phone: :text("1{odd}") }
   in_town([shop], () => {
     mark = "\u{fffd}".repeat(odd.char_count())
     stdout = "1. {mark}, {mark}, tel. 1{mark}: 33.4 km, for at least 7 days.\n"
@@ -1216,8 +1219,8 @@ test "whatever the listings hold and whatever fails, a short answer is the full 
   var shops = List<Shop>()
   for index, (plan, wording) in listings {
     shop = plan.shop("{index}", 0s)
-    fields = "{shop.fields}, \"phone\": {json.encode(wording.phone)}"
-    shops.push(Shop { ..shop, name: wording.name, address: wording.address, fields })
+    phone: Phone = if wording.phone is some(text) { :text(text) } else { :null }
+    shops.push(Shop { ..shop, name: wording.name, address: wording.address, phone })
   }
 
   troubled = Shop { id: "troubled", meters: 1_500 }
@@ -1225,7 +1228,7 @@ test "whatever the listings hold and whatever fails, a short answer is the full 
     match trouble {
       :feed_fails => shops.push(Shop { ..troubled, feed_fails: true })
       :damaged_change => shops.push(Shop { ..troubled, changes: [`"type": 7`] })
-      :damaged_listing => shops.push(Shop { id: "damaged", meters: 0, time_zone: "Mars\\nOlympus" })
+      :damaged_listing => shops.push(Shop { id: "damaged", meters: 0, time_zone: "Mars\nOlympus" })
       :directory_fails => Peers.directory_fails_beyond = 3_000
     }
   }
@@ -1436,14 +1439,9 @@ test "a server that asks for a longer wait gets it, unless time would run out" {
 
 // ## Details that can't be read
 
-// A is always open, and `members` are the rest of its listing.
-fn a_with(members: Str) -> Shop {
-  Shop { ..shop_a(), fields: "{fakes.always_open}, {members}" }
-}
-
 test "a phone that's blank or isn't text counts as absent" {
-  phone = each("1134960000", `""`, `" "`)
-  in_town([a_with("\"phone\": {phone}"), shop_f()], () => {
+  phone: Phone = each(:number(1134960000), :text(""), :text(" "))
+  in_town([Shop { ..shop_a(), hours: fakes.always_open, phone }, shop_f()], () => {
     (reply, _, _) = timed_answer()
     expect reply.suggestions.map(each => (each.id, each.phone is none))
       == [("a", true), ("F", true)]
@@ -1454,12 +1452,15 @@ test "a phone that's blank or isn't text counts as absent" {
 }
 
 test "a confirmation time that can't be read counts as absent" {
-  in_town([a_with("\"confirmed_at\": \"{each("", "last week")}\""), shop_f()], () => {
-    (reply, _, _) = timed_answer()
-    expect reply.suggestions.map(each => (each.id, each.status))
-      == [("a", :unconfirmed), ("F", :confirmed)]
-    expect reply.suggestions[0].last_confirmed_at is none and reply.warnings.is_empty()
-  })
+  in_town(
+    [Shop { ..shop_a(), hours: fakes.always_open, confirmed_at: each("", "last week") }, shop_f()],
+    () => {
+      (reply, _, _) = timed_answer()
+      expect reply.suggestions.map(each => (each.id, each.status))
+        == [("a", :unconfirmed), ("F", :confirmed)]
+      expect reply.suggestions[0].last_confirmed_at is none and reply.warnings.is_empty()
+    },
+  )
 }
 
 test "a null needs_pharmacist counts as true, and any other wrong value is damage" {
@@ -1487,7 +1488,7 @@ test "a damaged listing in a stand-in's circle doesn't cost the suggestion" {
   shops = [
     Shop { ..in_london("A", 111, daily("11:00", "13:00")), feed_delay: 1.2s },
     b,
-    Shop { ..b, fields: `"hours": 3`, unlisted_below: 2_000 },
+    Shop { ..b, hours: "3", unlisted_below: 2_000 },
   ]
   in_town(shops, () => {
     expect confirmed_in(ask("--json --count 1")) == ["B"]
@@ -1516,8 +1517,8 @@ fn Fleeting.listings(self, id: Str, now: Moment, feed_delay: Duration) -> List<S
   wider = Shop { ..shop, unlisted_below: 1_000 << @circle }
   match @surprise {
     :nothing => [shop]
-    :damaged => [shop, Shop { ..wider, fields: `"hours": 3` }]
-    :other_hours => [shop, Shop { ..wider, fields: daily("09:00", "18:00") }]
+    :damaged => [shop, Shop { ..wider, hours: "3" }]
+    :other_hours => [shop, Shop { ..wider, hours: daily("09:00", "18:00") }]
     :first_listed => [wider]
   }
 }
@@ -1533,7 +1534,7 @@ test "whatever the wider circles say, a wait changes no suggestion, and not the 
   in_town([], () => {
     // This one gives the feed a later choice to be asked about.
     feed_delay = 500ms * (feed_half_seconds + 1)
-    Peers.shops = [Shop { id: "noon", meters: 0, fields: daily("12:00", "18:00"), feed_delay }]
+    Peers.shops = [Shop { id: "noon", meters: 0, hours: daily("12:00", "18:00"), feed_delay }]
     for index, plan in plans {
       Peers.shops.extend(plan.listings("{index}", Clock.now(), feed_delay))
     }
@@ -1589,8 +1590,8 @@ test "each pharmacy has its latest confirmation, whichever reply it came in" (
     Shop { id: "0", meters: 900 },
     Shop { id: "1", meters: 1_500 },
     Shop { id: "2", meters: 3_000 },
-    Shop { id: "3", meters: 100, fields: daily("12:00", "18:00") },
-    Shop { id: "4", meters: 200, fields: daily("11:00", "18:00") },
+    Shop { id: "3", meters: 100, hours: daily("12:00", "18:00") },
+    Shop { id: "4", meters: 200, hours: daily("11:00", "18:00") },
   ]
   Peers.feed_fails_for = refused.map(index => "{index}")
   Peers.failure_status = 404

@@ -360,7 +360,7 @@ fn Event.fields(self, weekend: Weekend) -> Text {
 fn Plan.shop(self, weekend: Weekend, id: Str) -> Shop {
   var weekly: List<Text> = ["\{\"days\": {fakes.every_day}, {@daily.fields()}\}"]
   if @extra is some(extra) { weekly.push(extra.entry(weekend)) }
-  breaks = @lunch?.entry(weekend) else ""
+  breaks: List<Text> = if @lunch is some(lunch) { [lunch.entry(weekend)] } else { [] }
   holidays = @holidays.map((day, hours) => {
     periods = hours.map(shift => "\{{shift.fields()}\}") else ""
     date = time.date(moment(weekend.date(day) * day_minutes))
@@ -371,7 +371,7 @@ fn Plan.shop(self, weekend: Weekend, id: Str) -> Shop {
     id,
     meters: @meters(),
     time_zone: @zone(weekend).id,
-    fields: "\"hours\": \{\"weekly\": [{weekly.join(",")}], \"breaks\": [{breaks}], \"holidays\": [{holidays.join(",")}]\}",
+    hours: fakes.hours_of(weekly, breaks, holidays),
     services: @offer.services,
     changes: @event_list().map(event => event.fields(weekend)),
   }

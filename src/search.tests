@@ -76,16 +76,15 @@ test "a tie goes by id, and a pharmacy that's listed twice is suggested once" {
 
 test "a tie goes by id across batches and circles too" {
   // These come last from the directory, and last in the catalog, since they have a confirmation.
-  fields = fakes.always_open + `, "confirmed_at": "2027-03-01T07:00:00Z"`
-  first = ["c", "b", "a"].map(id => Shop { id, meters: 500, fields })
+  first = ["c", "b", "a"].map(id => Shop { id, meters: 500, confirmed_at: "2027-03-01T07:00:00Z" })
   expect search(List.filled_by(feed.batch_size, i => shop("z{i}", 500)) + first) == "a b c"
   expect search([shop("b", 500), Shop { id: "a", meters: 500, unlisted_below: 2_000 }]) == "a b"
 }
 
 test "travel time counts against the closing time" {
   // The walks take 26 and 27 minutes.
-  fields = daily("09:00", "22:41")
-  shops = [Shop { id: "a", meters: 1_500, fields }, Shop { id: "b", meters: 1_501, fields }]
+  hours = daily("09:00", "22:41")
+  shops = [Shop { id: "a", meters: 1_500, hours }, Shop { id: "b", meters: 1_501, hours }]
   expect search(shops) == "a"
 }
 
@@ -137,7 +136,7 @@ test "if a wider circle fails, the choices so far are kept" {
 // ## Later choices
 
 fn opening_at(from: Str, id: Str, meters: Int) -> Shop {
-  Shop { id, meters, fields: daily(from, "18:00") }
+  Shop { id, meters, hours: daily(from, "18:00") }
 }
 
 test "each later choice is further and sooner than the last, and nearer than any suggestion" {
