@@ -16,14 +16,14 @@ pub data Shop {
   hours: Text = always_open,  // as JSON, like `services`, so that a test can damage it
   services: Text = `[{"name": "prescriptions"}]`,
   changes: List<Text> = [],  // the members of each of its entries in the feed, apart from its id
-  news_of_others: List<Text> = [],  // whole entries that only come in a reply about this shop
   confirmed_in_feed: Text? = none,
-  confirms_others: List<(Text, Moment)> = [],  // by id, and only in a reply about this shop
-  unlisted_below: Int = 0,  // the directory wrongly leaves it out of smaller circles
-  feed_delay: Duration = 0s,  // how long the feed takes when it's asked about this shop
-  feed_fails: Bool = false,  // whether it then replies with an error
+  news_of_others: List<News> = [],  // what else the feed says, but only in a reply about this shop
+  unlisted_below: Int = 0,          // the directory wrongly leaves it out of smaller circles
+  feed_delay: Duration = 0s,        // how long the feed takes when it's asked about this shop
+  feed_error: Int? = none,          // the status that it then fails with
 }
 
+pub type News = change(id: Text, members: Text) | confirmation(id: Text, at: Text)
 pub type Phone = absent | null | text(Text) | number(Int)
 
 pub const every_day = `["mon", "tue", "wed", "thu", "fri", "sat", "sun"]`
@@ -81,9 +81,7 @@ pub shared type Town {
   pub pages_never_end: Bool = false,
   pub ids_asked: List<Text> = [],
   pub directory_fails_beyond: Int? = none,  // a radius
-  pub feed_fails_for: Text? = none,         // an id
-  pub failure_status: Int = 500,            // for either of those
-  pub feed_tells_all: Bool = false,         // whether each reply covers every shop
+  pub directory_error: Int = 500,           // the status that it then fails with
 }
 
 pub Town is Peers {
@@ -102,7 +100,7 @@ fn Town.directory_page(edit self, request: PeerRequest) -> FakeResponse {
   @center_asked = "{request.query.get("lat") else ""},{request.query.get("lon") else ""}"
   if first == 0 { @radii_asked.push(radius) }
   if @directory_fails_beyond is some(limit) and radius > limit {
-    return FakeResponse { status: @failure_status, delay_ms: @directory_delay.ms() }
+    return FakeResponse { status: @directory_error, delay_ms: @directory_delay.ms() }
   }
 
   if @pages_never_end {
@@ -122,33 +120,34 @@ fn Town.directory_page(edit self, request: PeerRequest) -> FakeResponse {
   }
 }
 
+fn Shop.news(self) -> List<News> {
+  var all = @changes.map(members => News.change(@id, members)) + @news_of_others
+  if @confirmed_in_feed is some(at) { all.push(:confirmation(@id, at)) }
+  all
+}
+
 fn Town.feed_reply(edit self, request: PeerRequest) -> FakeResponse {
   ids = json.try_decode<feed.Question>(request.body)?.pharmacy_ids
     else return FakeResponse { status: 400 }
   @ids_asked.extend(ids)
-  if @feed_fails_for is some(id) and ids.has(id) { return FakeResponse { status: @failure_status } }
 
-  var changes = List<Text>(), confirmations = List<Text>(), delay = 0s
-  for shop in @shops.filter(each => @feed_tells_all or ids.has(each.id)) {
-    delay = max(delay, shop.feed_delay)
-    for fields in shop.changes { changes.push("\{\"pharmacy_id\": \"{shop.id}\", {fields}\}") }
-    for fields in shop.news_of_others { changes.push("\{{fields}\}") }
-    for (id, at) in shop.confirms_others {
-      confirmations.push(json.object().put("pharmacy_id", id).put("at", at).finish())
-    }
-
-    if shop.confirmed_in_feed is some(at) {
-      confirmations.push(json.object().put("pharmacy_id", shop.id).put("at", at).finish())
+  asked = @shops.filter(shop => ids.has(shop.id))
+  var changes = List<Text>(), confirmations = List<Text>()
+  for news in asked.flat_map(shop => shop.news()) {
+    match news {
+      :change(id, members) => changes.push("\{\"pharmacy_id\": \"{id}\", {members}\}")
+      :confirmation(id, at) =>
+        confirmations.push(json.object().put("pharmacy_id", id).put("at", at).finish())
     }
   }
 
   FakeResponse {
-    status: if @shops.any(shop => shop.feed_fails and ids.has(shop.id)) { 500 } else { 200 },
+    status: asked.filter_map(shop => shop.feed_error).first() else 200,
     body: json.object()
       .raw_list("changes", changes)
       .raw_list("confirmations", confirmations)
       .finish(),
-    delay_ms: delay.ms(),
+    delay_ms: asked.map(shop => shop.feed_delay.ms()).max() else 0,
   }
 }
 

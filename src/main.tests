@@ -214,7 +214,7 @@ test "the time that a circle takes to fail counts too" {
 
   // A 500 is tried again, until the call's 15 seconds are over.
   (status, seconds) = each((404, "08"), (500, "19"))
-  Peers.failure_status = status
+  Peers.directory_error = status
   in_town([Shop { id: "a", meters: 0 }], () => {
     expect ask("--json --by walk").stdout.contains("\"arrives_at\":\"2027-03-01T09:00:{seconds}.")
   })
@@ -613,7 +613,7 @@ fn FeedTurn.shop(self, meters: Int) -> Shop {
   shop = Shop { id: "{meters}", meters, changes: [closed_for_good] }
   match self {
     :reports(tenths) => Shop { ..shop, feed_delay: 100ms * tenths }
-    :refuses(tenths) => Shop { ..shop, feed_delay: 100ms * tenths, feed_fails: true }
+    :refuses(tenths) => Shop { ..shop, feed_delay: 100ms * tenths, feed_error: 500 }
     :stalls => Shop { ..shop, feed_delay: 1h }
   }
 }
@@ -923,8 +923,7 @@ test "a later choice's 7 days count from its own arrival" {
 }
 
 test "if a call about a later choice fails, both lists are unconfirmed" {
-  Peers.feed_fails_for = "A"
-  in_town([with_lunch(), far_and_open()], () => {
+  in_town([Shop { ..with_lunch(), feed_error: 500 }, far_and_open()], () => {
     run = ask("{at_lunch} --wait 2m")
     expect run.exit_code == 0 and run.stdout.count("UNCONFIRMED") == 2
     expect run.stdout.contains("Arrive Fri 5 Mar 15:24")
@@ -1047,7 +1046,7 @@ test "a suggestion that a reply about later choices closes is replaced before th
   set_time_limit(120s)
   Peers.page_size = 1_000
   var shops = closed_city(500) + [in_london("S", 200), far_and_open()]
-  shops[0].news_of_others.push("\"pharmacy_id\": \"S\", {closed_for_good}")
+  shops[0].news_of_others.push(:change("S", closed_for_good))
   in_town(shops, () => {
     run = ask("--json {at_night} --count 1 --wait 24h")
     expect ids_in(run) == ["F"] and run.stdout.contains(`"warnings":[]`)
@@ -1169,7 +1168,7 @@ test "if the feed can't be read, every short line is labeled unconfirmed" {
   in_town([shop_a(), shop_f()], () => {
     match each("every call", "one call", "one part") {
       "every call" => set_peer("feed", each(:down, :stall, :drop, :status(500)))
-      "one call" => Peers.feed_fails_for = each("a", "F")
+      "one call" => Peers.shops[each(0, 1)].feed_error = 500
       else => Peers.shops[each(0, 1)].confirmed_in_feed = "today"
     }
 
@@ -1226,7 +1225,7 @@ test "whatever the listings hold and whatever fails, a short answer is the full 
   troubled = Shop { id: "troubled", meters: 1_500 }
   for trouble in troubles {
     match trouble {
-      :feed_fails => shops.push(Shop { ..troubled, feed_fails: true })
+      :feed_fails => shops.push(Shop { ..troubled, feed_error: 500 })
       :damaged_change => shops.push(Shop { ..troubled, changes: [`"type": 7`] })
       :damaged_listing => shops.push(Shop { id: "damaged", meters: 0, time_zone: "Mars\nOlympus" })
       :directory_fails => Peers.directory_fails_beyond = 3_000
@@ -1377,11 +1376,11 @@ test "a feed that's out for good is given up on within 10 seconds" {
 
 test "a directory that's out for good gets five calls, and one that refuses the call gets one" {
   Peers.directory_fails_beyond = 0
-  Peers.failure_status = each(429, 500, 502, 503, 504, 400, 404, 501)
+  Peers.directory_error = each(429, 500, 502, 503, 504, 400, 404, 501)
   in_town([in_london("A", 111), in_london("C", 1_334)], () => {
     (_, exit_code, waited) = timed_answer()
     expect exit_code == 3 and waited < 15s
-    expect Peers.radii_asked.size == if Peers.failure_status is 400 | 404 | 501 { 1 } else { 5 }
+    expect Peers.radii_asked.size == if Peers.directory_error is 400 | 404 | 501 { 1 } else { 5 }
   })
 }
 
@@ -1530,7 +1529,7 @@ test "whatever the wider circles say, a wait changes no suggestion, and not the 
   count: Step,
 ) {
   Peers.directory_fails_beyond = 1_500 << fails_beyond
-  Peers.failure_status = 404
+  Peers.directory_error = 404
   in_town([], () => {
     // This one gives the feed a later choice to be asked about.
     feed_delay = 500ms * (feed_half_seconds + 1)
@@ -1563,15 +1562,14 @@ test "a confirmation counts if it comes in a reply about another pharmacy" {
   at = Moment.from_seconds(1_799_312_400)  // 2027-01-07 at 09:00
   shops = [
     Shop { id: "a", meters: 111 },
-    Shop { ..in_london("C", 1_334), confirms_others: [("a", at)] },
+    Shop { ..in_london("C", 1_334), news_of_others: [:confirmation("a", "{at}")] },
   ]
   in_town(shops, () => {
     (reply, _, _) = timed_answer()
     expect reply.suggestions.map(each => each.status) == [:confirmed, :confirmed]
     expect reply.suggestions[0].last_confirmed_at == at and reply.warnings.is_empty()
 
-    Peers.feed_fails_for = "a"
-    Peers.failure_status = 404
+    Peers.shops[0].feed_error = 404
     (doubtful, _, _) = timed_answer()
     expect doubtful.suggestions.map(each => each.status) == [:unconfirmed, :unconfirmed]
     expect doubtful.suggestions[0].last_confirmed_at == at
@@ -1593,13 +1591,12 @@ test "each pharmacy has its latest confirmation, whichever reply it came in" (
     Shop { id: "3", meters: 100, hours: daily("12:00", "18:00") },
     Shop { id: "4", meters: 200, hours: daily("11:00", "18:00") },
   ]
-  Peers.feed_fails_for = refused.map(index => "{index}")
-  Peers.failure_status = 404
+  if refused is some(index) { shops[index].feed_error = 404 }
   in_town([], () => {
     var latest = Map<Text, Moment>()
     for (reply, of, minutes) in confirmations {
       at = Clock.now() - 1m * minutes
-      shops[reply].confirms_others.push(("{of}", at))
+      shops[reply].news_of_others.push(:confirmation("{of}", "{at}"))
 
       // The later choices share a call.
       if refused is some(index) and min(index, 3) == min(reply, 3) { continue }

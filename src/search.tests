@@ -55,9 +55,9 @@ fn search(take shops: List<Shop>, can_wait: Bool = false) -> Text {
 
 fn shop(id: Str, meters: Int) -> Shop { Shop { id, meters } }
 
-fn closed_shop(id: Str, meters: Int) -> Shop {
-  Shop { id, meters, changes: [change("closure", "2027-03-05T00:00:00Z", "2027-03-07T00:00:00Z")] }
-}
+const closure: Text = change("closure", "2027-03-05T00:00:00Z", "2027-03-07T00:00:00Z")
+
+fn closed_shop(id: Str, meters: Int) -> Shop { Shop { id, meters, changes: [closure] } }
 
 test "the circles widen until there are enough choices, and no further" {
   expect search([shop("d", 7_000), shop("c", 3_000), shop("a", 500), shop("b", 900)]) == "a b c"
@@ -103,22 +103,19 @@ test "closures send the search on to later batches and wider circles" {
 }
 
 test "a failure of the feed is remembered, and closures from its other replies still count" {
-  Peers.feed_fails_for = "b"
   closed = [closed_shop("x", 100), closed_shop("y", 2_500)]
-  expect search(closed + [shop("a", 500), shop("b", 1_500), shop("c", 3_000)])
-    == "a b c (feed failed)"
+  failing = Shop { id: "b", meters: 1_500, feed_error: 500 }
+  expect search(closed + [shop("a", 500), failing, shop("c", 3_000)]) == "a b c (feed failed)"
 }
 
 test "a closure counts if it came in an earlier reply about another pharmacy" {
-  Peers.feed_tells_all = true
-  Peers.feed_fails_for = "x"
-  expect search([shop("a", 500), closed_shop("x", 1_500)]) == "a"
+  a = Shop { id: "a", meters: 500, news_of_others: [:change("x", closure)] }
+  expect search([a, Shop { ..closed_shop("x", 1_500), feed_error: 500 }]) == "a"
 }
 
 test "a closure counts if it comes in a later reply about another pharmacy" {
-  Peers.feed_tells_all = true
-  Peers.feed_fails_for = "x"
-  expect search([closed_shop("x", 500), shop("a", 1_500)]) == "a (feed failed)"
+  a = Shop { id: "a", meters: 1_500, news_of_others: [:change("x", closure)] }
+  expect search([Shop { ..closed_shop("x", 500), feed_error: 500 }, a]) == "a (feed failed)"
 }
 
 test "near pharmacies that only a wider circle lists still come first" {
