@@ -1,7 +1,8 @@
-// These tests run the real main against the fake town, whose clocks are an hour ahead of UTC. Each
-// begins on Monday 2027-03-01 at 10:00 there.
+// These tests run the real main against the fake town. Each begins on Monday 2027-03-01 at 09:00
+// UTC. A shop's clocks are an hour ahead of that, unless it's in London.
 import tasks
 import server/scenarios { CommandResult, PeerResponse, Peers, run_command, set_peer }
+import ./answer { Answer, Status }
 import ./fakes { Phone, Shop, Town, change, daily, each_day, hours_of }
 import ./model
 
@@ -13,9 +14,52 @@ fn in_town(take shops: List<Shop>, scene: fn()) {
   scenarios.run(main, autostart: false, settings: fakes.addresses().map(line => line[..]), scene)
 }
 
-fn ask(options: Str = "") -> CommandResult {
-  run_command("--lat 0 --lon 0 --service prescriptions {options}")
+fn ask(options: Str = "", service: Str = "prescriptions") -> CommandResult {
+  run_command("--lat 0 --lon 0 --service \"{service}\" {options}")
 }
+
+const at_lunch = "--at 2027-03-05T13:52:00Z"
+const at_night = "--at 2027-03-05T22:00:00Z"
+
+// Also returns how long the command took.
+fn timed(command: fn() -> CommandResult) -> (CommandResult, Duration) {
+  started = Clock.now()
+  run = command()
+  (run, Clock.now() - started)
+}
+
+// ## Reading what --json prints
+
+fn answer_in(run: CommandResult) -> Answer { json.decode<Answer>(run.stdout) }
+fn ids_in(run: CommandResult) -> List<Text> { answer_in(run).suggestions.map(each => each.id) }
+
+fn statuses_in(run: CommandResult) -> List<(Text, Status)> {
+  answer_in(run).suggestions.map(each => (each.id, each.status))
+}
+
+// Returns the ids in an answer that leaves no doubt.
+fn confirmed_in(run: CommandResult) -> List<Text> {
+  reply = answer_in(run)
+  expect run.exit_code == 0 and reply.warnings.is_empty() and run.stderr.is_empty()
+  expect reply.suggestions.all(each => each.status == :confirmed)
+  ids_in(run)
+}
+
+fn day_and_time(moment: Moment?) -> Text {
+  moment.map(at => Text(time.format(at)[8..16])) else "never"
+}
+
+// Gives each later choice's id, departure, arrival and closing time.
+fn later_in(run: CommandResult) -> List<Text> {
+  choices = answer_in(run).later else panic("there's no `later`")
+  choices.map(choice => {
+    details = choice.details.value
+    times: List<Moment?> = [choice.leaves_at, details.arrives_at, details.closes_at]
+    "{details.id} {times.map(day_and_time).join(" ")}"
+  })
+}
+
+// ## The tests
 
 test "it shows the journey, the closing time and the last confirmation" {
   shops = [
@@ -106,8 +150,7 @@ test "a service is found, and its suspension counts, however each side spells it
     Shop { id: "serving", meters: 200, services },
   ]
   in_town(shops, () => {
-    run = run_command("--json --lat 0 --lon 0 --within 1 --service ' Médic'")
-    expect ids_in(run) == ["serving"]
+    expect ids_in(ask("--json --within 1", service: " Médic")) == ["serving"]
   })
 }
 
@@ -124,9 +167,8 @@ test "however the feed fails, every suggestion is unconfirmed, and comes soon" {
   distances = each([100, 200, 300], [500, 1_500, 3_000])  // one circle, or three
   in_town(distances.map(meters => Shop { id: "{meters}", meters, confirmed_at }), () => {
     set_peer("feed", each(:down, :stall, :drop, :status(404), :status(500), :status(503)))
-    started = Clock.now()
-    run = ask()
-    expect run.exit_code == 0 and Clock.now() - started < 10s
+    (run, waited) = timed(() => ask())
+    expect run.exit_code == 0 and waited < 10s
     expect run.stdout.count("UNCONFIRMED. Its hours were last checked 2 hours ago.") == 3
     expect run.stdout.contains("The changes feed couldn't be read")
   })
@@ -137,10 +179,6 @@ fn closed_today() -> List<Text> {
 }
 
 const closed_for_good = `"type": "closure", "from": "2027-03-01T00:00:00Z"`
-
-fn ids_in(run: CommandResult) -> List<Text> {
-  json.decode<answer.Answer>(run.stdout).suggestions.map(each => each.id)
-}
 
 test "a damaged part in any reply makes every suggestion unconfirmed" {
   var shops = [500, 1_500, 3_000].map(meters => Shop {
@@ -193,8 +231,8 @@ test "a directory that fails isn't taken to mean that nothing is open" {
 test "a directory that pages forever gets 45 seconds" {
   Peers.pages_never_end = true
   in_town([], () => {
-    started = Clock.now()
-    expect ask().exit_code == 3 and 45s <= Clock.now() - started < 45.1s
+    (run, waited) = timed(() => ask())
+    expect run.exit_code == 3 and 45s <= waited < 45.1s
   })
 }
 
@@ -269,7 +307,7 @@ test "however slow the servers are, the answer is right for leaving when it come
   in_town(shops, () => {
     scenarios.wait(59s - 10s * head_start)
     options = "--json --by walk --count {count}"
-    reply = json.decode<answer.Answer>(ask(options).stdout)
+    reply = answer_in(ask(options))
     slow = reply.suggestions
     departure =
       slow.first().map(each => each.arrives_at - 1m * each.travel_minutes) else Clock.now()
@@ -279,7 +317,7 @@ test "however slow the servers are, the answer is right for leaving when it come
     // The directory's time may have run out, so this compares the circles that it finished.
     Peers.directory_delay = 0s
     prompt = ask("{options} --at {departure} --within {F64(reply.searched_m) / 1000.0}")
-    expect json.decode<answer.Answer>(prompt.stdout).suggestions == slow
+    expect answer_in(prompt).suggestions == slow
   })
 }
 
@@ -422,7 +460,7 @@ fn compare_with_model(
     + " --visit {request.visit_minutes}m --at {model.moment(request.departure)}"
     + (wait_minutes.map(minutes => " --wait {minutes}m") else "")
   run = ask("--json {options}")
-  reply = json.decode<answer.Answer>(run.stdout)
+  reply = answer_in(run)
   expected = model.suggestions(weekend, plans, request)
   expect reply.suggestions.map(as_in_model) == expected
   expect run.exit_code == if expected.is_empty() { 1 } else { 0 }
@@ -522,6 +560,26 @@ test "matches the model for hours and breaks that begin or end around a clock ch
   })
 }
 
+// Returns none if the faults left no answer to look at.
+fn ask_despite_faults(options: Str) -> CommandResult? {
+  run = simulate(() => ask(options))
+  if run.exit_code == 137 {  // The simulation killed it.
+    expect run.stdout.is_empty()
+    return none
+  }
+
+  if run.exit_code == 4 {  // The simulation broke standard output.
+    expect run.stderr.contains("the answer was lost")
+    return none
+  }
+
+  run
+}
+
+fn warns_of_feed(reply: Answer) -> Bool {
+  reply.warnings.any(line => line.contains("changes feed"))
+}
+
 test "whatever calls fail, a closed pharmacy is never shown as confirmed" {
   confirmed_at = "2027-03-01T07:00:00Z"
   shops = [
@@ -530,20 +588,10 @@ test "whatever calls fail, a closed pharmacy is never shown as confirmed" {
     Shop { id: "b", meters: 3_000, confirmed_at },
   ]
   in_town(shops, () => {
-    run = simulate(() => ask("--json --count 2"))
-    if run.exit_code == 137 {  // The simulation killed it.
-      expect run.stdout.is_empty()
-      return
-    }
-
-    if run.exit_code == 4 {  // The simulation broke standard output.
-      expect run.stderr.contains("the answer was lost")
-      return
-    }
-
-    reply = json.decode<answer.Answer>(run.stdout)
+    run = ask_despite_faults("--json --count 2") else return
+    reply = answer_in(run)
     ids = reply.suggestions.map(each => each.id)
-    feed_failed = reply.warnings.any(line => line.contains("changes feed"))
+    feed_failed = warns_of_feed(reply)
     expect reply.outcome != :none_available
     expect reply.suggestions.all(each => (each.status == :unconfirmed) == feed_failed)
     expect feed_failed or not ids.has("closed")
@@ -597,10 +645,8 @@ test "a feed that stalls about one pharmacy is heard when it's slow about the ne
     Shop { ..in_london("B", 1_334), feed_delay: each(1s, 2.8s), changes: [closed_for_good] },
   ]
   in_town(shops, () => {
-    started = Clock.now()
-    run = ask("--json --at 2027-03-05T22:00:00Z")
-    expect ids_in(run) == ["A"] and run.stdout.contains(`"status":"unconfirmed"`)
-    expect Clock.now() - started < 10s
+    (run, waited) = timed(() => ask("--json {at_night}"))
+    expect statuses_in(run) == [("A", :unconfirmed)] and waited < 10s
   })
 }
 
@@ -623,9 +669,9 @@ test "the feed is heard until its failures have taken 6.5 seconds, and they neve
 ) {
   shops = List.filled_by(turns.size, circle => turns[circle].shop(1_000 << circle))
   in_town(shops, () => {
-    started = Clock.now()
-    suggested = ids_in(ask("--json --count 7 --within 64"))
-    var lost = Clock.now() - started
+    (run, waited) = timed(() => ask("--json --count 7 --within 64"))
+    suggested = ids_in(run)
+    var lost = waited
     for circle, shop in shops {
       if turns[circle] is :reports(_) and Peers.ids_asked.has(shop.id) {
         expect not suggested.has(shop.id)
@@ -638,27 +684,21 @@ test "the feed is heard until its failures have taken 6.5 seconds, and they neve
   })
 }
 
-// Returns the answer for leaving at 22:00, the exit code, and how long they took to come.
-fn timed_answer(options: Str = "") -> (answer.Answer, Int, Duration) {
-  started = Clock.now()
-  run = ask("--json --at 2027-03-05T22:00:00Z {options}")
-  (json.decode<answer.Answer>(run.stdout), run.exit_code, Clock.now() - started)
-}
-
 test "a slow directory gets 45 seconds, and the circles that it finished count" {
   Peers.page_size = 1
   Peers.directory_delay = 4s
   by_day = daily("09:00", "18:00")
   shut = List.filled_by(4, i => in_london("{i}", 56, by_day))
   in_town([in_london("A", 111)] + shut, () => {
-    (reply, exit_code, waited) = timed_answer()
-    expect 45s <= waited < 45.1s and exit_code == 0 and reply.searched_m == 2_000
-    expect reply.suggestions.map(each => (each.id, each.status)) == [("A", :confirmed)]
+    (run, waited) = timed(() => ask("--json {at_night}"))
+    reply = answer_in(run)
+    expect 45s <= waited < 45.1s and run.exit_code == 0 and reply.searched_m == 2_000
+    expect statuses_in(run) == [("A", :confirmed)]
     expect reply.warnings == ["The directory couldn't be searched beyond 2.0 km (time ran out)."]
 
     Peers.shops[0] = in_london("A", 111, by_day)
-    (none_found, its_exit_code, _) = timed_answer()
-    expect none_found.outcome == :unknown and its_exit_code == 3
+    none_found = ask("--json {at_night}")
+    expect answer_in(none_found).outcome == :unknown and none_found.exit_code == 3
   })
 }
 
@@ -668,8 +708,9 @@ test "a slow feed gets a minute, and what it reported by then counts" {
   var shops = List.filled_by(1_000, i => Shop { ..in_london(i.zero_pad(3), 111), feed_delay: 2.5s })
   shops[7].changes.push(closed_for_good)
   in_town(shops, () => {
-    (reply, exit_code, waited) = timed_answer("--count 1000")
-    expect 60s <= waited < 60.1s and exit_code == 0 and reply.suggestions.size == 999
+    (run, waited) = timed(() => ask("--json {at_night} --count 1000"))
+    reply = answer_in(run)
+    expect 60s <= waited < 60.1s and run.exit_code == 0 and reply.suggestions.size == 999
     expect reply.suggestions.all(each => each.id != "007" and each.status == :unconfirmed)
     expect reply.warnings[0]
       == "The changes feed couldn't be read, so call before you go (time ran out)."
@@ -701,7 +742,8 @@ test "however slow the servers are, the wait is at most a minute, and any doubt 
   Peers.page_size = 100
   Peers.directory_delay = 490ms * page_pace
   in_town(shops, () => {
-    (reply, _, waited) = timed_answer()
+    (run, waited) = timed(() => ask("--json {at_night}"))
+    reply = answer_in(run)
     expect waited < 60.1s
     expect reply.suggestions.all(each => each.status == :unconfirmed)
 
@@ -732,9 +774,10 @@ test "the distance searched isn't rounded up past an open pharmacy" {
 
 test "a listing with no id costs no other pharmacy its place" {
   in_town([in_london("A", 111), Shop { ..in_london("B", 1_334), lists_id: false }], () => {
-    (reply, exit_code, _) = timed_answer()
-    expect reply.suggestions.map(each => (each.id, each.status)) == [("A", :confirmed)]
-    expect reply.warnings.size == 1 and exit_code == 0
+    run = ask("--json {at_night}")
+    reply = answer_in(run)
+    expect statuses_in(run) == [("A", :confirmed)]
+    expect reply.warnings.size == 1 and run.exit_code == 0
     expect reply.warnings[0].starts_with("Left out 1 listing that couldn't be read")
   })
 }
@@ -766,7 +809,7 @@ test "a pharmacy is left out exactly if its own listings are damaged or disagree
   }
 
   in_town(listings.map(each => each.shop()), () => {
-    expect ids_in(ask("--json --count 6 --at 2027-03-05T22:00:00Z")) == expected
+    expect ids_in(ask("--json --count 6 {at_night}")) == expected
   })
 }
 
@@ -790,23 +833,6 @@ fn shut_for_the_night() -> List<Shop> {
     in_london("F", 33_359, daily("07:00", "18:00")),
   ]
 }
-
-fn day_and_time(moment: Moment?) -> Text {
-  moment.map(at => Text(time.format(at)[8..16])) else "never"
-}
-
-// Gives each later choice's id, departure, arrival and closing time.
-fn later_in(run: CommandResult) -> List<Text> {
-  choices = json.decode<answer.Answer>(run.stdout).later else panic("there's no `later`")
-  choices.map(choice => {
-    details = choice.details.value
-    times: List<Moment?> = [choice.leaves_at, details.arrives_at, details.closes_at]
-    "{details.id} {times.map(day_and_time).join(" ")}"
-  })
-}
-
-const at_lunch = "--at 2027-03-05T13:52:00Z"
-const at_night = "--at 2027-03-05T22:00:00Z"
 
 test "a near pharmacy that's about to reopen is worth waiting for" {
   in_town([with_lunch(), far_and_open()], () => {
@@ -947,11 +973,10 @@ test "a city of shut pharmacies takes one call to the feed" {
   set_time_limit(120s)
   Peers.page_size = 1_001
   in_town(shut_city(1_000) + [Shop { ..far_and_open(), feed_delay: 2.5s }], () => {
-    started = Clock.now()
-    run = ask("--json {at_night} --wait 12h")
+    (run, waited) = timed(() => ask("--json {at_night} --wait 12h"))
     expect ids_in(run) == ["F"] and later_in(run) == ["a000 06T08:54 06T09:00 06T13:00"]
     expect run.stdout.count(`"status":"confirmed"`) == 2
-    expect Clock.now() - started < 10s and Peers.ids_asked == ["F", "a000"]
+    expect waited < 10s and Peers.ids_asked == ["F", "a000"]
   })
 }
 
@@ -967,20 +992,10 @@ test "whatever calls fail, a closed pharmacy is never a confirmed later choice" 
   var shops = shut_for_the_night()
   shops[1].changes.push(closed_for_good)
   in_town(shops, () => {
-    run = simulate(() => ask("--json {at_night} --within 4 --wait 12h"))
-    if run.exit_code == 137 {  // The simulation killed it.
-      expect run.stdout.is_empty()
-      return
-    }
-
-    if run.exit_code == 4 {  // The simulation broke standard output.
-      expect run.stderr.contains("the answer was lost")
-      return
-    }
-
-    reply = json.decode<answer.Answer>(run.stdout)
+    run = ask_despite_faults("--json {at_night} --within 4 --wait 12h") else return
+    reply = answer_in(run)
     later = (reply.later else []).map(each => each.details.value)
-    feed_failed = reply.warnings.any(line => line.contains("changes feed"))
+    feed_failed = warns_of_feed(reply)
     expect run.exit_code == if reply.warnings.is_empty() { 1 } else { 3 }
     expect later.all(each => (each.status == :unconfirmed) == feed_failed)
     expect feed_failed or later.all(each => each.id != "B")
@@ -1001,9 +1016,10 @@ test "later choices get no more than the feed's minute" {
   set_time_limit(120s)
   Peers.page_size = 1_000
   in_town(closed_city(700) + [far_and_open()], () => {
-    (reply, exit_code, waited) = timed_answer("--wait 24h")
-    expect 60s <= waited < 60.1s and exit_code == 0
-    expect reply.suggestions.map(each => (each.id, each.status)) == [("F", :unconfirmed)]
+    (run, waited) = timed(() => ask("--json {at_night} --wait 24h"))
+    reply = answer_in(run)
+    expect 60s <= waited < 60.1s and run.exit_code == 0
+    expect statuses_in(run) == [("F", :unconfirmed)]
     expect (reply.later else []).map(each => each.details.value.status) == [:unconfirmed]
     expect reply.warnings
       == ["The changes feed couldn't be read, so call before you go (time ran out)."]
@@ -1067,13 +1083,13 @@ test "however slow the feed is, both lists are right for leaving when the answer
     scenarios.wait(59s - 1s * head_start)
     options = "--json --by walk --count {count}"
     slow = ask("{options} --wait {wait_minutes}m")
-    suggested = json.decode<answer.Answer>(slow.stdout).suggestions
+    suggested = answer_in(slow).suggestions
     departure = suggested[0].arrives_at - 1m * suggested[0].travel_minutes
     expect 0s <= Clock.now() - departure < 10ms
     expect Set.of(Peers.ids_asked).size == Peers.ids_asked.size
 
     without_wait = ask("{options} --at {departure}")
-    expect json.decode<answer.Answer>(without_wait.stdout).suggestions == suggested
+    expect answer_in(without_wait).suggestions == suggested
     expect later_in(ask("{options} --at {departure} --wait {wait_minutes}m")) == later_in(slow)
   })
 }
@@ -1203,7 +1219,7 @@ test "nothing that could end a line gets into a short answer or its warnings" {
     expect ask("--short") == CommandResult { stdout }
 
     stderr = "No pharmacy within 50.0 km lists \"a{mark}b\".\n"
-    expect run_command("--short --lat 0 --lon 0 --service 'a{odd}b'").stderr == stderr
+    expect ask("--short", service: "a{odd}b").stderr == stderr
   })
 }
 
@@ -1241,7 +1257,7 @@ test "whatever the listings hold and whatever fails, a short answer is the full 
     // All but the indented lines of the full answer begin a short line, or are its warnings.
     kept = full.stdout.lines().filter(line => not line.is_empty() and not line.starts_with("   "))
     lines = short.stdout.lines()
-    warnings = json.decode<answer.Answer>(ask("--json {options}").stdout).warnings
+    warnings = answer_in(ask("--json {options}")).warnings
     expect lines.size == kept.size - warnings.size and short.stderr.lines() == kept[lines.size..]
 
     feed_failed = warnings.any(warning => warning.starts_with("The changes feed"))
@@ -1265,18 +1281,6 @@ fn suspension_of(service: Str) -> Text {
   "\"type\": \"suspension\", \"service\": {json.encode(service)}, \"from\": \"2027-03-05T21:00:00Z\""
 }
 
-fn ask_for(service: Str) -> CommandResult {
-  run_command("--json --lat 0 --lon 0 {at_night} --service \"{service}\"")
-}
-
-// Returns the ids in an answer that leaves no doubt.
-fn confirmed_in(run: CommandResult) -> List<Text> {
-  reply = json.decode<answer.Answer>(run.stdout)
-  expect run.exit_code == 0 and reply.warnings.is_empty() and run.stderr.is_empty()
-  expect reply.suggestions.all(each => each.status == :confirmed)
-  ids_in(run)
-}
-
 test "a suspension counts whatever its case, accents, spaces or punctuation" {
   (listed, suspended) = each(
     ("aşı", "AŞI"),
@@ -1289,10 +1293,14 @@ test "a suspension counts whatever its case, accents, spaces or punctuation" {
     ("self-care", "self\u{2011}care"),
   )
   in_town([listing_only(listed, "A", 111), listing_only(listed, "C", 1_334)], () => {
-    for name in [listed, suspended] { expect confirmed_in(ask_for(name)) == ["A", "C"] }
+    for name in [listed, suspended] {
+      expect confirmed_in(ask("--json {at_night}", service: name)) == ["A", "C"]
+    }
 
     Peers.shops[0].changes.push(suspension_of(suspended))
-    for name in [listed, suspended] { expect confirmed_in(ask_for(name)) == ["C"] }
+    for name in [listed, suspended] {
+      expect confirmed_in(ask("--json {at_night}", service: name)) == ["C"]
+    }
   })
 }
 
@@ -1304,23 +1312,22 @@ test "other wording is another service" {
     ("εμβόλιο", "συνταγή"),
   )
   in_town([Shop { ..listing_only(listed, "A", 111), changes: [suspension_of(other)] }], () => {
-    expect confirmed_in(ask_for(listed)) == ["A"]
+    expect confirmed_in(ask("--json {at_night}", service: listed)) == ["A"]
 
-    run = ask_for(other)
+    run = ask("--json {at_night}", service: other)
     expect run.exit_code == 1
-    expect json.decode<answer.Answer>(run.stdout).warnings
-      == ["No pharmacy within 50.0 km lists \"{other}\"."]
+    expect answer_in(run).warnings == ["No pharmacy within 50.0 km lists \"{other}\"."]
   })
 }
 
 test "a name that's only spaces and punctuation is blank" {
   name = each("-", " . ", "\u{2014}\u{a0}?")
   in_town([Shop { ..in_london("A", 111), changes: [suspension_of(name)] }], () => {
-    refused = ask_for(name)
+    refused = ask("--json {at_night}", service: name)
     expect refused.exit_code == 2 and refused.stderr.contains("can't be blank")
 
     // A suspension that names no service is a closure.
-    expect ask_for("prescriptions").exit_code == 1
+    expect ask("--json {at_night}").exit_code == 1
   })
 }
 
@@ -1365,11 +1372,10 @@ test "a closure is heard, with no warning, though either server is out for 2 sec
 test "a feed that's out for good is given up on within 10 seconds" {
   in_town([in_london("A", 111), in_london("C", 1_334)], () => {
     set_peer("feed", :status(503))
-    (reply, exit_code, waited) = timed_answer()
-    expect exit_code == 0 and waited < 10s
-    expect reply.suggestions.map(each => (each.id, each.status))
-      == [("A", :unconfirmed), ("C", :unconfirmed)]
-    expect reply.warnings
+    (run, waited) = timed(() => ask("--json {at_night}"))
+    expect run.exit_code == 0 and waited < 10s
+    expect statuses_in(run) == [("A", :unconfirmed), ("C", :unconfirmed)]
+    expect answer_in(run).warnings
       == ["The changes feed couldn't be read, so call before you go (the peer responded with 503)."]
   })
 }
@@ -1378,8 +1384,8 @@ test "a directory that's out for good gets five calls, and one that refuses the 
   Peers.directory_fails_beyond = 0
   Peers.directory_error = each(429, 500, 502, 503, 504, 400, 404, 501)
   in_town([in_london("A", 111), in_london("C", 1_334)], () => {
-    (_, exit_code, waited) = timed_answer()
-    expect exit_code == 3 and waited < 15s
+    (run, waited) = timed(() => ask("--json {at_night}"))
+    expect run.exit_code == 3 and answer_in(run).outcome == :unknown and waited < 15s
     expect Peers.radii_asked.size == if Peers.directory_error is 400 | 404 | 501 { 1 } else { 5 }
   })
 }
@@ -1408,11 +1414,10 @@ test "wherever an outage of up to 2 seconds falls, the answer is that of healthy
   Peers.directory_delay = 200ms * page_pace
   in_town(shops, () => {
     options = "{at_night} --count 2 --wait 12h"
-    started = Clock.now()
-    healthy = ask("--json {options}")
+    (healthy, waited) = timed(() => ask("--json {options}"))
     expect confirmed_in(healthy) == ["B", "C"] and later_in(healthy).size == 1
 
-    offset = (Clock.now() - started) * start / 200
+    offset = waited * start / 200
     outage = Outage { server, fault, start: offset, length: 2s - 10ms * shortfall }
     expect ask_during(outage, "--json {options}") == healthy
   })
@@ -1424,14 +1429,14 @@ test "a server that asks for a longer wait gets it, unless time would run out" {
     headers: List<(Text, Text)> = [("retry-after", "{seconds}")]
     response = each(Fault.too_many, Fault.unavailable).response
     scenarios.set_peer_behavior(server.peer, scenarios.Behavior { response, headers })
-    (_, (reply, _, waited)) = tasks.all(
+    (_, (run, waited)) = tasks.all(
       () => {
         _ = tasks.sleep(1s)
         set_peer(server.peer, :ok, optional: true)
       },
-      () => timed_answer("--count 1"),
+      () => timed(() => ask("--json {at_night} --count 1")),
     )
-    expect reply.warnings.is_empty() == (seconds == 3)
+    expect answer_in(run).warnings.is_empty() == (seconds == 3)
     expect if seconds == 3 { 3s <= waited < 3.1s } else { waited < 1s }
   })
 }
@@ -1441,7 +1446,7 @@ test "a server that asks for a longer wait gets it, unless time would run out" {
 test "a phone that's blank or isn't text counts as absent" {
   phone: Phone = each(:number(1134960000), :text(""), :text(" "))
   in_town([Shop { ..shop_a(), hours: fakes.always_open, phone }, shop_f()], () => {
-    (reply, _, _) = timed_answer()
+    reply = answer_in(ask("--json {at_night}"))
     expect reply.suggestions.map(each => (each.id, each.phone is none))
       == [("a", true), ("F", true)]
     expect reply.warnings.is_empty()
@@ -1451,27 +1456,25 @@ test "a phone that's blank or isn't text counts as absent" {
 }
 
 test "a confirmation time that can't be read counts as absent" {
-  in_town(
-    [Shop { ..shop_a(), hours: fakes.always_open, confirmed_at: each("", "last week") }, shop_f()],
-    () => {
-      (reply, _, _) = timed_answer()
-      expect reply.suggestions.map(each => (each.id, each.status))
-        == [("a", :unconfirmed), ("F", :confirmed)]
-      expect reply.suggestions[0].last_confirmed_at is none and reply.warnings.is_empty()
-    },
-  )
+  unreadable = Shop { ..shop_a(), hours: fakes.always_open, confirmed_at: each("", "last week") }
+  in_town([unreadable, shop_f()], () => {
+    run = ask("--json {at_night}")
+    reply = answer_in(run)
+    expect statuses_in(run) == [("a", :unconfirmed), ("F", :confirmed)]
+    expect reply.suggestions[0].last_confirmed_at is none and reply.warnings.is_empty()
+  })
 }
 
 test "a null needs_pharmacist counts as true, and any other wrong value is damage" {
   services = `[{"name": "prescriptions", "needs_pharmacist": null}]`
   in_town([Shop { ..in_london("A", 111), services }, far_and_open()], () => {
-    expect confirmed_in(ask_for("prescriptions")) == ["A", "F"]
+    expect confirmed_in(ask("--json {at_night}")) == ["A", "F"]
 
     Peers.shops[0].changes.push(`"type": "pharmacist_absence", "from": "2027-03-05T21:00:00Z"`)
-    expect confirmed_in(ask_for("prescriptions")) == ["F"]
+    expect confirmed_in(ask("--json {at_night}")) == ["F"]
 
     Peers.shops[0] = Shop { ..in_london("A", 111), services: services.replace("null", `"no"`) }
-    (reply, _, _) = timed_answer()
+    reply = answer_in(ask("--json {at_night}"))
     reason = `A: "services[0].needs_pharmacist": must be true or false`
     expect reply.suggestions.map(each => each.id) == ["F"]
     expect reply.warnings == ["Left out 1 listing that couldn't be read ({reason})."]
@@ -1540,7 +1543,7 @@ test "whatever the wider circles say, a wait changes no suggestion, and not the 
 
     options = "--json --by walk --count {max(count, 1)}"
     run = ask("{options} --wait 12h")
-    reply = json.decode<answer.Answer>(run.stdout)
+    reply = answer_in(run)
     departure = reply.suggestions.first().map(each => each.arrives_at - 1m * each.travel_minutes)
       else Clock.now()
     expect 0s <= Clock.now() - departure < 10ms
@@ -1550,7 +1553,7 @@ test "whatever the wider circles say, a wait changes no suggestion, and not the 
     expect Set.of(Peers.radii_asked).size == Peers.radii_asked.size
 
     without_wait = ask("{options} --at {departure}")
-    expect answer.Answer { ..reply, later: none } == json.decode<answer.Answer>(without_wait.stdout)
+    expect Answer { ..reply, later: none } == answer_in(without_wait)
     expect run.exit_code == without_wait.exit_code
     expect later_in(run) == later_in(ask("{options} --at {departure} --wait 12h"))
   })
@@ -1565,12 +1568,12 @@ test "a confirmation counts if it comes in a reply about another pharmacy" {
     Shop { ..in_london("C", 1_334), news_of_others: [:confirmation("a", "{at}")] },
   ]
   in_town(shops, () => {
-    (reply, _, _) = timed_answer()
+    reply = answer_in(ask("--json {at_night}"))
     expect reply.suggestions.map(each => each.status) == [:confirmed, :confirmed]
     expect reply.suggestions[0].last_confirmed_at == at and reply.warnings.is_empty()
 
     Peers.shops[0].feed_error = 404
-    (doubtful, _, _) = timed_answer()
+    doubtful = answer_in(ask("--json {at_night}"))
     expect doubtful.suggestions.map(each => each.status) == [:unconfirmed, :unconfirmed]
     expect doubtful.suggestions[0].last_confirmed_at == at
     expect doubtful.warnings
@@ -1605,7 +1608,7 @@ test "each pharmacy has its latest confirmation, whichever reply it came in" (
 
     Peers.shops = shops
     at = if leaves_now { "" } else { "--at 2027-03-01T09:00:00Z" }
-    reply = json.decode<answer.Answer>(ask("--json --wait 3h {at}").stdout)
+    reply = answer_in(ask("--json --wait 3h {at}"))
     shown = reply.suggestions + (reply.later else []).map(each => each.details.value)
     expect shown.map(each => each.id) == ["0", "1", "2", "3", "4"]
     for pharmacy in shown {
