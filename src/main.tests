@@ -5,6 +5,10 @@ import server/scenarios { CommandResult, PeerResponse, Peers, run_command, set_p
 import ./answer { Answer, Status }
 import ./fakes { Phone, Shop, Town, change, daily, each_day, hours_of }
 import ./model
+import ./shops {
+  Few, Marginal, Minutes, Step, closed, closed_for_good, far_and_open, in_london, shut_city,
+  shut_for_the_night, with_lunch,
+}
 
 with scenarios
 with Peers = Town {}
@@ -174,12 +178,6 @@ test "however the feed fails, every suggestion is unconfirmed, and comes soon" {
   })
 }
 
-fn closed_today() -> List<Text> {
-  [change("closure", "2027-03-01T00:00:00Z", "2027-03-02T00:00:00Z")]
-}
-
-const closed_for_good = `"type": "closure", "from": "2027-03-01T00:00:00Z"`
-
 test "a damaged part in any reply makes every suggestion unconfirmed" {
   var shops = [500, 1_500, 3_000].map(meters => Shop {
     id: "{meters}",
@@ -203,13 +201,13 @@ test "a damaged part in any reply makes every suggestion unconfirmed" {
 test "a feed that stalls and then recovers is still heard" {
   shops = [
     Shop { id: "a", meters: 500, feed_delay: 1m },
-    Shop { id: "closed", meters: 1_500, changes: closed_today() },
+    closed(Shop { id: "closed", meters: 1_500 }),
   ]
   in_town(shops, () => { expect ids_in(ask("--json")) == ["a"] })
 }
 
 test "a slow feed is asked for as long as it replies, even with damage" {
-  changes = closed_today() + each(List<Text>(), [`"type": 7`])
+  changes: List<Text> = each([closed_for_good], [closed_for_good, `"type": 7`])
   shops = [500, 1_500, 3_000, 6_000, 12_000].map(meters => Shop {
     id: "{meters}",
     meters,
@@ -268,28 +266,6 @@ test "a tie goes by id, even to a pharmacy that opens during the search" {
     expect ids_in(ask("--json --by walk --count 1")) == ["a"]
   })
 }
-
-type Step = Int where 0 <= it <= 4
-
-// Shops that open, close or reopen within a few minutes of when it matters to someone who walks
-// there at 10:00.
-data Marginal { distance: Step, edge: Edge, minutes_later: Step }
-type Edge = opens | closes | reopens
-
-fn Marginal.shop(self, id: Str, feed_delay: Duration) -> Shop {
-  arrival = 13 * @distance + @minutes_later
-  shop = Shop { id, meters: 750 * @distance, feed_delay }
-  match @edge {
-    :opens => Shop { ..shop, hours: daily(after_ten(arrival), "18:00") }
-    :closes => Shop { ..shop, hours: daily("09:00", after_ten(arrival + 15)) }
-    :reopens => {
-      until = "2027-03-01T{after_ten(arrival)}:00+01:00"
-      Shop { ..shop, changes: [change("closure", "2027-03-01T00:00:00Z", until)] }
-    }
-  }
-}
-
-fn after_ten(minutes: Int) -> Text { "{10 + minutes / 60}:{(minutes % 60).zero_pad(2)}" }
 
 test "however slow the servers are, the answer is right for leaving when it comes" (
   plans: List<Marginal>,
@@ -474,9 +450,7 @@ fn compare_with_model(
   expect short.exit_code == run.exit_code
 }
 
-type Minutes = Int where 1 <= it <= 181
 type Reach = Int where 1 <= it <= 10
-type Few = Int where 1 <= it <= 6
 
 test "matches a minute-by-minute model" (
   weekend: model.Weekend,
@@ -584,7 +558,7 @@ test "whatever calls fail, a closed pharmacy is never shown as confirmed" {
   confirmed_at = "2027-03-01T07:00:00Z"
   shops = [
     Shop { id: "a", meters: 500, confirmed_at },
-    Shop { id: "closed", meters: 1_500, confirmed_at, changes: closed_today() },
+    closed(Shop { id: "closed", meters: 1_500, confirmed_at }),
     Shop { id: "b", meters: 3_000, confirmed_at },
   ]
   in_town(shops, () => {
@@ -600,11 +574,6 @@ test "whatever calls fail, a closed pharmacy is never shown as confirmed" {
 }
 
 // ## Holiday nights
-
-// Returns a confirmed pharmacy in London's zone.
-fn in_london(id: Str, meters: Int, hours: Str = fakes.always_open) -> Shop {
-  Shop { id, meters, time_zone: "Europe/London", hours, confirmed_at: "2027-03-01T07:00:00Z" }
-}
 
 const all_night = `{"from": "20:00", "to": "08:00"}`
 
@@ -815,25 +784,6 @@ test "a pharmacy is left out exactly if its own listings are damaged or disagree
 
 // ## Later choices
 
-fn with_lunch(holidays: [Text] = []) -> Shop {
-  in_london(
-    "A",
-    111,
-    hours_of([each_day("09:00", "18:00")], [each_day("13:00", "14:00")], holidays),
-  )
-}
-
-fn far_and_open() -> Shop { in_london("F", 33_359) }
-
-fn shut_for_the_night() -> List<Shop> {
-  [
-    with_lunch(),
-    in_london("B", 1_334, daily("08:00", "18:00")),
-    in_london("C", 3_336, daily("08:00", "18:00")),
-    in_london("F", 33_359, daily("07:00", "18:00")),
-  ]
-}
-
 test "a near pharmacy that's about to reopen is worth waiting for" {
   in_town([with_lunch(), far_and_open()], () => {
     suggestions = """
@@ -964,11 +914,6 @@ test "if a call about a later choice fails, both lists are unconfirmed" {
   })
 }
 
-// Returns pharmacies that are alike but for their ids, and that the feed is slow about.
-fn shut_city(size: Size) -> List<Shop> {
-  List.filled_by(size, i => Shop { ..with_lunch(), id: "a{i.zero_pad(3)}", feed_delay: 2.5s })
-}
-
 test "a city of shut pharmacies takes one call to the feed" {
   set_time_limit(120s)
   Peers.page_size = 1_001
@@ -1008,8 +953,7 @@ test "whatever calls fail, a closed pharmacy is never a confirmed later choice" 
 // These would open at noon, and it takes 2.5 seconds for each 25 to learn that they won't.
 fn closed_city(size: Size) -> List<Shop> {
   hours = daily("12:00", "18:00")
-  shut_city(size)
-    .map(shop => Shop { ..shop, hours, confirmed_at: none, changes: [closed_for_good] })
+  shut_city(size).map(shop => closed(Shop { ..shop, hours, confirmed_at: none }))
 }
 
 test "later choices get no more than the feed's minute" {
@@ -1051,7 +995,7 @@ test "a stand-in isn't looked for unless slow servers have later choices to be a
 test "a pharmacy that opens during calls about later choices is checked before they go on" {
   set_time_limit(120s)
   Peers.page_size = 1_000
-  opens = Shop { ..in_london("closed", 300, daily("09:07", "18:00")), changes: [closed_for_good] }
+  opens = closed(in_london("closed", 300, daily("09:07", "18:00")))
   in_town(closed_city(700) + [in_london("S", 200), opens], () => {
     scenarios.wait(30s)
     expect ids_in(ask("--json --wait 12h")) == ["S"]
@@ -1096,28 +1040,17 @@ test "however slow the feed is, both lists are right for leaving when the answer
 
 // ## Short answers
 
-fn on_high_street(take shop: Shop) -> Shop { Shop { ..shop, name: shop.id, address: "1 High St" } }
-
-fn shop_a() -> Shop { Shop { ..on_high_street(with_lunch()), id: "a" } }
-fn shop_f() -> Shop { on_high_street(far_and_open()) }
-
-fn shop_b() -> Shop {
-  on_high_street(Shop {
-    ..in_london("B", 1_334, daily("08:00", "18:00")),
-    phone: :text("0113 496 0000"),
-  })
-}
-
 const in_the_morning = "--at 2027-03-05T10:00:00Z"
-const a_until_lunch = "1. A, 1 High St: 111 m, until Fri 5 Mar 13:00 GMT.\n"
-const f_all_week = "1. F, 1 High St: 33.4 km, for at least 7 days.\n"
+const a_until_lunch = "1. A Pharmacy, 111 North Road: 111 m, until Fri 5 Mar 13:00 GMT.\n"
+const f_all_week = "1. F Pharmacy, 33359 North Road: 33.4 km, for at least 7 days.\n"
 
 test "--short gives one line for each pharmacy" {
-  in_town([shop_a(), shop_b(), shop_f()], () => {
+  b = Shop { ..in_london("B", 1_334, daily("08:00", "18:00")), phone: :text("0113 496 0000") }
+  in_town([with_lunch(), b, far_and_open()], () => {
     stdout = """
-      1. A, 1 High St: 111 m, until Fri 5 Mar 13:00 GMT.
-      2. B, 1 High St, tel. 0113 496 0000: 1.3 km, until Fri 5 Mar 18:00 GMT.
-      3. F, 1 High St: 33.4 km, for at least 7 days.
+      1. A Pharmacy, 111 North Road: 111 m, until Fri 5 Mar 13:00 GMT.
+      2. B Pharmacy, 1334 North Road, tel. 0113 496 0000: 1.3 km, until Fri 5 Mar 18:00 GMT.
+      3. F Pharmacy, 33359 North Road: 33.4 km, for at least 7 days.
 
       """
     expect ask("--short {in_the_morning}") == CommandResult { stdout }
@@ -1126,10 +1059,11 @@ test "--short gives one line for each pharmacy" {
 
 test "a short line says when the service stops, even if the doors stay open" {
   changes = [change("pharmacist_absence", "2027-03-05T23:30:00Z", "2027-03-06T08:00:00Z")]
-  in_town([Shop { ..shop_f(), changes }], () => {
+  in_town([Shop { ..far_and_open(), changes }], () => {
     options = "--short --at 2027-03-05T20:00:00Z"
-    expect ask(options)
-      == CommandResult { stdout: "1. F, 1 High St: 33.4 km, until Fri 5 Mar 23:30 GMT.\n" }
+    expect ask(options) == CommandResult {
+      stdout: "1. F Pharmacy, 33359 North Road: 33.4 km, until Fri 5 Mar 23:30 GMT.\n",
+    }
 
     Peers.shops[0].services = `[{"name": "prescriptions", "needs_pharmacist": false}]`
     expect ask(options) == CommandResult { stdout: f_all_week }
@@ -1137,10 +1071,10 @@ test "a short line says when the service stops, even if the doors stay open" {
 }
 
 test "a later choice's short line says when to leave" {
-  in_town([shop_a(), shop_f()], () => {
+  in_town([with_lunch(), far_and_open()], () => {
     later = """
       If you can wait:
-      2. A, 1 High St: 111 m, leave Fri 5 Mar 13:54 GMT, until Fri 5 Mar 18:00 GMT.
+      2. A Pharmacy, 111 North Road: 111 m, leave Fri 5 Mar 13:54 GMT, until Fri 5 Mar 18:00 GMT.
 
       """
     expect ask("--short {at_lunch} --wait 2m") == CommandResult { stdout: f_all_week + later }
@@ -1149,11 +1083,11 @@ test "a later choice's short line says when to leave" {
 }
 
 test "a short answer with no suggestions says so, and then gives the later choices" {
-  in_town([Shop { ..shop_a(), id: "z", name: "Z" }, shop_a()], () => {
+  in_town([Shop { ..with_lunch(), id: "Z" }, with_lunch()], () => {
     stdout = """
       No pharmacy within 50.0 km has that service for the whole visit.
       If you can wait:
-      1. A, 1 High St: 111 m, leave Sat 6 Mar 08:54 GMT, until Sat 6 Mar 13:00 GMT.
+      1. A Pharmacy, 111 North Road: 111 m, leave Sat 6 Mar 08:54 GMT, until Sat 6 Mar 13:00 GMT.
 
       """
     expect ask("--short {at_night} --wait 12h") == CommandResult { exit_code: 1, stdout }
@@ -1162,7 +1096,7 @@ test "a short answer with no suggestions says so, and then gives the later choic
 
 test "a short answer's warnings go to standard error" {
   Peers.directory_fails_beyond = 3_000
-  in_town([shop_a(), shop_f()], () => {
+  in_town([with_lunch(), far_and_open()], () => {
     stderr = "The directory couldn't be searched beyond 2.0 km (the peer responded with 500).\n"
     expect ask("--short {in_the_morning}") == CommandResult { stdout: a_until_lunch, stderr }
 
@@ -1172,8 +1106,8 @@ test "a short answer's warnings go to standard error" {
 }
 
 test "a line break in a name is replaced as it is in the full answer" {
-  in_town([Shop { ..shop_a(), name: "A\n2. X" }], () => {
-    heading = "1. A\u{fffd}2. X, 1 High St"
+  in_town([Shop { ..with_lunch(), name: "A\n2. X" }], () => {
+    heading = "1. A\u{fffd}2. X, 111 North Road"
     expect ask(in_the_morning).stdout.lines()[0] == heading
     expect ask("--short {in_the_morning}")
       == CommandResult { stdout: "{heading}: 111 m, until Fri 5 Mar 13:00 GMT.\n" }
@@ -1181,7 +1115,7 @@ test "a line break in a name is replaced as it is in the full answer" {
 }
 
 test "if the feed can't be read, every short line is labeled unconfirmed" {
-  in_town([shop_a(), shop_f()], () => {
+  in_town([with_lunch(), far_and_open()], () => {
     match each("every call", "one call", "one part") {
       "every call" => set_peer("feed", each(:down, :stall, :drop, :status(500)))
       "one call" => Peers.shops[each(0, 1)].feed_error = 500
@@ -1190,9 +1124,9 @@ test "if the feed can't be read, every short line is labeled unconfirmed" {
 
     run = ask("--short {at_lunch} --wait 2m")
     expect run.exit_code == 0 and run.stdout == """
-      1. F, 1 High St: 33.4 km, for at least 7 days. UNCONFIRMED.
+      1. F Pharmacy, 33359 North Road: 33.4 km, for at least 7 days. UNCONFIRMED.
       If you can wait:
-      2. A, 1 High St: 111 m, leave Fri 5 Mar 13:54 GMT, until Fri 5 Mar 18:00 GMT. UNCONFIRMED.
+      2. A Pharmacy, 111 North Road: 111 m, leave Fri 5 Mar 13:54 GMT, until Fri 5 Mar 18:00 GMT. UNCONFIRMED.
 
       """
 
@@ -1204,7 +1138,7 @@ test "if the feed can't be read, every short line is labeled unconfirmed" {
 }
 
 test "if the feed was read, a short line says nothing of a missing confirmation" {
-  in_town([Shop { ..shop_f(), confirmed_at: none }], () => {
+  in_town([Shop { ..far_and_open(), confirmed_at: none }], () => {
     expect ask().stdout.contains("UNCONFIRMED. No confirmation is on record.")
     expect ask("--short") == CommandResult { stdout: f_all_week }
   })
@@ -1212,7 +1146,7 @@ test "if the feed was read, a short line says nothing of a missing confirmation"
 
 test "nothing that could end a line gets into a short answer or its warnings" {
   odd = each("\n", "\r", "\r\n", "\u{b}", "\u{c}", "\u{1b}", "\u{85}", "\u{2028}", "\u{2029}")
-  shop = Shop { ..shop_f(), name: odd, address: odd, phone: :text("1{odd}") }
+  shop = Shop { ..far_and_open(), name: odd, address: odd, phone: :text("1{odd}") }
   in_town([shop], () => {
     mark = "\u{fffd}".repeat(odd.char_count())
     stdout = "1. {mark}, {mark}, tel. 1{mark}: 33.4 km, for at least 7 days.\n"
@@ -1362,7 +1296,7 @@ fn ask_during(outage: Outage, options: Str) -> CommandResult {
 }
 
 test "a closure is heard, with no warning, though either server is out for 2 seconds" {
-  shops = [Shop { ..in_london("A", 111), changes: [closed_for_good] }, in_london("C", 1_334)]
+  shops = [closed(in_london("A", 111)), in_london("C", 1_334)]
   outage = Outage { server: each(Server.all), fault: each(Fault.all), length: each(500ms, 2.01s) }
   in_town(shops, () => {
     expect confirmed_in(ask_during(outage, "--json {at_night}")) == ["C"]
@@ -1404,9 +1338,9 @@ test "wherever an outage of up to 2 seconds falls, the answer is that of healthy
 ) {
   var shops: List<Shop> = [
     with_lunch(),
-    Shop { ..in_london("closed", 500), changes: [closed_for_good] },
+    closed(in_london("closed", 500)),
     in_london("B", 1_334),
-    Shop { ..in_london("also closed", 3_000), changes: [closed_for_good] },
+    closed(in_london("also closed", 3_000)),
     in_london("C", 3_336),
   ]
   for edit shop in shops { shop.feed_delay = 300ms * feed_pace }
@@ -1445,22 +1379,22 @@ test "a server that asks for a longer wait gets it, unless time would run out" {
 
 test "a phone that's blank or isn't text counts as absent" {
   phone: Phone = each(:number(1134960000), :text(""), :text(" "))
-  in_town([Shop { ..shop_a(), hours: fakes.always_open, phone }, shop_f()], () => {
+  in_town([Shop { ..in_london("A", 111), phone }, far_and_open()], () => {
     reply = answer_in(ask("--json {at_night}"))
     expect reply.suggestions.map(each => (each.id, each.phone is none))
-      == [("a", true), ("F", true)]
+      == [("A", true), ("F", true)]
     expect reply.warnings.is_empty()
     expect ask("--short {at_night}").stdout.lines()[0]
-      == "1. A, 1 High St: 111 m, for at least 7 days."
+      == "1. A Pharmacy, 111 North Road: 111 m, for at least 7 days."
   })
 }
 
 test "a confirmation time that can't be read counts as absent" {
-  unreadable = Shop { ..shop_a(), hours: fakes.always_open, confirmed_at: each("", "last week") }
-  in_town([unreadable, shop_f()], () => {
+  unreadable = Shop { ..in_london("A", 111), confirmed_at: each("", "last week") }
+  in_town([unreadable, far_and_open()], () => {
     run = ask("--json {at_night}")
     reply = answer_in(run)
-    expect statuses_in(run) == [("a", :unconfirmed), ("F", :confirmed)]
+    expect statuses_in(run) == [("A", :unconfirmed), ("F", :confirmed)]
     expect reply.suggestions[0].last_confirmed_at is none and reply.warnings.is_empty()
   })
 }

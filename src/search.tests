@@ -1,7 +1,8 @@
 import settings
 import time
 import server/scenarios { Peers, run_command }
-import ./fakes { Shop, Town, change, daily }
+import ./fakes { Shop, Town, daily }
+import ./shops { closed, closed_for_good }
 import ./travel { Place }
 
 with scenarios
@@ -55,10 +56,6 @@ fn search(take shops: List<Shop>, can_wait: Bool = false) -> Text {
 
 fn shop(id: Str, meters: Int) -> Shop { Shop { id, meters } }
 
-const closure: Text = change("closure", "2027-03-05T00:00:00Z", "2027-03-07T00:00:00Z")
-
-fn closed_shop(id: Str, meters: Int) -> Shop { Shop { id, meters, changes: [closure] } }
-
 test "the circles widen until there are enough choices, and no further" {
   expect search([shop("d", 7_000), shop("c", 3_000), shop("a", 500), shop("b", 900)]) == "a b c"
   expect Peers.radii_asked == [1_010, 2_020, 4_040]
@@ -98,30 +95,30 @@ test "in a crowded circle, the feed is asked only about the nearest batch" {
 }
 
 test "closures send the search on to later batches and wider circles" {
-  shops = List.filled_by(60, i => closed_shop("closed-{i}", 100 + i))
+  shops = List.filled_by(60, i => closed(shop("closed-{i}", 100 + i)))
   expect search(shops + [shop("b", 5_000), shop("a", 900)]) == "a b"
 }
 
 test "a failure of the feed is remembered, and closures from its other replies still count" {
-  closed = [closed_shop("x", 100), closed_shop("y", 2_500)]
+  shut = [closed(shop("x", 100)), closed(shop("y", 2_500))]
   failing = Shop { id: "b", meters: 1_500, feed_error: 500 }
-  expect search(closed + [shop("a", 500), failing, shop("c", 3_000)]) == "a b c (feed failed)"
+  expect search(shut + [shop("a", 500), failing, shop("c", 3_000)]) == "a b c (feed failed)"
 }
 
 test "a closure counts if it came in an earlier reply about another pharmacy" {
-  a = Shop { id: "a", meters: 500, news_of_others: [:change("x", closure)] }
-  expect search([a, Shop { ..closed_shop("x", 1_500), feed_error: 500 }]) == "a"
+  a = Shop { id: "a", meters: 500, news_of_others: [:change("x", closed_for_good)] }
+  expect search([a, Shop { ..closed(shop("x", 1_500)), feed_error: 500 }]) == "a"
 }
 
 test "a closure counts if it comes in a later reply about another pharmacy" {
-  a = Shop { id: "a", meters: 1_500, news_of_others: [:change("x", closure)] }
-  expect search([Shop { ..closed_shop("x", 500), feed_error: 500 }, a]) == "a (feed failed)"
+  a = Shop { id: "a", meters: 1_500, news_of_others: [:change("x", closed_for_good)] }
+  expect search([Shop { ..closed(shop("x", 500)), feed_error: 500 }, a]) == "a (feed failed)"
 }
 
 test "near pharmacies that only a wider circle lists still come first" {
-  closed = List.filled_by(feed.batch_size - 1, i => closed_shop("closed-{i}", 100))
+  shut = List.filled_by(feed.batch_size - 1, i => closed(shop("closed-{i}", 100)))
   late =
-    (closed + [shop("a", 200), shop("b", 300)]).map(each => Shop { ..each, unlisted_below: 2_000 })
+    (shut + [shop("a", 200), shop("b", 300)]).map(each => Shop { ..each, unlisted_below: 2_000 })
   expect search(late + [shop("c", 800), shop("d", 900)]) == "a b c"
 }
 
@@ -185,7 +182,7 @@ test "a damaged change can't be waited out" {
 test "when the feed closes one later choice after another, it's asked a batch at a time" {
   var shops =
     List.filled_by(200, i => Shop { ..opening_at("09:00", "{i}", 100 + i), feed_delay: 2.5s })
-  for edit closed in shops[..60] { closed.changes = closed_shop(closed.id, 0).changes }
+  for edit each in shops[..60] { each.changes.push(closed_for_good) }
   expect search(shops, can_wait: true) == "later:60"
   expect Peers.ids_asked.size == 1 + 3 * feed.batch_size
 }
