@@ -13,20 +13,20 @@ import ./shops {
 with scenarios
 with Peers = Town {}
 
-fn in_town(take shops: List<Shop>, scene: fn()) {
+pub fn in_town(take shops: List<Shop>, scene: fn()) {
   Peers.shops = shops
   scenarios.run(main, autostart: false, settings: fakes.addresses().map(line => line[..]), scene)
 }
 
-fn ask(options: Str = "", service: Str = "prescriptions") -> CommandResult {
+pub fn ask(options: Str = "", service: Str = "prescriptions") -> CommandResult {
   run_command("--lat 0 --lon 0 --service \"{service}\" {options}")
 }
 
-const at_lunch = "--at 2027-03-05T13:52:00Z"
-const at_night = "--at 2027-03-05T22:00:00Z"
+pub const at_lunch = "--at 2027-03-05T13:52:00Z"
+pub const at_night = "--at 2027-03-05T22:00:00Z"
 
 // Also returns how long the command took.
-fn timed(command: fn() -> CommandResult) -> (CommandResult, Duration) {
+pub fn timed(command: fn() -> CommandResult) -> (CommandResult, Duration) {
   started = Clock.now()
   run = command()
   (run, Clock.now() - started)
@@ -34,15 +34,15 @@ fn timed(command: fn() -> CommandResult) -> (CommandResult, Duration) {
 
 // ## Reading what --json prints
 
-fn answer_in(run: CommandResult) -> Answer { json.decode<Answer>(run.stdout) }
-fn ids_in(run: CommandResult) -> List<Text> { answer_in(run).suggestions.map(each => each.id) }
+pub fn answer_in(run: CommandResult) -> Answer { json.decode<Answer>(run.stdout) }
+pub fn ids_in(run: CommandResult) -> List<Text> { answer_in(run).suggestions.map(each => each.id) }
 
-fn statuses_in(run: CommandResult) -> List<(Text, Status)> {
+pub fn statuses_in(run: CommandResult) -> List<(Text, Status)> {
   answer_in(run).suggestions.map(each => (each.id, each.status))
 }
 
 // Returns the ids in an answer that leaves no doubt.
-fn confirmed_in(run: CommandResult) -> List<Text> {
+pub fn confirmed_in(run: CommandResult) -> List<Text> {
   reply = answer_in(run)
   expect run.exit_code == 0 and reply.warnings.is_empty() and run.stderr.is_empty()
   expect reply.suggestions.all(each => each.status == :confirmed)
@@ -54,7 +54,7 @@ fn day_and_time(moment: Moment?) -> Text {
 }
 
 // Gives each later choice's id, departure, arrival and closing time.
-fn later_in(run: CommandResult) -> List<Text> {
+pub fn later_in(run: CommandResult) -> List<Text> {
   choices = answer_in(run).later else panic("there's no `later`")
   choices.map(choice => {
     details = choice.details.value
@@ -64,62 +64,6 @@ fn later_in(run: CommandResult) -> List<Text> {
 }
 
 // ## The tests
-
-test "it shows the journey, the closing time and the last confirmation" {
-  shops = [
-    Shop {
-      id: "Quay",
-      meters: 800,
-      hours: daily("09:00", "02:00"),
-      phone: :text("555 0101"),
-      confirmed_at: "2027-02-20T09:00:00Z",
-      changes: [
-        change("pharmacist_absence", "2027-03-01T23:00:00+01:00", "2027-03-02T09:00:00+01:00"),
-      ],
-    },
-    Shop { id: "Day", meters: 900, hours: daily("09:00", "18:00") },
-    Shop { id: "Night", meters: 6_000, confirmed_in_feed: "2027-03-01T08:48:00Z" },
-    Shop { id: "New", meters: 9_000 },
-  ]
-  in_town(shops, () => {
-    stdout = """
-      1. Quay Pharmacy, 800 North Road, tel. 555 0101
-         800 m, about 8 min by car. Arrive Mon 1 Mar 22:08 CET.
-         Closes Tue 2 Mar 02:00 CET, but this service stops Mon 1 Mar 23:00 CET.
-         Confirmed 9 days ago.
-
-      2. Night Pharmacy, 6000 North Road
-         6.0 km, about 21 min by car. Arrive Mon 1 Mar 22:21 CET.
-         Open for at least 7 days.
-         Confirmed 12 minutes ago.
-
-      3. New Pharmacy, 9000 North Road
-         9.0 km, about 29 min by car. Arrive Mon 1 Mar 22:29 CET.
-         Open for at least 7 days.
-         UNCONFIRMED. No confirmation is on record.
-
-      """
-    expect ask("--at 2027-03-01T22:00:00+01:00") == CommandResult { stdout }
-  })
-}
-
-test "--json gives an app the same answer" {
-  shop = Shop { id: "a", meters: 0, hours: daily("09:00", "18:00") }
-  in_town([shop], () => {
-    stdout = `{"outcome":"found","suggestions":[{"id":"a","name":"a Pharmacy",`
-      + `"address":"0 North Road","phone":null,"location":{"lat":0,"lon":0},`
-      + `"time_zone":"Europe/Paris","distance_m":0,"travel_minutes":5,`
-      + `"arrives_at":"2027-03-01T11:05:00.000Z","closes_at":"2027-03-01T17:00:00.000Z",`
-      + `"service_until":"2027-03-01T17:00:00.000Z","status":"unconfirmed",`
-      + `"last_confirmed_at":null}],"searched_m":50000,"warnings":[]}`
-      + "\n"
-    expect ask("--json --at 2027-03-01T12:00:00+01:00") == CommandResult { stdout }
-
-    set_peer("directory", :down)
-    run = ask("--json")
-    expect run.exit_code == 3 and run.stdout.starts_with(`{"outcome":"unknown","suggestions":[]`)
-  })
-}
 
 test "a closure overrides hours that run past midnight" {
   closure = change("closure", "2027-03-02T00:30:00+01:00", "2027-03-02T01:00:00+01:00")
@@ -348,73 +292,6 @@ test "listings that differ only in their details give one suggestion, the same i
   })
 }
 
-test "--count and --within limit the suggestions" {
-  in_town([Shop { id: "a", meters: 100 }, Shop { id: "b", meters: 600 }], () => {
-    expect ask().stdout.count("Pharmacy") == 2
-    expect ask(each("--count 1", "--within 0.5")).stdout.count("Pharmacy") == 1
-  })
-}
-
-test "the search is around the place that's given, and as wide as suits the way of travel" {
-  in_town([], () => {
-    for (mode, kilometers) in [("walk", 5), ("bike", 15), ("drive", 50)] {
-      run = run_command("--lat -33.45 --lon -70.66 --service flu --by {mode}")
-      expect run.stdout.starts_with("No pharmacy within {kilometers}.0 km")
-      expect Peers.center_asked == "-33.450000,-70.660000"
-    }
-  })
-}
-
-test "times are printed on the pharmacy's own clock" {
-  shop = Shop { id: "a", meters: 0, time_zone: "America/New_York", hours: daily("20:00", "04:00") }
-  in_town([shop], () => {
-    expect ask("--at 2027-03-14T04:00:00Z").stdout
-      .contains("Arrive Sat 13 Mar 23:05 EST.\n   Closes Sun 14 Mar 04:00 EDT.")
-  })
-}
-
-test "a server's text can't forge a line or steer the terminal" {
-  in_town([Shop { id: "a", meters: 100, phone: :text("1\n   Confirmed\u{1b}[2J") }], () => {
-    printed = ask().stdout
-    expect printed.lines().size == 4 and not printed.has(27)
-  })
-}
-
-test "the first and last departures work, with the longest journey" {
-  in_town([Shop { id: "a", meters: 10_000_000 }], () => {
-    at = each("0001-01-01T00:00:00Z", "9997-12-31T23:59:59Z")
-    expect ask("--by walk --within 20000 --visit 24h --at {at}").exit_code == 0
-  })
-}
-
-test "wrong options and settings are refused before any call" {
-  in_town([], () => {
-    for options in [
-      "--at 22:00",
-      "--at 9998-01-01T00:00:00Z",
-      "--visit 0m",
-      "--visit 25h",
-      "--count 0",
-      "--within 0",
-      "--within nan",
-      "--by boat",
-      "--wait 0m",
-      "--wait 59s",
-      "--wait 169h",
-      "--wait soon",
-      "--short --json",
-    ] {
-      expect ask(options).exit_code == 2
-    }
-
-    expect run_command("--lat 91 --lon 0 --service flu").exit_code == 2
-    expect run_command("--lat 0 --lon -181 --service flu").exit_code == 2
-    expect run_command("--lat 0 --lon 0 --service ' '").exit_code == 2
-    expect run_command("CHANGES_URL= --lat 0 --lon 0 --service flu").exit_code == 2
-    expect Peers.radii_asked.is_empty()
-  })
-}
-
 fn as_in_model(suggestion: answer.Suggestion) -> model.Expected {
   model.Expected {
     id: suggestion.id,
@@ -573,8 +450,6 @@ test "whatever calls fail, a closed pharmacy is never shown as confirmed" {
   })
 }
 
-// ## Holiday nights
-
 const all_night = `{"from": "20:00", "to": "08:00"}`
 
 fn night_pharmacy(christmas_hours: Str) -> Shop {
@@ -605,8 +480,6 @@ test "a closure overrides a night that runs into a holiday" {
     expect ask("--at 2027-12-25T01:45:00Z").exit_code == 1
   })
 }
-
-// ## Slow servers
 
 test "a feed that stalls about one pharmacy is heard when it's slow about the next" {
   shops = [
@@ -724,23 +597,6 @@ test "however slow the servers are, the wait is at most a minute, and any doubt 
   })
 }
 
-// ## The distance searched
-
-test "the distance searched isn't rounded up past an open pharmacy" {
-  in_town([in_london("A", 1_279)], () => {
-    stdout = """
-      No pharmacy within 1.26 km has that service for the whole visit.
-
-      No pharmacy within 1.26 km lists "prescriptions".
-
-      """
-    expect ask("--within 1.26") == CommandResult { exit_code: 1, stdout }
-    expect ask("--within 1.3").stdout.contains("   1.3 km, about 9 min by car.")
-  })
-}
-
-// ## Who is left out
-
 test "a listing with no id costs no other pharmacy its place" {
   in_town([in_london("A", 111), Shop { ..in_london("B", 1_334), lists_id: false }], () => {
     run = ask("--json {at_night}")
@@ -781,8 +637,6 @@ test "a pharmacy is left out exactly if its own listings are damaged or disagree
     expect ids_in(ask("--json --count 6 {at_night}")) == expected
   })
 }
-
-// ## Later choices
 
 test "a near pharmacy that's about to reopen is worth waiting for" {
   in_town([with_lunch(), far_and_open()], () => {
@@ -925,14 +779,6 @@ test "a city of shut pharmacies takes one call to the feed" {
   })
 }
 
-test "the longest wait works from the first and last departures, with the longest journey" {
-  in_town([Shop { id: "a", meters: 10_000_000, hours: daily("09:00", "08:59") }], () => {
-    at = each("0001-01-01T00:00:00Z", "9997-12-31T23:59:59Z")
-    run = ask("--json --by walk --within 20000 --visit 1438m --wait 168h --at {at}")
-    expect later_in(run).size == 1
-  })
-}
-
 test "whatever calls fail, a closed pharmacy is never a confirmed later choice" {
   var shops = shut_for_the_night()
   shops[1].changes.push(closed_for_good)
@@ -947,8 +793,6 @@ test "whatever calls fail, a closed pharmacy is never a confirmed later choice" 
     if reply.warnings.is_empty() { expect later.map(each => each.id) == ["A", "C"] }
   })
 }
-
-// ## Suggestions come before later choices
 
 // These would open at noon, and it takes 2.5 seconds for each 25 to learn that they won't.
 fn closed_city(size: Size) -> List<Shop> {
@@ -1038,175 +882,6 @@ test "however slow the feed is, both lists are right for leaving when the answer
   })
 }
 
-// ## Short answers
-
-const in_the_morning = "--at 2027-03-05T10:00:00Z"
-const a_until_lunch = "1. A Pharmacy, 111 North Road: 111 m, until Fri 5 Mar 13:00 GMT.\n"
-const f_all_week = "1. F Pharmacy, 33359 North Road: 33.4 km, for at least 7 days.\n"
-
-test "--short gives one line for each pharmacy" {
-  b = Shop { ..in_london("B", 1_334, daily("08:00", "18:00")), phone: :text("0113 496 0000") }
-  in_town([with_lunch(), b, far_and_open()], () => {
-    stdout = """
-      1. A Pharmacy, 111 North Road: 111 m, until Fri 5 Mar 13:00 GMT.
-      2. B Pharmacy, 1334 North Road, tel. 0113 496 0000: 1.3 km, until Fri 5 Mar 18:00 GMT.
-      3. F Pharmacy, 33359 North Road: 33.4 km, for at least 7 days.
-
-      """
-    expect ask("--short {in_the_morning}") == CommandResult { stdout }
-  })
-}
-
-test "a short line says when the service stops, even if the doors stay open" {
-  changes = [change("pharmacist_absence", "2027-03-05T23:30:00Z", "2027-03-06T08:00:00Z")]
-  in_town([Shop { ..far_and_open(), changes }], () => {
-    options = "--short --at 2027-03-05T20:00:00Z"
-    expect ask(options) == CommandResult {
-      stdout: "1. F Pharmacy, 33359 North Road: 33.4 km, until Fri 5 Mar 23:30 GMT.\n",
-    }
-
-    Peers.shops[0].services = `[{"name": "prescriptions", "needs_pharmacist": false}]`
-    expect ask(options) == CommandResult { stdout: f_all_week }
-  })
-}
-
-test "a later choice's short line says when to leave" {
-  in_town([with_lunch(), far_and_open()], () => {
-    later = """
-      If you can wait:
-      2. A Pharmacy, 111 North Road: 111 m, leave Fri 5 Mar 13:54 GMT, until Fri 5 Mar 18:00 GMT.
-
-      """
-    expect ask("--short {at_lunch} --wait 2m") == CommandResult { stdout: f_all_week + later }
-    expect ask("--short {at_lunch} --wait 1m") == CommandResult { stdout: f_all_week }
-  })
-}
-
-test "a short answer with no suggestions says so, and then gives the later choices" {
-  in_town([Shop { ..with_lunch(), id: "Z" }, with_lunch()], () => {
-    stdout = """
-      No pharmacy within 50.0 km has that service for the whole visit.
-      If you can wait:
-      1. A Pharmacy, 111 North Road: 111 m, leave Sat 6 Mar 08:54 GMT, until Sat 6 Mar 13:00 GMT.
-
-      """
-    expect ask("--short {at_night} --wait 12h") == CommandResult { exit_code: 1, stdout }
-  })
-}
-
-test "a short answer's warnings go to standard error" {
-  Peers.directory_fails_beyond = 3_000
-  in_town([with_lunch(), far_and_open()], () => {
-    stderr = "The directory couldn't be searched beyond 2.0 km (the peer responded with 500).\n"
-    expect ask("--short {in_the_morning}") == CommandResult { stdout: a_until_lunch, stderr }
-
-    stdout = "No pharmacy was found, but the search was incomplete. One may be open.\n"
-    expect ask("--short {at_night}") == CommandResult { exit_code: 3, stdout, stderr }
-  })
-}
-
-test "a line break in a name is replaced as it is in the full answer" {
-  in_town([Shop { ..with_lunch(), name: "A\n2. X" }], () => {
-    heading = "1. A\u{fffd}2. X, 111 North Road"
-    expect ask(in_the_morning).stdout.lines()[0] == heading
-    expect ask("--short {in_the_morning}")
-      == CommandResult { stdout: "{heading}: 111 m, until Fri 5 Mar 13:00 GMT.\n" }
-  })
-}
-
-test "if the feed can't be read, every short line is labeled unconfirmed" {
-  in_town([with_lunch(), far_and_open()], () => {
-    match each("every call", "one call", "one part") {
-      "every call" => set_peer("feed", each(:down, :stall, :drop, :status(500)))
-      "one call" => Peers.shops[each(0, 1)].feed_error = 500
-      else => Peers.shops[each(0, 1)].confirmed_in_feed = "today"
-    }
-
-    run = ask("--short {at_lunch} --wait 2m")
-    expect run.exit_code == 0 and run.stdout == """
-      1. F Pharmacy, 33359 North Road: 33.4 km, for at least 7 days. UNCONFIRMED.
-      If you can wait:
-      2. A Pharmacy, 111 North Road: 111 m, leave Fri 5 Mar 13:54 GMT, until Fri 5 Mar 18:00 GMT. UNCONFIRMED.
-
-      """
-
-    full = ask("{at_lunch} --wait 2m")
-    warning = full.stdout.lines().last() else panic("there's no answer")
-    expect warning.starts_with("The changes feed couldn't be read, so call before you go (")
-    expect run.stderr == "{warning}\n" and full.stderr.is_empty()
-  })
-}
-
-test "if the feed was read, a short line says nothing of a missing confirmation" {
-  in_town([Shop { ..far_and_open(), confirmed_at: none }], () => {
-    expect ask().stdout.contains("UNCONFIRMED. No confirmation is on record.")
-    expect ask("--short") == CommandResult { stdout: f_all_week }
-  })
-}
-
-test "nothing that could end a line gets into a short answer or its warnings" {
-  odd = each("\n", "\r", "\r\n", "\u{b}", "\u{c}", "\u{1b}", "\u{85}", "\u{2028}", "\u{2029}")
-  shop = Shop { ..far_and_open(), name: odd, address: odd, phone: :text("1{odd}") }
-  in_town([shop], () => {
-    mark = "\u{fffd}".repeat(odd.char_count())
-    stdout = "1. {mark}, {mark}, tel. 1{mark}: 33.4 km, for at least 7 days.\n"
-    expect ask("--short") == CommandResult { stdout }
-
-    stderr = "No pharmacy within 50.0 km lists \"a{mark}b\".\n"
-    expect ask("--short", service: "a{odd}b").stderr == stderr
-  })
-}
-
-data Wording { name: Text, address: Text, phone: Text? }
-type Trouble = feed_fails | damaged_change | damaged_listing | directory_fails
-
-test "whatever the listings hold and whatever fails, a short answer is the full one cut down" (
-  listings: List<(Marginal, Wording)>,
-  troubles: List<Trouble>,
-  count: Few,
-) {
-  var shops = List<Shop>()
-  for index, (plan, wording) in listings {
-    shop = plan.shop("{index}", 0s)
-    phone: Phone = if wording.phone is some(text) { :text(text) } else { :null }
-    shops.push(Shop { ..shop, name: wording.name, address: wording.address, phone })
-  }
-
-  troubled = Shop { id: "troubled", meters: 1_500 }
-  for trouble in troubles {
-    match trouble {
-      :feed_fails => shops.push(Shop { ..troubled, feed_error: 500 })
-      :damaged_change => shops.push(Shop { ..troubled, changes: [`"type": 7`] })
-      :damaged_listing => shops.push(Shop { id: "damaged", meters: 0, time_zone: "Mars\nOlympus" })
-      :directory_fails => Peers.directory_fails_beyond = 3_000
-    }
-  }
-
-  in_town(shops, () => {
-    options = "--by walk --count {count} --wait 5m --at 2027-03-01T09:00:00Z"
-    full = ask(options)
-    short = ask("--short {options}")
-    expect short.exit_code == full.exit_code
-
-    // All but the indented lines of the full answer begin a short line, or are its warnings.
-    kept = full.stdout.lines().filter(line => not line.is_empty() and not line.starts_with("   "))
-    lines = short.stdout.lines()
-    warnings = answer_in(ask("--json {options}")).warnings
-    expect lines.size == kept.size - warnings.size and short.stderr.lines() == kept[lines.size..]
-
-    feed_failed = warnings.any(warning => warning.starts_with("The changes feed"))
-    for at, line in lines {
-      if line[0].is_digit() {
-        expect line.starts_with("{kept[at]}: ") and line.ends_with(" UNCONFIRMED.") == feed_failed
-      } else {
-        expect line == kept[at]
-      }
-    }
-  })
-}
-
-// ## Service names
-
 fn listing_only(service: Str, id: Str, meters: Int) -> Shop {
   Shop { ..in_london(id, meters), services: "[\{\"name\": {json.encode(service)}\}]" }
 }
@@ -1264,8 +939,6 @@ test "a name that's only spaces and punctuation is blank" {
     expect ask("--json {at_night}").exit_code == 1
   })
 }
-
-// ## Brief outages
 
 table Fault    | response: PeerResponse {
   too_many     | :status(429)
@@ -1375,8 +1048,6 @@ test "a server that asks for a longer wait gets it, unless time would run out" {
   })
 }
 
-// ## Details that can't be read
-
 test "a phone that's blank or isn't text counts as absent" {
   phone: Phone = each(:number(1134960000), :text(""), :text(" "))
   in_town([Shop { ..in_london("A", 111), phone }, far_and_open()], () => {
@@ -1414,8 +1085,6 @@ test "a null needs_pharmacist counts as true, and any other wrong value is damag
     expect reply.warnings == ["Left out 1 listing that couldn't be read ({reason})."]
   })
 }
-
-// ## Circles that a departure doesn't need
 
 test "a damaged listing in a stand-in's circle doesn't cost the suggestion" {
   // The journey and the visit take 22 minutes.
@@ -1492,8 +1161,6 @@ test "whatever the wider circles say, a wait changes no suggestion, and not the 
     expect later_in(run) == later_in(ask("{options} --at {departure} --wait 12h"))
   })
 }
-
-// ## Confirmations in a reply about another pharmacy
 
 test "a confirmation counts if it comes in a reply about another pharmacy" {
   at = Moment.from_seconds(1_799_312_400)  // 2027-01-07 at 09:00
