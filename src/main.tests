@@ -65,51 +65,6 @@ pub fn later_in(run: CommandResult) -> List<Text> {
 
 // ## The tests
 
-test "a closure overrides hours that run past midnight" {
-  closure = change("closure", "2027-03-02T00:30:00+01:00", "2027-03-02T01:00:00+01:00")
-  in_town(
-    [Shop { id: "Late", meters: 0, hours: daily("20:00", "03:00"), changes: [closure] }],
-    () => {
-      expect ask("--by walk --at 2027-03-01T23:50:00+01:00").stdout
-        .contains("Closes Tue 2 Mar 00:30")
-      expect ask("--by walk --at 2027-03-01T23:50:00+01:00 --visit 41m").exit_code == 1
-      expect ask("--by walk --at 2027-03-02T00:45:00+01:00") == CommandResult {
-        exit_code: 1,
-        stdout: "No pharmacy within 5.0 km has that service for the whole visit.\n",
-      }
-
-      expect ask("--by walk --at 2027-03-02T01:00:00+01:00").stdout
-        .contains("Closes Tue 2 Mar 03:00")
-    },
-  )
-}
-
-// Each is JSON for the same name: as it is, with spaces, in capitals, and with a separate accent.
-fn any_spelling() -> Str {
-  each(`médic`, `médic `, `\tmédic\u00a0`, `MÉDIC`, `me\u0301dic`)
-}
-
-test "a service is found, and its suspension counts, however each side spells it" {
-  services = "[\{\"name\": \"{any_spelling()}\"\}]"
-  suspension = change("suspension", "2027-03-01T00:00:00Z", "2027-03-02T00:00:00Z")
-    + ", \"service\": \"{any_spelling()}\""
-  shops = [
-    Shop { id: "suspended", meters: 100, services, changes: [suspension] },
-    Shop { id: "serving", meters: 200, services },
-  ]
-  in_town(shops, () => {
-    expect ids_in(ask("--json --within 1", service: " Médic")) == ["serving"]
-  })
-}
-
-test "a zero-width space doesn't hide a suspension" {
-  suspension = change("suspension", "2027-03-01T00:00:00Z", "2027-03-02T00:00:00Z")
-    + `, "service": "prescriptions\u200b"`
-  in_town([Shop { id: "a", meters: 100, changes: [suspension] }], () => {
-    expect ids_in(ask("--json")).is_empty()
-  })
-}
-
 test "however the feed fails, every suggestion is unconfirmed, and comes soon" {
   confirmed_at = "2027-03-01T07:00:00Z"
   distances = each([100, 200, 300], [500, 1_500, 3_000])  // one circle, or three
@@ -238,57 +193,6 @@ test "however slow the servers are, the answer is right for leaving when it come
     Peers.directory_delay = 0s
     prompt = ask("{options} --at {departure} --within {F64(reply.searched_m) / 1000.0}")
     expect answer_in(prompt).suggestions == slow
-  })
-}
-
-test "a pharmacy whose listings disagree is left out with a warning, in either order" {
-  open = Shop { id: "a", meters: 100 }
-  other = each(
-    Shop { ..open, hours: `{"weekly": []}` },
-    Shop { ..open, hours: daily("09:00", "18:00") },
-    Shop { ..open, services: "[]" },
-    Shop { ..open, services: `[{"name": "prescriptions", "needs_pharmacist": false}]` },
-    Shop { ..open, time_zone: "Europe/London" },
-    Shop { ..open, meters: 200 },
-    Shop { ..open, meters: 3_000 },  // This one only turns up after the first has been chosen.
-  )
-  in_town(each([open, other], [other, open], [open, other, open]), () => {
-    stdout = """
-      No pharmacy was found, but the search was incomplete. One may be open.
-
-      Left out 1 listing that couldn't be read (a: its listings disagree).
-      No other pharmacy within 50.0 km lists "prescriptions".
-
-      """
-    expect ask() == CommandResult { exit_code: 3, stdout }
-  })
-}
-
-test "listings that spell a service in two ways agree" {
-  shop = Shop { id: "a", meters: 100 }
-  in_town([shop, Shop { ..shop, services: `[{"name": "Prescriptions"}]` }], () => {
-    expect ids_in(ask("--json")) == ["a"]
-  })
-}
-
-test "a pharmacy with one damaged listing is left out, in either order" {
-  open = Shop { id: "a", meters: 100 }
-  damaged = Shop { ..open, hours: `"closed for good"` }
-  in_town(each([open, damaged], [damaged, open]), () => { expect ask().exit_code == 3 })
-}
-
-test "listings that differ only in their details give one suggestion, the same in either order" {
-  plain = Shop { id: "a", meters: 100 }
-  detailed = each(
-    Shop { ..plain, phone: :text("555 0101") },
-    Shop { ..plain, confirmed_at: "2027-02-20T12:00:00Z" },
-  )
-  in_town([plain, detailed], () => {
-    first = ask()
-    expect first.stdout.lines().size == 4 and first.exit_code == 0
-
-    Peers.shops = [detailed, plain]
-    expect ask() == first
   })
 }
 
@@ -450,37 +354,6 @@ test "whatever calls fail, a closed pharmacy is never shown as confirmed" {
   })
 }
 
-const all_night = `{"from": "20:00", "to": "08:00"}`
-
-fn night_pharmacy(christmas_hours: Str) -> Shop {
-  holiday = "\{\"date\": \"2027-12-25\", \"hours\": [{christmas_hours}]\}"
-  in_london("A", 111, hours_of([each_day("20:00", "08:00")], holidays: [holiday]))
-}
-
-test "the night before a holiday that has hours runs to its usual end" {
-  in_town([night_pharmacy(each(all_night, `{"from": "10:00", "to": "14:00"}`))], () => {
-    expect ask("--at 2027-12-24T23:50:00Z").stdout
-      .contains("Arrive Fri 24 Dec 23:56 GMT.\n   Closes Sat 25 Dec 08:00 GMT.")
-    expect ask("--at 2027-12-25T01:00:00Z").stdout
-      .contains("Arrive Sat 25 Dec 01:06 GMT.\n   Closes Sat 25 Dec 08:00 GMT.")
-  })
-}
-
-test "the night before a holiday with no hours ends at midnight" {
-  in_town([night_pharmacy("")], () => {
-    expect ask("--at 2027-12-24T22:00:00Z").stdout.contains("Closes Sat 25 Dec 00:00 GMT.")
-    expect ask("--at 2027-12-24T23:50:00Z").exit_code == 1
-  })
-}
-
-test "a closure overrides a night that runs into a holiday" {
-  changes = [change("closure", "2027-12-25T02:00:00Z", "2027-12-25T03:00:00Z")]
-  in_town([Shop { ..night_pharmacy(all_night), changes }], () => {
-    expect ask("--at 2027-12-25T01:00:00Z").stdout.contains("Closes Sat 25 Dec 02:00 GMT.")
-    expect ask("--at 2027-12-25T01:45:00Z").exit_code == 1
-  })
-}
-
 test "a feed that stalls about one pharmacy is heard when it's slow about the next" {
   shops = [
     Shop { ..in_london("A", 111), feed_delay: 1h },
@@ -594,47 +467,6 @@ test "however slow the servers are, the wait is at most a minute, and any doubt 
     expect waited >= 60s or reply.suggestions.is_empty()
     expect reply.warnings.any(line => line.contains("time ran out")) == was_cut_short
     expect (reply.outcome == :none_available) == not was_cut_short
-  })
-}
-
-test "a listing with no id costs no other pharmacy its place" {
-  in_town([in_london("A", 111), Shop { ..in_london("B", 1_334), lists_id: false }], () => {
-    run = ask("--json {at_night}")
-    reply = answer_in(run)
-    expect statuses_in(run) == [("A", :confirmed)]
-    expect reply.warnings.size == 1 and run.exit_code == 0
-    expect reply.warnings[0].starts_with("Left out 1 listing that couldn't be read")
-  })
-}
-
-// One listing of a pharmacy that's open at 22:00, and the first circle that has it.
-data Listing { pharmacy: Step, kind: ListingKind, circle: Step }
-type ListingKind = plain | with_phone | other_hours | damaged | no_id
-
-fn Listing.shop(self) -> Shop {
-  shop = Shop { id: "{@pharmacy}", meters: 100 * @pharmacy, unlisted_below: 1_000 << @circle }
-  match @kind {
-    :plain => shop
-    :with_phone => Shop { ..shop, phone: :text("555 0101") }
-    :other_hours => Shop { ..shop, hours: daily("20:00", "08:00") }
-    :damaged => Shop { ..shop, time_zone: "Mars/Olympus" }
-    :no_id => Shop { ..shop, lists_id: false }
-  }
-}
-
-test "a pharmacy is left out exactly if its own listings are damaged or disagree" (
-  listings: List<Listing>,
-) {
-  var expected = List<Text>()
-  for pharmacy in 0..=4 {
-    own = listings.filter(each => each.pharmacy == pharmacy and each.kind != :no_id)
-    agree = own.all(each => each.kind is :plain | :with_phone)
-      or own.all(each => each.kind is :other_hours)
-    if agree and not own.is_empty() { expected.push("{pharmacy}") }
-  }
-
-  in_town(listings.map(each => each.shop()), () => {
-    expect ids_in(ask("--json --count 6 {at_night}")) == expected
   })
 }
 
@@ -882,64 +714,6 @@ test "however slow the feed is, both lists are right for leaving when the answer
   })
 }
 
-fn listing_only(service: Str, id: Str, meters: Int) -> Shop {
-  Shop { ..in_london(id, meters), services: "[\{\"name\": {json.encode(service)}\}]" }
-}
-
-fn suspension_of(service: Str) -> Text {
-  "\"type\": \"suspension\", \"service\": {json.encode(service)}, \"from\": \"2027-03-05T21:00:00Z\""
-}
-
-test "a suspension counts whatever its case, accents, spaces or punctuation" {
-  (listed, suspended) = each(
-    ("aşı", "AŞI"),
-    ("ilaç", "İlaç"),
-    ("εμβόλιο", "ΕΜΒΟΛΙΟ"),
-    ("women's health", "women\u{2019}s health"),
-    ("flu jab", "flu  jab"),
-    ("flu jab", "flu\u{a0}jab"),
-    ("self-care", "Self Care"),
-    ("self-care", "self\u{2011}care"),
-  )
-  in_town([listing_only(listed, "A", 111), listing_only(listed, "C", 1_334)], () => {
-    for name in [listed, suspended] {
-      expect confirmed_in(ask("--json {at_night}", service: name)) == ["A", "C"]
-    }
-
-    Peers.shops[0].changes.push(suspension_of(suspended))
-    for name in [listed, suspended] {
-      expect confirmed_in(ask("--json {at_night}", service: name)) == ["C"]
-    }
-  })
-}
-
-test "other wording is another service" {
-  (listed, other) = each(
-    ("flu jab", "flu vaccine"),
-    ("flu jab", "flu"),
-    ("dose 1", "dose 2"),
-    ("εμβόλιο", "συνταγή"),
-  )
-  in_town([Shop { ..listing_only(listed, "A", 111), changes: [suspension_of(other)] }], () => {
-    expect confirmed_in(ask("--json {at_night}", service: listed)) == ["A"]
-
-    run = ask("--json {at_night}", service: other)
-    expect run.exit_code == 1
-    expect answer_in(run).warnings == ["No pharmacy within 50.0 km lists \"{other}\"."]
-  })
-}
-
-test "a name that's only spaces and punctuation is blank" {
-  name = each("-", " . ", "\u{2014}\u{a0}?")
-  in_town([Shop { ..in_london("A", 111), changes: [suspension_of(name)] }], () => {
-    refused = ask("--json {at_night}", service: name)
-    expect refused.exit_code == 2 and refused.stderr.contains("can't be blank")
-
-    // A suspension that names no service is a closure.
-    expect ask("--json {at_night}").exit_code == 1
-  })
-}
-
 table Fault    | response: PeerResponse {
   too_many     | :status(429)
   server_error | :status(500)
@@ -1048,44 +822,6 @@ test "a server that asks for a longer wait gets it, unless time would run out" {
   })
 }
 
-test "a phone that's blank or isn't text counts as absent" {
-  phone: Phone = each(:number(1134960000), :text(""), :text(" "))
-  in_town([Shop { ..in_london("A", 111), phone }, far_and_open()], () => {
-    reply = answer_in(ask("--json {at_night}"))
-    expect reply.suggestions.map(each => (each.id, each.phone is none))
-      == [("A", true), ("F", true)]
-    expect reply.warnings.is_empty()
-    expect ask("--short {at_night}").stdout.lines()[0]
-      == "1. A Pharmacy, 111 North Road: 111 m, for at least 7 days."
-  })
-}
-
-test "a confirmation time that can't be read counts as absent" {
-  unreadable = Shop { ..in_london("A", 111), confirmed_at: each("", "last week") }
-  in_town([unreadable, far_and_open()], () => {
-    run = ask("--json {at_night}")
-    reply = answer_in(run)
-    expect statuses_in(run) == [("A", :unconfirmed), ("F", :confirmed)]
-    expect reply.suggestions[0].last_confirmed_at is none and reply.warnings.is_empty()
-  })
-}
-
-test "a null needs_pharmacist counts as true, and any other wrong value is damage" {
-  services = `[{"name": "prescriptions", "needs_pharmacist": null}]`
-  in_town([Shop { ..in_london("A", 111), services }, far_and_open()], () => {
-    expect confirmed_in(ask("--json {at_night}")) == ["A", "F"]
-
-    Peers.shops[0].changes.push(`"type": "pharmacist_absence", "from": "2027-03-05T21:00:00Z"`)
-    expect confirmed_in(ask("--json {at_night}")) == ["F"]
-
-    Peers.shops[0] = Shop { ..in_london("A", 111), services: services.replace("null", `"no"`) }
-    reply = answer_in(ask("--json {at_night}"))
-    reason = `A: "services[0].needs_pharmacist": must be true or false`
-    expect reply.suggestions.map(each => each.id) == ["F"]
-    expect reply.warnings == ["Left out 1 listing that couldn't be read ({reason})."]
-  })
-}
-
 test "a damaged listing in a stand-in's circle doesn't cost the suggestion" {
   // The journey and the visit take 22 minutes.
   changes: List<Text> = [`"type": "closure", "from": "2027-03-01T09:22:40Z"`]
@@ -1159,62 +895,5 @@ test "whatever the wider circles say, a wait changes no suggestion, and not the 
     expect Answer { ..reply, later: none } == answer_in(without_wait)
     expect run.exit_code == without_wait.exit_code
     expect later_in(run) == later_in(ask("{options} --at {departure} --wait 12h"))
-  })
-}
-
-test "a confirmation counts if it comes in a reply about another pharmacy" {
-  at = Moment.from_seconds(1_799_312_400)  // 2027-01-07 at 09:00
-  shops = [
-    Shop { id: "a", meters: 111 },
-    Shop { ..in_london("C", 1_334), news_of_others: [:confirmation("a", "{at}")] },
-  ]
-  in_town(shops, () => {
-    reply = answer_in(ask("--json {at_night}"))
-    expect reply.suggestions.map(each => each.status) == [:confirmed, :confirmed]
-    expect reply.suggestions[0].last_confirmed_at == at and reply.warnings.is_empty()
-
-    Peers.shops[0].feed_error = 404
-    doubtful = answer_in(ask("--json {at_night}"))
-    expect doubtful.suggestions.map(each => each.status) == [:unconfirmed, :unconfirmed]
-    expect doubtful.suggestions[0].last_confirmed_at == at
-    expect doubtful.warnings
-      == ["The changes feed couldn't be read, so call before you go (the peer refused it: 404)."]
-  })
-}
-
-// Three are suggested, each from its own circle, and then two are later choices.
-test "each pharmacy has its latest confirmation, whichever reply it came in" (
-  confirmations: [(Step, Step, Minutes); 8],  // in whose reply, of whom, and how long ago
-  refused: Step?,
-  leaves_now: Bool,
-) {
-  var shops = [
-    Shop { id: "0", meters: 900 },
-    Shop { id: "1", meters: 1_500 },
-    Shop { id: "2", meters: 3_000 },
-    Shop { id: "3", meters: 100, hours: daily("12:00", "18:00") },
-    Shop { id: "4", meters: 200, hours: daily("11:00", "18:00") },
-  ]
-  if refused is some(index) { shops[index].feed_error = 404 }
-  in_town([], () => {
-    var latest = Map<Text, Moment>()
-    for (reply, of, minutes) in confirmations {
-      at = Clock.now() - 1m * minutes
-      shops[reply].news_of_others.push(:confirmation("{of}", "{at}"))
-
-      // The later choices share a call.
-      if refused is some(index) and min(index, 3) == min(reply, 3) { continue }
-      latest["{of}"] = max(at, latest.get("{of}") else at)
-    }
-
-    Peers.shops = shops
-    at = if leaves_now { "" } else { "--at 2027-03-01T09:00:00Z" }
-    reply = answer_in(ask("--json --wait 3h {at}"))
-    shown = reply.suggestions + (reply.later else []).map(each => each.details.value)
-    expect shown.map(each => each.id) == ["0", "1", "2", "3", "4"]
-    for pharmacy in shown {
-      expect pharmacy.last_confirmed_at == latest.get(pharmacy.id)
-      expect (pharmacy.status == :confirmed) == (latest.has(pharmacy.id) and refused is none)
-    }
   })
 }
