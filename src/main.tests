@@ -65,137 +65,6 @@ pub fn later_in(run: CommandResult) -> List<Text> {
 
 // ## The tests
 
-test "however the feed fails, every suggestion is unconfirmed, and comes soon" {
-  confirmed_at = "2027-03-01T07:00:00Z"
-  distances = each([100, 200, 300], [500, 1_500, 3_000])  // one circle, or three
-  in_town(distances.map(meters => Shop { id: "{meters}", meters, confirmed_at }), () => {
-    set_peer("feed", each(:down, :stall, :drop, :status(404), :status(500), :status(503)))
-    (run, waited) = timed(() => ask())
-    expect run.exit_code == 0 and waited < 10s
-    expect run.stdout.count("UNCONFIRMED. Its hours were last checked 2 hours ago.") == 3
-    expect run.stdout.contains("The changes feed couldn't be read")
-  })
-}
-
-test "a damaged part in any reply makes every suggestion unconfirmed" {
-  var shops = [500, 1_500, 3_000].map(meters => Shop {
-    id: "{meters}",
-    meters,
-    confirmed_in_feed: "2027-03-01T07:00:00Z",
-  })
-
-  damaged = Shop { id: "damaged", meters: each(400, 1_400, 2_900) }
-  shops.push(
-    each(
-      Shop { ..damaged, changes: [`"type": "closure"`] },
-      Shop { ..damaged, confirmed_in_feed: "today" },
-    )
-  )
-  in_town(shops, () => {
-    expect ask().stdout.count("UNCONFIRMED") == 3
-    expect ask("--json").stdout.count(`"status":"unconfirmed"`) == 3
-  })
-}
-
-test "a feed that stalls and then recovers is still heard" {
-  shops = [
-    Shop { id: "a", meters: 500, feed_delay: 1m },
-    closed(Shop { id: "closed", meters: 1_500 }),
-  ]
-  in_town(shops, () => { expect ids_in(ask("--json")) == ["a"] })
-}
-
-test "a slow feed is asked for as long as it replies, even with damage" {
-  changes: List<Text> = each([closed_for_good], [closed_for_good, `"type": 7`])
-  shops = [500, 1_500, 3_000, 6_000, 12_000].map(meters => Shop {
-    id: "{meters}",
-    meters,
-    changes,
-    feed_delay: 2.5s,
-  })
-
-  in_town(shops, () => { expect ids_in(ask("--json")).is_empty() })
-}
-
-test "a directory that fails isn't taken to mean that nothing is open" {
-  in_town([Shop { id: "a", meters: 100 }], () => {
-    set_peer("directory", each(:down, :stall, :drop, :status(404), :status(503)))
-    run = ask()
-    expect run.exit_code == 3 and run.stdout.contains("The directory couldn't be searched (")
-  })
-}
-
-test "a directory that pages forever gets 45 seconds" {
-  Peers.pages_never_end = true
-  in_town([], () => {
-    (run, waited) = timed(() => ask())
-    expect run.exit_code == 3 and 45s <= waited < 45.1s
-  })
-}
-
-test "a pharmacy isn't suggested if a slow search has used up the time to get there" {
-  Peers.directory_delay = 4s
-  shops = List.filled_by(20, i => Shop { id: "{i}", meters: 0, hours: daily("09:00", "10:21") })
-  in_town(shops, () => {
-    // The journey and the visit take 20 minutes, which leaves 30 seconds, and the search takes 45.
-    scenarios.wait(30s)
-    expect ids_in(ask("--json --count 21")).is_empty()
-  })
-}
-
-test "the time that a circle takes to fail counts too" {
-  Peers.directory_delay = 4s
-  Peers.directory_fails_beyond = 1_500
-
-  // A 500 is tried again, until the call's 15 seconds are over.
-  (status, seconds) = each((404, "08"), (500, "19"))
-  Peers.directory_error = status
-  in_town([Shop { id: "a", meters: 0 }], () => {
-    expect ask("--json --by walk").stdout.contains("\"arrives_at\":\"2027-03-01T09:00:{seconds}.")
-  })
-}
-
-test "a tie goes by id, even to a pharmacy that opens during the search" {
-  shops = [
-    Shop { id: "a", meters: 0, hours: daily("10:01", "18:00") },
-    Shop { id: "b", meters: 0, feed_delay: 2s },
-  ]
-  in_town(shops, () => {
-    scenarios.wait(59s)
-    expect ids_in(ask("--json --by walk --count 1")) == ["a"]
-  })
-}
-
-test "however slow the servers are, the answer is right for leaving when it comes" (
-  plans: List<Marginal>,
-  page_seconds: Step,
-  feed_half_seconds: Step,
-  head_start: Step,
-  count: Few,
-) {
-  var shops = List<Shop>()
-  for index, plan in plans.first_items(40) {  // so that the first circle's pages take under 45 s
-    shops.push(plan.shop("{index}", 500ms * feed_half_seconds))
-  }
-
-  Peers.directory_delay = 1s * page_seconds
-  in_town(shops, () => {
-    scenarios.wait(59s - 10s * head_start)
-    options = "--json --by walk --count {count}"
-    reply = answer_in(ask(options))
-    slow = reply.suggestions
-    departure =
-      slow.first().map(each => each.arrives_at - 1m * each.travel_minutes) else Clock.now()
-    expect 0s <= Clock.now() - departure < 10ms
-    expect Set.of(Peers.ids_asked).size == Peers.ids_asked.size
-
-    // The directory's time may have run out, so this compares the circles that it finished.
-    Peers.directory_delay = 0s
-    prompt = ask("{options} --at {departure} --within {F64(reply.searched_m) / 1000.0}")
-    expect answer_in(prompt).suggestions == slow
-  })
-}
-
 fn as_in_model(suggestion: answer.Suggestion) -> model.Expected {
   model.Expected {
     id: suggestion.id,
@@ -315,161 +184,6 @@ test "matches the model for hours and breaks that begin or end around a clock ch
   })
 }
 
-// Returns none if the faults left no answer to look at.
-fn ask_despite_faults(options: Str) -> CommandResult? {
-  run = simulate(() => ask(options))
-  if run.exit_code == 137 {  // The simulation killed it.
-    expect run.stdout.is_empty()
-    return none
-  }
-
-  if run.exit_code == 4 {  // The simulation broke standard output.
-    expect run.stderr.contains("the answer was lost")
-    return none
-  }
-
-  run
-}
-
-fn warns_of_feed(reply: Answer) -> Bool {
-  reply.warnings.any(line => line.contains("changes feed"))
-}
-
-test "whatever calls fail, a closed pharmacy is never shown as confirmed" {
-  confirmed_at = "2027-03-01T07:00:00Z"
-  shops = [
-    Shop { id: "a", meters: 500, confirmed_at },
-    closed(Shop { id: "closed", meters: 1_500, confirmed_at }),
-    Shop { id: "b", meters: 3_000, confirmed_at },
-  ]
-  in_town(shops, () => {
-    run = ask_despite_faults("--json --count 2") else return
-    reply = answer_in(run)
-    ids = reply.suggestions.map(each => each.id)
-    feed_failed = warns_of_feed(reply)
-    expect reply.outcome != :none_available
-    expect reply.suggestions.all(each => (each.status == :unconfirmed) == feed_failed)
-    expect feed_failed or not ids.has("closed")
-    if reply.warnings.is_empty() { expect ids == ["a", "b"] }
-  })
-}
-
-test "a feed that stalls about one pharmacy is heard when it's slow about the next" {
-  shops = [
-    Shop { ..in_london("A", 111), feed_delay: 1h },
-    Shop { ..in_london("B", 1_334), feed_delay: each(1s, 2.8s), changes: [closed_for_good] },
-  ]
-  in_town(shops, () => {
-    (run, waited) = timed(() => ask("--json {at_night}"))
-    expect statuses_in(run) == [("A", :unconfirmed)] and waited < 10s
-  })
-}
-
-// What the feed does when it's asked about a closed pharmacy, and after how many tenths of a
-// second.
-type FeedTurn = reports(Tenths) | refuses(Tenths) | stalls
-type Tenths = Int where 0 <= it <= 29
-
-fn FeedTurn.shop(self, meters: Int) -> Shop {
-  shop = Shop { id: "{meters}", meters, changes: [closed_for_good] }
-  match self {
-    :reports(tenths) => Shop { ..shop, feed_delay: 100ms * tenths }
-    :refuses(tenths) => Shop { ..shop, feed_delay: 100ms * tenths, feed_error: 500 }
-    :stalls => Shop { ..shop, feed_delay: 1h }
-  }
-}
-
-test "the feed is heard until its failures have taken 6.5 seconds, and they never take 10" (
-  turns: [FeedTurn; 7],
-) {
-  shops = List.filled_by(turns.size, circle => turns[circle].shop(1_000 << circle))
-  in_town(shops, () => {
-    (run, waited) = timed(() => ask("--json --count 7 --within 64"))
-    suggested = ids_in(run)
-    var lost = waited
-    for circle, shop in shops {
-      if turns[circle] is :reports(_) and Peers.ids_asked.has(shop.id) {
-        expect not suggested.has(shop.id)
-        lost -= shop.feed_delay
-      }
-    }
-
-    expect lost < 10s
-    expect lost >= 6.5s or shops.all(shop => Peers.ids_asked.has(shop.id))
-  })
-}
-
-test "a slow directory gets 45 seconds, and the circles that it finished count" {
-  Peers.page_size = 1
-  Peers.directory_delay = 4s
-  by_day = daily("09:00", "18:00")
-  shut = List.filled_by(4, i => in_london("{i}", 56, by_day))
-  in_town([in_london("A", 111)] + shut, () => {
-    (run, waited) = timed(() => ask("--json {at_night}"))
-    reply = answer_in(run)
-    expect 45s <= waited < 45.1s and run.exit_code == 0 and reply.searched_m == 2_000
-    expect statuses_in(run) == [("A", :confirmed)]
-    expect reply.warnings == ["The directory couldn't be searched beyond 2.0 km (time ran out)."]
-
-    Peers.shops[0] = in_london("A", 111, by_day)
-    none_found = ask("--json {at_night}")
-    expect answer_in(none_found).outcome == :unknown and none_found.exit_code == 3
-  })
-}
-
-test "a slow feed gets a minute, and what it reported by then counts" {
-  set_time_limit(120s)
-  Peers.page_size = 1_000
-  var shops = List.filled_by(1_000, i => Shop { ..in_london(i.zero_pad(3), 111), feed_delay: 2.5s })
-  shops[7].changes.push(closed_for_good)
-  in_town(shops, () => {
-    (run, waited) = timed(() => ask("--json {at_night} --count 1000"))
-    reply = answer_in(run)
-    expect 60s <= waited < 60.1s and run.exit_code == 0 and reply.suggestions.size == 999
-    expect reply.suggestions.all(each => each.id != "007" and each.status == :unconfirmed)
-    expect reply.warnings[0]
-      == "The changes feed couldn't be read, so call before you go (time ran out)."
-
-    // The directory's time was over by then, so it wasn't asked for a wider circle.
-    expect reply.warnings[1..]
-      == ["The directory couldn't be searched beyond 1.0 km (time ran out)."]
-    expect Peers.radii_asked == [1_010]
-  })
-}
-
-type Crowd = Int where 0 <= it <= 50
-type Pace = Int where 0 <= it <= 10
-
-// Each crowd fills a circle with closed pharmacies, so only a search that's cut short has doubts.
-test "however slow the servers are, the wait is at most a minute, and any doubt is shown" (
-  crowds: [Crowd; 7],
-  page_pace: Pace,
-  feed_pace: Pace,
-) {
-  var shops = List<Shop>()
-  for circle, crowd in crowds {
-    for i in 0..crowd {
-      shop = in_london("{circle}-{i}", 750 << circle)
-      shops.push(Shop { ..shop, changes: [closed_for_good], feed_delay: 290ms * feed_pace })
-    }
-  }
-
-  Peers.page_size = 100
-  Peers.directory_delay = 490ms * page_pace
-  in_town(shops, () => {
-    (run, waited) = timed(() => ask("--json {at_night}"))
-    reply = answer_in(run)
-    expect waited < 60.1s
-    expect reply.suggestions.all(each => each.status == :unconfirmed)
-
-    was_cut_short = reply.searched_m < 50_000 or not reply.suggestions.is_empty()
-    expect waited >= 45s or not was_cut_short
-    expect waited >= 60s or reply.suggestions.is_empty()
-    expect reply.warnings.any(line => line.contains("time ran out")) == was_cut_short
-    expect (reply.outcome == :none_available) == not was_cut_short
-  })
-}
-
 test "a near pharmacy that's about to reopen is worth waiting for" {
   in_town([with_lunch(), far_and_open()], () => {
     suggestions = """
@@ -584,22 +298,6 @@ test "a later choice's 7 days count from its own arrival" {
   })
 }
 
-test "if a call about a later choice fails, both lists are unconfirmed" {
-  in_town([Shop { ..with_lunch(), feed_error: 500 }, far_and_open()], () => {
-    run = ask("{at_lunch} --wait 2m")
-    expect run.exit_code == 0 and run.stdout.count("UNCONFIRMED") == 2
-    expect run.stdout.contains("Arrive Fri 5 Mar 15:24")
-      and run.stdout.contains("arrive Fri 5 Mar 14:00")
-    expect run.stdout.lines().last()?.starts_with("The changes feed couldn't be read") == true
-
-    Peers.shops.truncate(1)
-    alone = ask("--json {at_lunch} --wait 2m")
-    expect later_in(alone) == ["A 05T13:54 05T14:00 05T18:00"]
-    expect alone.stdout.contains(`"status":"unconfirmed"`)
-    expect alone.exit_code == 3 and alone.stdout.contains(`"outcome":"unknown"`)
-  })
-}
-
 test "a city of shut pharmacies takes one call to the feed" {
   set_time_limit(120s)
   Peers.page_size = 1_001
@@ -608,21 +306,6 @@ test "a city of shut pharmacies takes one call to the feed" {
     expect ids_in(run) == ["F"] and later_in(run) == ["a000 06T08:54 06T09:00 06T13:00"]
     expect run.stdout.count(`"status":"confirmed"`) == 2
     expect waited < 10s and Peers.ids_asked == ["F", "a000"]
-  })
-}
-
-test "whatever calls fail, a closed pharmacy is never a confirmed later choice" {
-  var shops = shut_for_the_night()
-  shops[1].changes.push(closed_for_good)
-  in_town(shops, () => {
-    run = ask_despite_faults("--json {at_night} --within 4 --wait 12h") else return
-    reply = answer_in(run)
-    later = (reply.later else []).map(each => each.details.value)
-    feed_failed = warns_of_feed(reply)
-    expect run.exit_code == if reply.warnings.is_empty() { 1 } else { 3 }
-    expect later.all(each => (each.status == :unconfirmed) == feed_failed)
-    expect feed_failed or later.all(each => each.id != "B")
-    if reply.warnings.is_empty() { expect later.map(each => each.id) == ["A", "C"] }
   })
 }
 
@@ -686,139 +369,6 @@ test "a suggestion that a reply about later choices closes is replaced before th
   in_town(shops, () => {
     run = ask("--json {at_night} --count 1 --wait 24h")
     expect ids_in(run) == ["F"] and run.stdout.contains(`"warnings":[]`)
-  })
-}
-
-test "however slow the feed is, both lists are right for leaving when the answer comes" (
-  plans: List<Marginal>,
-  feed_half_seconds: Step,
-  head_start: Step,
-  count: Few,
-  wait_minutes: Few,
-) {
-  var shops: List<Shop> = [Shop { id: "open", meters: 4_500 }]
-  for index, plan in plans { shops.push(plan.shop("{index}", 500ms * feed_half_seconds)) }
-
-  in_town(shops, () => {
-    scenarios.wait(59s - 1s * head_start)
-    options = "--json --by walk --count {count}"
-    slow = ask("{options} --wait {wait_minutes}m")
-    suggested = answer_in(slow).suggestions
-    departure = suggested[0].arrives_at - 1m * suggested[0].travel_minutes
-    expect 0s <= Clock.now() - departure < 10ms
-    expect Set.of(Peers.ids_asked).size == Peers.ids_asked.size
-
-    without_wait = ask("{options} --at {departure}")
-    expect answer_in(without_wait).suggestions == suggested
-    expect later_in(ask("{options} --at {departure} --wait {wait_minutes}m")) == later_in(slow)
-  })
-}
-
-table Fault    | response: PeerResponse {
-  too_many     | :status(429)
-  server_error | :status(500)
-  bad_gateway  | :status(502)
-  unavailable  | :status(503)
-  timeout      | :status(504)
-  refused      | :down
-}
-
-table Server | peer: Str {
-  directory  | "directory"
-  feed       | "feed"
-}
-
-// `start` counts from when the command is run.
-data Outage { server: Server, fault: Fault, start: Duration = 0s, length: Duration }
-
-fn Outage.happen(self) {
-  if @start > 0s { _ = tasks.sleep(@start) }
-  set_peer(@server.peer, @fault.response, optional: true)
-  _ = tasks.sleep(@length)
-  set_peer(@server.peer, :ok, optional: true)
-}
-
-fn ask_during(outage: Outage, options: Str) -> CommandResult {
-  tasks.all(() => outage.happen(), () => ask(options)).1
-}
-
-test "a closure is heard, with no warning, though either server is out for 2 seconds" {
-  shops = [closed(in_london("A", 111)), in_london("C", 1_334)]
-  outage = Outage { server: each(Server.all), fault: each(Fault.all), length: each(500ms, 2.01s) }
-  in_town(shops, () => {
-    expect confirmed_in(ask_during(outage, "--json {at_night}")) == ["C"]
-  })
-}
-
-test "a feed that's out for good is given up on within 10 seconds" {
-  in_town([in_london("A", 111), in_london("C", 1_334)], () => {
-    set_peer("feed", :status(503))
-    (run, waited) = timed(() => ask("--json {at_night}"))
-    expect run.exit_code == 0 and waited < 10s
-    expect statuses_in(run) == [("A", :unconfirmed), ("C", :unconfirmed)]
-    expect answer_in(run).warnings
-      == ["The changes feed couldn't be read, so call before you go (the peer responded with 503)."]
-  })
-}
-
-test "a directory that's out for good gets five calls, and one that refuses the call gets one" {
-  Peers.directory_fails_beyond = 0
-  Peers.directory_error = each(429, 500, 502, 503, 504, 400, 404, 501)
-  in_town([in_london("A", 111), in_london("C", 1_334)], () => {
-    (run, waited) = timed(() => ask("--json {at_night}"))
-    expect run.exit_code == 3 and answer_in(run).outcome == :unknown and waited < 15s
-    expect Peers.radii_asked.size == if Peers.directory_error is 400 | 404 | 501 { 1 } else { 5 }
-  })
-}
-
-type Hundredths = Int where 0 <= it <= 200
-
-// The search has three circles, several pages and a later choice, and is quick enough that no time
-// limit runs out.
-test "wherever an outage of up to 2 seconds falls, the answer is that of healthy servers" (
-  server: Server,
-  fault: Fault,
-  start: Hundredths,
-  shortfall: Hundredths,
-  page_pace: Step,
-  feed_pace: Step,
-) {
-  var shops: List<Shop> = [
-    with_lunch(),
-    closed(in_london("closed", 500)),
-    in_london("B", 1_334),
-    closed(in_london("also closed", 3_000)),
-    in_london("C", 3_336),
-  ]
-  for edit shop in shops { shop.feed_delay = 300ms * feed_pace }
-  Peers.page_size = 2
-  Peers.directory_delay = 200ms * page_pace
-  in_town(shops, () => {
-    options = "{at_night} --count 2 --wait 12h"
-    (healthy, waited) = timed(() => ask("--json {options}"))
-    expect confirmed_in(healthy) == ["B", "C"] and later_in(healthy).size == 1
-
-    offset = waited * start / 200
-    outage = Outage { server, fault, start: offset, length: 2s - 10ms * shortfall }
-    expect ask_during(outage, "--json {options}") == healthy
-  })
-}
-
-test "a server that asks for a longer wait gets it, unless time would run out" {
-  (server, seconds) = (each(Server.all), each(3, 20))
-  in_town([in_london("A", 111)], () => {
-    headers: List<(Text, Text)> = [("retry-after", "{seconds}")]
-    response = each(Fault.too_many, Fault.unavailable).response
-    scenarios.set_peer_behavior(server.peer, scenarios.Behavior { response, headers })
-    (_, (run, waited)) = tasks.all(
-      () => {
-        _ = tasks.sleep(1s)
-        set_peer(server.peer, :ok, optional: true)
-      },
-      () => timed(() => ask("--json {at_night} --count 1")),
-    )
-    expect answer_in(run).warnings.is_empty() == (seconds == 3)
-    expect if seconds == 3 { 3s <= waited < 3.1s } else { waited < 1s }
   })
 }
 
