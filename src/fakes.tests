@@ -79,6 +79,7 @@ pub shared type Town {
   pub page_size: Size = 4,
   pub directory_delay: Duration = 0s,  // for each page
   pub pages_never_end: Bool = false,
+  pub fixed_cursor: Text? = none,  // every page's `next_cursor`, as JSON
   pub ids_asked: List<Text> = [],
   pub directory_fails_beyond: Int? = none,  // a radius
   pub directory_error: Int = 500,           // the status that it then fails with
@@ -113,7 +114,8 @@ fn Town.directory_page(edit self, request: PeerRequest) -> FakeResponse {
   rest = @shops
     .filter(shop => max(shop.meters, shop.unlisted_below) <= radius)
     .map(shop => shop.listing())[first..]
-  next = if rest.size > @page_size { "\"{first + @page_size}\"" } else { "null" }
+  cursor = if rest.size > @page_size { "\"{first + @page_size}\"" } else { "null" }
+  next = @fixed_cursor else cursor
   FakeResponse {
     body: "\{\"pharmacies\": [{rest.first_items(@page_size).join(",")}], \"next_cursor\": {next}\}",
     delay_ms: @directory_delay.ms(),

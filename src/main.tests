@@ -44,7 +44,7 @@ pub fn confirmed_in(run: CommandResult) -> List<Text> {
   ids_in(run)
 }
 
-fn day_and_time(moment: Moment?) -> Text {
+pub fn day_and_time(moment: Moment?) -> Text {
   moment.map(at => Text(time.format(at)[8..16])) else "never"
 }
 

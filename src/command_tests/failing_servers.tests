@@ -4,7 +4,7 @@ import server/scenarios { CommandResult, PeerResponse, Peers, set_peer }
 import ../answer { Answer }
 import ../fakes { Shop, Town }
 import ../main {
-  answer_in, ask, at_lunch, at_night, confirmed_in, in_town, later_in, statuses_in, timed,
+  answer_in, ask, at_lunch, at_night, confirmed_in, ids_in, in_town, later_in, statuses_in, timed,
 }
 import ../shops {
   Step, closed, closed_for_good, far_and_open, in_london, shut_for_the_night, with_lunch,
@@ -12,6 +12,10 @@ import ../shops {
 
 with scenarios
 with Peers = Town {}
+
+fn warns_of_feed(reply: Answer) -> Bool {
+  reply.warnings.any(line => line.contains("changes feed"))
+}
 
 // ## The feed
 
@@ -35,6 +39,24 @@ test "a feed that's out for good is given up on within 10 seconds" {
     expect statuses_in(run) == [("A", :unconfirmed), ("C", :unconfirmed)]
     expect answer_in(run).warnings
       == ["The changes feed couldn't be read, so call before you go (the peer responded with 503)."]
+  })
+}
+
+test "three calls that fail on every try use up the feed's patience, and two don't" {
+  third_fails = each(false, true)
+  shops = [
+    Shop { ..in_london("A", 111), feed_error: 500 },
+    Shop { ..in_london("C", 1_334), feed_error: 500 },
+    Shop { ..in_london("D", 3_336), feed_error: if third_fails { 500 } else { none } },
+    closed(far_and_open()),
+  ]
+  in_town(shops, () => {
+    run = ask("--json {at_night} --count 4")
+    reply = answer_in(run)
+    suggested: List<Text> = if third_fails { ["A", "C", "D", "F"] } else { ["A", "C", "D"] }
+    expect ids_in(run) == suggested and Peers.ids_asked.has("F") == not third_fails
+    expect reply.suggestions.all(each => each.status == :unconfirmed)
+    expect reply.warnings.size == 1 and warns_of_feed(reply) and run.exit_code == 0
   })
 }
 
@@ -91,6 +113,19 @@ test "a directory that's out for good gets five calls, and one that refuses the 
     (run, waited) = timed(() => ask("--json {at_night}"))
     expect run.exit_code == 3 and answer_in(run).outcome == :unknown and waited < 15s
     expect Peers.radii_asked.size == if Peers.directory_error is 400 | 404 | 501 { 1 } else { 5 }
+  })
+}
+
+test "a cursor that's a number fails its circle, and isn't followed" {
+  Peers.fixed_cursor = "2"
+  in_town([in_london("A", 111)], () => {
+    since = scenarios.checkpoint()
+    run = ask("--json {at_night}")
+    reply = answer_in(run)
+    expect since.outgoing_calls("GET").size == 1
+    expect reply.suggestions.is_empty() and reply.searched_m == 0 and run.exit_code == 3
+    expect reply.warnings.size == 1
+    expect reply.warnings[0].starts_with("The directory couldn't be searched (")
   })
 }
 
@@ -199,10 +234,6 @@ fn ask_despite_faults(options: Str) -> CommandResult? {
   }
 
   run
-}
-
-fn warns_of_feed(reply: Answer) -> Bool {
-  reply.warnings.any(line => line.contains("changes feed"))
 }
 
 test "whatever calls fail, a closed pharmacy is never shown as confirmed" {

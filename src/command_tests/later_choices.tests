@@ -1,6 +1,6 @@
 // Which pharmacies are worth waiting for, and when to leave for them.
 import server/scenarios { CommandResult, Peers }
-import ../fakes { Shop, Town, change }
+import ../fakes { Shop, Town, change, daily }
 import ../main { ask, at_lunch, at_night, ids_in, in_town, later_in, timed }
 import ../shops { far_and_open, in_london, shut_city, shut_for_the_night, with_lunch }
 
@@ -63,6 +63,17 @@ test "at night, the morning's choices are given, though nothing is found" {
     with_open = ask("--json {options}")
     expect ids_in(with_open) == ["C"] and with_open.exit_code == 0
     expect later_in(with_open) == morning[..2]
+  })
+}
+
+// Z's older confirmation, or its lack of one, puts it ahead of A in the catalog.
+test "a tie between later choices goes by id, whenever each was confirmed" {
+  a = in_london("A", 111, daily("09:00", "18:00"))
+  z = Shop { ..a, id: "Z", confirmed_at: each("2027-01-01T09:00:00Z", none) }
+  in_town([a, z], () => {
+    run = ask("--json {at_night} --wait 12h")
+    expect ids_in(run).is_empty() and run.exit_code == 1
+    expect later_in(run) == ["A 06T08:54 06T09:00 06T18:00"]
   })
 }
 

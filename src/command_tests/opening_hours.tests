@@ -1,7 +1,7 @@
 // When a pharmacy counts as open, by its hours, its holidays and the feed's changes.
 import server/scenarios { CommandResult, Peers }
 import ../fakes { Shop, Town, change, daily, each_day, hours_of }
-import ../main { ask, in_town }
+import ../main { answer_in, ask, at_night, day_and_time, in_town, later_in }
 import ../shops { in_london }
 
 with scenarios
@@ -24,6 +24,28 @@ test "a closure overrides hours that run past midnight" {
         .contains("Closes Tue 2 Mar 03:00")
     },
   )
+}
+
+test "a change of an unknown type closes its pharmacy, with no warning" {
+  changes: List<Text> = [`"type": "extended_hours", "from": "2027-03-05T21:00:00Z"`]
+  in_town([Shop { ..in_london("A", 111), changes }], () => {
+    run = ask("--json {at_night}")
+    reply = answer_in(run)
+    expect reply.outcome == :none_available and reply.warnings.is_empty() and run.exit_code == 1
+  })
+}
+
+test "hours that end at 23:59 shut for a minute" {
+  in_town([in_london("A", 111, daily("00:00", "23:59"))], () => {
+    in_time = answer_in(ask("--json --at 2027-03-05T23:38:00Z")).suggestions
+    expect in_time.map(each => (each.id, day_and_time(each.closes_at))) == [("A", "05T23:59")]
+
+    too_late = "--json --at 2027-03-05T23:39:00Z"
+    expect ask(too_late).exit_code == 1
+
+    waiting = ask("{too_late} --wait 1h")
+    expect waiting.exit_code == 1 and later_in(waiting) == ["A 05T23:54 06T00:00 06T23:59"]
+  })
 }
 
 // ## Holiday nights

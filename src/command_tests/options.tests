@@ -1,7 +1,8 @@
 // The options, and the ends of their ranges.
 import server/scenarios { Peers, run_command }
 import ../fakes { Shop, Town, daily }
-import ../main { ask, in_town, later_in }
+import ../main { answer_in, ask, confirmed_in, in_town, later_in }
+import ../shops { in_london }
 
 with scenarios
 with Peers = Town {}
@@ -20,6 +21,14 @@ test "the search is around the place that's given, and as wide as suits the way 
       expect run.stdout.starts_with("No pharmacy within {kilometers}.0 km")
       expect Peers.center_asked == "-33.450000,-70.660000"
     }
+  })
+}
+
+test "a departure in the past is answered like any other" {
+  in_town([in_london("A", 111)], () => {
+    run = ask("--json --at 2026-03-05T22:00:00Z")
+    expect confirmed_in(run) == ["A"]
+    expect "{answer_in(run).suggestions[0].arrives_at}" == "2026-03-05T22:06:00.000Z"
   })
 }
 

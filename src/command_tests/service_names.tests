@@ -65,6 +65,21 @@ test "a suspension counts whatever its case, accents, spaces or punctuation" {
   })
 }
 
+test "a decimal point is punctuation, so suspending dose 15 stops dose 1.5" {
+  shop = Shop { ..listing_only("dose 1.5", "A", 111), changes: [suspension_of("dose 15")] }
+  in_town([shop], () => {
+    run = ask("--json {at_night}", service: "dose 1.5")
+    expect run.exit_code == 1 and answer_in(run).warnings.is_empty()
+  })
+}
+
+test "a plus sign, or the mark on a Cyrillic short i, makes another service" {
+  (listed, other) = each(("vitamin b", "vitamin b+"), ("мой", "мои"))
+  in_town([Shop { ..listing_only(listed, "A", 111), changes: [suspension_of(other)] }], () => {
+    expect confirmed_in(ask("--json {at_night}", service: listed)) == ["A"]
+  })
+}
+
 test "other wording is another service" {
   (listed, other) = each(
     ("flu jab", "flu vaccine"),
