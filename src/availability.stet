@@ -1,53 +1,7 @@
 // Decides whether one visit to one pharmacy will work, from its regular hours and temporary
 // changes.
-import json { Json }
-import text_search
-import unicode
+import ./service { Service }
 import ./timeline { Span, Timeline }
-
-// Unless the directory says otherwise, a service stops when the pharmacist is away.
-pub data Service { name: Text, needs_pharmacist: Bool = true }
-
-// A listing may write null, which says nothing.
-pub data ListedService is Json { name: Text, needs_pharmacist: Bool? = none }
-
-pub Service is StandIn {
-  fn stand_in(self) -> ListedService {
-    ListedService { name: @name, needs_pharmacist: @needs_pharmacist }
-  }
-
-  fn from_stand_in(take listed: ListedService) -> Service? {
-    Service { name: listed.name, needs_pharmacist: listed.needs_pharmacist else true }
-  }
-}
-
-// People type and paste these names, so case, accents, spaces, punctuation and invisible characters
-// don't count. Always compare them by this key, which is empty if the name is blank.
-pub fn service_key(name: Str) -> Text {
-  plain = if name.is_ascii() { name.lower_ascii() } else { without_case_or_accents(name) }
-  var key = ""
-  for char in plain.chars {
-    if not is_space_or_punctuation(char) { key.push_char(char) }
-  }
-
-  key
-}
-
-fn without_case_or_accents(name: Str) -> Text {
-  visible = unicode.split_where(name, unicode.is_default_ignorable).join("")
-
-  // `fold` drops accents, and joins the Turkish i's, but doesn't know every capital or accented
-  // letter.
-  text_search.fold(unicode.nfd(unicode.name_key(visible)))
-}
-
-// A modifier symbol is an accent by itself, such as ´, which often stands in for an apostrophe.
-fn is_space_or_punctuation(char: Char) -> Bool {
-  category = unicode.category(char)
-  char.is_space() or category.label.starts_with("P") or category == :modifier_symbol
-}
-
-pub fn Service.is_named(self, name: Str) -> Bool { service_key(@name) == service_key(name) }
 
 pub type Disruption = closure | pharmacist_absence | suspension(service: Text)
 

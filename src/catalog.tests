@@ -1,6 +1,6 @@
 import time
-import ./availability { Service }
 import ./hours { ClockTime, Holiday, Hours, Period, WeeklyPeriod }
+import ./service { Service }
 import ./travel { Place }
 
 fn gathered(take pharmacies: List<Pharmacy>) -> List<Pharmacy> {

@@ -4,9 +4,10 @@ import json { Json, RawJson }
 import tasks
 import time
 import web
-import ./availability { Change, Disruption, service_key }
+import ./availability { Change, Disruption }
 import ./outage
 import ./pharmacy { Id }
+import ./service
 import ./timeline { Span }
 
 // An unconfirmed answer soon is more use than a long wait, so the feed gets little time.
@@ -284,7 +285,7 @@ fn Entry.change(self) -> Change {
 // A type that we don't know counts as a closure, as does a suspension that names no service.
 fn Entry.disruption(self) -> Disruption {
   if @kind == "pharmacist_absence" { return :pharmacist_absence }
-  if @kind == "suspension" and @service is some(name) and not service_key(name).is_empty() {
+  if @kind == "suspension" and @service is some(name) and not service.is_blank(name) {
     return :suspension(name)
   }
 

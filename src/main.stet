@@ -15,6 +15,7 @@ import ./directory { Directory }
 import ./display
 import ./feed { Feed }
 import ./search
+import ./service
 import ./timeline { Span }
 import ./travel { Place }
 import ./trip { Query }
@@ -45,7 +46,7 @@ Options is cli.Cli {
   wait as "--wait LENGTH"
 }
 
-type ServiceName = Text where not availability.service_key(it).is_empty(), "can't be blank"
+type ServiceName = Text where not service.is_blank(it), "can't be blank"
 type Kilometers = F64 where 0.001 <= it <= 20_000.0, "must be from 0.001 to 20000"
 
 // This leaves room in the calendar for the day before, the longest journey and the lookahead.
