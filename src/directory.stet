@@ -3,8 +3,9 @@ import error
 import json { Json, RawJson }
 import tasks
 import web
+import ./ids { ids_in }
 import ./outage
-import ./pharmacy { Pharmacy, from_listing, ids_in }
+import ./pharmacy { Pharmacy, from_listing }
 import ./travel { Place }
 
 pub type Directory { api: web.Client }

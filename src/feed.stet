@@ -5,8 +5,8 @@ import tasks
 import time
 import web
 import ./availability { Change, Disruption }
+import ./ids { Id, ids_in }
 import ./outage
-import ./pharmacy { Id }
 import ./service
 import ./timeline { Span }
 
@@ -122,7 +122,7 @@ spec fn says(raw: RawJson, since: Moment, id: Str, change: Change) -> Bool {
     return id == entry.pharmacy_id and change == entry.change()
   }
 
-  pharmacy.ids_in(raw, "pharmacy_id").has(id)
+  ids_in(raw, "pharmacy_id").has(id)
     and change == Change { disruption: :closure, span: Span { start: since, end: further_notice } }
 }
 
@@ -253,7 +253,7 @@ fn Report.read_change(edit self, raw: RawJson, since: Moment) {
 
     // Something is wrong at this pharmacy, and we can't tell what or when.
     closed = Change { disruption: :closure, span: Span { start: since, end: further_notice } }
-    ids = pharmacy.ids_in(raw, "pharmacy_id")
+    ids = ids_in(raw, "pharmacy_id")
     for at, id in ids {
       invariant every other_id: Text, other: Change {
         @has(other_id, other)
