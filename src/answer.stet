@@ -37,10 +37,11 @@ pub data Answer {
   later: List<LaterChoice>? = none,  // only for someone who can wait
   searched_m: Meters,
   warnings: List<Text>,
+  feed_was_read: Bool = false,  // The JSON says this by each status, and by a warning.
 }
 
 pub Suggestion is Json { writes_null = true }
-pub Answer is Json
+pub Answer is Json { skip feed_was_read }
 
 // A time is given as it is, or left out if it's at least a week after the arrival.
 spec fn shows(shown: Moment?, moment: Moment, arrival: Moment) -> Bool {
@@ -72,6 +73,7 @@ pub fn of(findings: Findings, query: Query, now: Moment) -> Answer {
   claim every i, suggestion in result.suggestions { suggestion.describes(findings.choices[i]) }
   claim every suggestion in result.suggestions { suggestion.is_up_to_date(findings.reported, now) }
 
+  claim result.feed_was_read == (findings.reported.problem is none)
   claim if findings.reported.problem is not none {
     every suggestion in result.suggestions { suggestion.status == :unconfirmed }
   }
@@ -95,15 +97,16 @@ pub fn of(findings: Findings, query: Query, now: Moment) -> Answer {
     }
   }
 
-  suggestions = findings.choices.map(choice => suggest(choice, query, findings.reported, now))
+  feed_was_read = findings.reported.problem is none
+  suggestions =
+    findings.choices.map(choice => suggest(choice, query, findings.reported, feed_was_read, now))
   later = findings.later_choices.map(choice => LaterChoice {
-    details: Flat(suggest(choice, query, findings.reported, now)),
+    details: Flat(suggest(choice, query, findings.reported, feed_was_read, now)),
     leaves_at: choice.arrival - query.mode.time_for(choice.distance),
   })
 
-  all_was_read = findings.reported.problem is none
-    and findings.directory_problem is none
-    and findings.listed.problems.is_empty()
+  all_was_read =
+    feed_was_read and findings.directory_problem is none and findings.listed.problems.is_empty()
   outcome: Outcome = if not suggestions.is_empty() {
     :found
   } else if all_was_read {
@@ -118,15 +121,20 @@ pub fn of(findings: Findings, query: Query, now: Moment) -> Answer {
     later: if query.wait is none { none } else { later },
     searched_m: findings.searched,
     warnings: warnings(findings, query),
+    feed_was_read,
   }
 }
 
-fn suggest(choice: Choice, query: Query, reported: Report, now: Moment) -> Suggestion {
-  claim (result.status == :confirmed)
-    == (reported.problem is none and result.last_confirmed_at is not none)
+fn suggest(
+  choice: Choice,
+  query: Query,
+  reported: Report,
+  feed_was_read: Bool,
+  now: Moment,
+) -> Suggestion {
+  claim (result.status == :confirmed) == (feed_was_read and result.last_confirmed_at is not none)
 
   listed = choice.pharmacy
-  feed_was_read = reported.problem is none
   last_confirmed_at = last_confirmed(listed, reported, now)
   Suggestion {
     id: listed.id,

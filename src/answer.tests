@@ -74,8 +74,13 @@ test "a closing time beyond the lookahead isn't given" {
 
 test "only a complete search can say that nothing is available" {
   complete = Findings { searched: 2_000, service_is_listed: true }
-  expect answer_to(complete)
-    == Answer { outcome: :none_available, suggestions: [], searched_m: 2_000, warnings: [] }
+  expect answer_to(complete) == Answer {
+    outcome: :none_available,
+    suggestions: [],
+    searched_m: 2_000,
+    warnings: [],
+    feed_was_read: true,
+  }
 
   cut_short = answer_to(Findings { ..complete, directory_problem: "timed out" })
   expect cut_short.outcome == :unknown

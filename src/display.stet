@@ -61,11 +61,11 @@ pub fn text(shown: Answer, mode: Mode, now: Moment) -> Text {
 }
 
 // This is for a text message, so it has one line for each pharmacy, and no warnings.
-pub fn short_text(shown: Answer, feed_was_read: Bool) -> Text {
-  claim before Entry.in_short(_, was_read) { was_read == feed_was_read }
+pub fn short_text(shown: Answer) -> Text {
+  claim before Entry.in_short(_, was_read) { was_read == shown.feed_was_read }
   claim Entry.in_full never called
 
-  paragraphs(shown, entry => entry.in_short(feed_was_read)).join("")
+  paragraphs(shown, entry => entry.in_short(shown.feed_was_read)).join("")
 }
 
 pub fn warnings(shown: Answer) -> Text { shown.warnings.map(warning => as_line(warning)).join("") }

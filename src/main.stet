@@ -149,9 +149,9 @@ fn main() -> u8 {
     }
   }
 
-  // A short answer is written from the same answer as a full one, and is told if the feed failed.
-  claim before display.short_text(shown, feed_was_read) {
-    feed_was_read == not search.feed_had_problem()
+  // A short answer is written from the same answer as a full one, which says if the feed failed.
+  claim before display.short_text(shown) {
+    shown.feed_was_read == not search.feed_had_problem()
       and any answer.of(_, _, _) returned reply { identical(reply, shown) }
   }
 
@@ -175,7 +175,7 @@ fn main() -> u8 {
   output = if options.json {
     json.encode(reply) + "\n"
   } else if options.short {
-    display.short_text(reply, feed_was_read: findings.reported.problem is none)
+    display.short_text(reply)
   } else {
     display.text(reply, query.mode, now)
   }
