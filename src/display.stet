@@ -1,7 +1,7 @@
 // Writes an answer for a person to read. Times are on each pharmacy's own clock.
 import printf
-import tzdata
 import ./answer { Answer, Suggestion }
+import ./pharmacy { zone_named }
 import ./travel { Mode }
 import ./trip
 
@@ -107,8 +107,7 @@ fn Entry.in_short(self, feed_was_read: Bool) -> Text {
 }
 
 fn local_time(suggestion: Suggestion, moment: Moment) -> Text {
-  local_zone = tzdata.load(suggestion.time_zone) else panic("a ZoneName names a zone")
-  local_zone.format("%a %-d %b %H:%M %Z", moment)
+  zone_named(suggestion.time_zone).format("%a %-d %b %H:%M %Z", moment)
 }
 
 fn closing(suggestion: Suggestion) -> Text {

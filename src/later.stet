@@ -5,18 +5,11 @@ import ./catalog { Catalog }
 import ./feed { Report }
 import ./pharmacy { Pharmacy }
 import ./shortlist { Shortlist }
-import ./timeline { Span, Timeline }
+import ./timeline { Span }
 import ./travel { Meters }
-import ./trip { Choice, Query }
+import ./trip { Choice, Query, regular_hours }
 
 part proofs/later
-
-// Returns the hours for every arrival that the wait allows, and the lookahead from the last of
-// them.
-fn regular_hours(pharmacy: Pharmacy, earliest: Moment, wait: Duration) -> Timeline {
-  window = Span { start: earliest, end: earliest + wait + trip.lookahead }
-  pharmacy.hours.timeline(pharmacy.local_zone(), window)
-}
 
 // ## What makes later choices right
 

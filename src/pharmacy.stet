@@ -42,8 +42,8 @@ pub fn from_listing(listing: RawJson) -> Pharmacy {
   }
 }
 
-pub fn Pharmacy.local_zone(self) -> Zone {
-  tzdata.load(@time_zone) else panic("a ZoneName names a zone")
+pub fn zone_named(name: ZoneName) -> Zone {
+  tzdata.load(name) else panic("a ZoneName names a zone")
 }
 
 pub fn Pharmacy.service_named(self, name: Str) -> Service? { service.find(@services, name) }

@@ -1,7 +1,7 @@
 // What someone asks for, and whether a trip to one pharmacy would give it to them.
 import ./availability { Change, Opening }
 import ./feed { Report }
-import ./pharmacy { Pharmacy }
+import ./pharmacy { Pharmacy, zone_named }
 import ./timeline { Span, Timeline }
 import ./travel { Meters, Mode, Place }
 
@@ -34,8 +34,11 @@ pub data Choice { pharmacy: Pharmacy, distance: Meters, arrival: Moment, opening
 
 pub fn Query.distance_to(self, pharmacy: Pharmacy) -> Meters { @place.meters_to(pharmacy.location) }
 
-fn regular_hours(pharmacy: Pharmacy, arrival: Moment) -> Timeline {
-  pharmacy.hours.timeline(pharmacy.local_zone(), Span { start: arrival, end: arrival + lookahead })
+// Returns the hours for each arrival from `earliest` until `wait` after it, and for the lookahead
+// from the last of them.
+pub fn regular_hours(pharmacy: Pharmacy, earliest: Moment, wait: Duration = 0s) -> Timeline {
+  window = Span { start: earliest, end: earliest + wait + lookahead }
+  pharmacy.hours.timeline(zone_named(pharmacy.time_zone), window)
 }
 
 // ## What makes a choice right
