@@ -32,7 +32,7 @@ spec fn works(pharmacy: Pharmacy, reported: Report, query: Query, arrival: Momen
 }
 
 // The arrival is the first that works, and both closing times are exact.
-spec fn is_right(choice: Choice, reported: Report, query: Query) -> Bool {
+spec fn is_first_visit(choice: Choice, reported: Report, query: Query) -> Bool {
   opaque
   wait = query.wait else return false
   service = choice.pharmacy.service_named(query.service) else return false
@@ -93,7 +93,7 @@ pub spec fn are_right(
       listed.pharmacies.get(choice.pharmacy.id) is some(pharmacy)
         and identical(pharmacy, choice.pharmacy)
         and not shortlist.is_usable(pharmacy, reported, query)
-        and is_right(choice, reported, query)
+        and is_first_visit(choice, reported, query)
         and choice.distance <= radius
         and every other in suggested { choice.distance < other.distance }
     })
@@ -105,37 +105,42 @@ pub spec fn are_right(
     }
 }
 
-// ## The same, while the search goes on
+// ## What holds of them while the search goes on
 
-spec fn is_wanted(pharmacy: Pharmacy, known: Shortlist, radius: Meters) -> Bool {
+// A contender may be worth waiting for. It's in the circle, won't do at once, and is nearer than
+// every suggestion.
+spec fn is_contender(pharmacy: Pharmacy, known: Shortlist, radius: Meters) -> Bool {
   distance = known.query.distance_to(pharmacy)
   known.ruled_out.has(pharmacy.id)
     and distance <= radius
     and every _, other in known.usable { distance < other.distance }
 }
 
-spec fn is_possible(choice: Choice, known: Shortlist, radius: Meters) -> Bool {
+// The choice is the first visit that works at a contender, as far as the feed has said.
+spec fn is_visit_to_contender(choice: Choice, known: Shortlist, radius: Meters) -> Bool {
   opaque
   known.listed.pharmacies.get(choice.pharmacy.id) is some(pharmacy)
     and identical(pharmacy, choice.pharmacy)
-    and is_wanted(pharmacy, known, radius)
+    and is_contender(pharmacy, known, radius)
     and choice.distance == known.query.distance_to(pharmacy)
-    and is_right(choice, known.reported, known.query)
+    and is_first_visit(choice, known.reported, known.query)
 }
 
-spec fn are_complete(choices: [Choice], known: Shortlist, radius: Meters) -> Bool {
+// Each choice is a visit to a contender, and no contender could do better than all of them.
+spec fn cover_every_contender(choices: [Choice], known: Shortlist, radius: Meters) -> Bool {
   opaque
-  (every choice in choices { is_possible(choice, known, radius) })
+  (every choice in choices { is_visit_to_contender(choice, known, radius) })
     and every _, pharmacy in known.listed.pharmacies {
-      if is_wanted(pharmacy, known, radius) {
+      if is_contender(pharmacy, known, radius) {
         cover(choices, pharmacy, known.reported, known.query)
       }
     }
 }
 
-pub spec fn are_settled(choices: [Choice], known: Shortlist, radius: Meters) -> Bool {
+// No choice is missing or needless, and the feed has been asked about each.
+pub spec fn are_ready_to_give(choices: [Choice], known: Shortlist, radius: Meters) -> Bool {
   opaque
-  are_complete(choices, known, radius)
+  cover_every_contender(choices, known, radius)
     and are_each_further_and_sooner(choices)
     and every choice in choices { known.asked.has(choice.pharmacy.id) }
 }
@@ -168,10 +173,10 @@ pub spec fn has(choices: [Choice], id: Str) -> Bool {
 // ## Finding them
 
 // Returns the first visit that begins on a whole minute and works, if the wait allows one.
-fn choice_at(pharmacy: Pharmacy, reported: Report, query: Query) -> Choice? {
+fn first_visit(pharmacy: Pharmacy, reported: Report, query: Query) -> Choice? {
   claim if result is some(choice) {
     identical(choice.pharmacy, pharmacy)
-      and is_right(choice, reported, query)
+      and is_first_visit(choice, reported, query)
       and choice.distance == query.distance_to(pharmacy)
   }
 
@@ -198,9 +203,9 @@ fn choice_at(pharmacy: Pharmacy, reported: Report, query: Query) -> Choice? {
   Choice { pharmacy, distance, arrival, opening }
 }
 
-// Returns the pharmacies in this circle that would only do later, as far as the feed has said.
+// Returns the first visit to each contender that has one, nearest first.
 pub fn ranked_within(known: Shortlist, radius: Meters) -> List<Choice> {
-  claim is_ranked(result) and are_complete(result, known, radius)
+  claim is_ranked(result) and cover_every_contender(result, known, radius)
   claim every id: Text {
     if has(result, id) { known.is_within(id, radius) }
   }
@@ -209,9 +214,9 @@ pub fn ranked_within(known: Shortlist, radius: Meters) -> List<Choice> {
   suggested = known.usable.map((_, choice) => choice.distance).min()
   var choices = List<Choice>()
   for id, pharmacy in known.listed.pharmacies {
-    invariant every choice in choices { is_possible(choice, known, radius) }
+    invariant every choice in choices { is_visit_to_contender(choice, known, radius) }
     invariant every other, listing in known.listed.pharmacies {
-      if not _rest.has(other) and is_wanted(listing, known, radius) {
+      if not _rest.has(other) and is_contender(listing, known, radius) {
         cover(choices, listing, known.reported, known.query)
       }
     }
@@ -219,13 +224,13 @@ pub fn ranked_within(known: Shortlist, radius: Meters) -> List<Choice> {
     if not known.ruled_out.has(id) { continue }
     distance = known.query.distance_to(pharmacy)
     if distance > radius or (suggested is some(nearest) and nearest <= distance) { continue }
-    if choice_at(pharmacy, known.reported, known.query) is some(choice) { choices.push(choice) }
+    if first_visit(pharmacy, known.reported, known.query) is some(choice) { choices.push(choice) }
   }
 
   spec unranked = choices
   rank(edit choices)
-  proof stay_complete(choices, unranked, known, radius)
-  proof complete_choices_are_within(choices, known, radius)
+  proof still_cover_every_contender(choices, unranked, known, radius)
+  proof contenders_are_within(choices, known, radius)
   choices
 }
 
@@ -238,7 +243,7 @@ pub fn update(edit ranked: List<Choice>, known: Shortlist, latest: Report) {
   changed = ranked.filter(choice => latest.changes.has(choice.pharmacy.id))
   ranked.retain(choice => not latest.changes.has(choice.pharmacy.id))
   ranked.append(
-    changed.filter_map(choice => choice_at(choice.pharmacy, known.reported, known.query))
+    changed.filter_map(choice => first_visit(choice.pharmacy, known.reported, known.query))
   )
   rank(edit ranked)
 }
@@ -272,20 +277,22 @@ fn worthwhile(ranked: [Choice]) -> List<Choice> {
 // ## Asking the feed
 
 // Returns those that are worthwhile, unless the feed has yet to be asked about one of them.
-pub fn settled(ranked: [Choice], known: Shortlist) -> List<Choice>? {
+pub fn ready_to_give(ranked: [Choice], known: Shortlist) -> List<Choice>? {
   claim every radius: Meters {
-    if result is some(choices) and is_ranked(ranked) and are_complete(ranked, known, radius) {
-      are_settled(choices, known, radius)
+    if result is some(choices)
+        and is_ranked(ranked)
+        and cover_every_contender(ranked, known, radius) {
+      are_ready_to_give(choices, known, radius)
     }
   }
 
   choices = worthwhile(ranked)
   prove every radius: Meters {
-    if is_ranked(ranked) and are_complete(ranked, known, radius) {
-      are_complete(choices, known, radius)
+    if is_ranked(ranked) and cover_every_contender(ranked, known, radius) {
+      cover_every_contender(choices, known, radius)
     }
   } by {
-    stay_complete(choices, ranked, known, radius)
+    still_cover_every_contender(choices, ranked, known, radius)
   }
 
   if choices.all(choice => known.asked.has(choice.pharmacy.id)) { choices } else { none }

@@ -32,7 +32,8 @@ fn visit(wait: trip.Wait, take changes: List<Change> = []) -> (Moment, Moment, M
   }
 
   reported = Report { changes: Map.of_pairs([("a", changes)]) }
-  choice = try choice_at(pharmacy.from_listing(json.decode<json.RawJson>(listing)), reported, query)
+  choice =
+    try first_visit(pharmacy.from_listing(json.decode<json.RawJson>(listing)), reported, query)
   (choice.arrival, choice.opening.closes, choice.opening.service_ends)
 }
 

@@ -198,7 +198,7 @@ pub fn find(listings: Directory, take changes: Feed, edit query: Query) -> Findi
   }
 
   spec learned = known
-  spec settled = reach.later_choices
+  spec ready = reach.later_choices
   findings = Findings {
     choices,
     later_choices: reach.later_choices,
@@ -209,7 +209,7 @@ pub fn find(listings: Directory, take changes: Feed, edit query: Query) -> Findi
     directory_problem: reach.problem,
   }
 
-  proof later_choices_are_right(findings, query, settled, learned)
+  proof later_choices_are_right(findings, query, ready, learned)
   findings
 }
 
@@ -225,7 +225,7 @@ data Reach {
 spec fn Reach.is_settled(self, known: Shortlist) -> Bool {
   known.has_only_asked_within(@radius)
     and known.is_complete_within(@radius)
-    and later.are_settled(@later_choices, known, @radius)
+    and later.are_ready_to_give(@later_choices, known, @radius)
 }
 
 spec fn Reach.is_right(self, known: Shortlist, circles: Circles) -> Bool {
@@ -430,7 +430,7 @@ fn check_circle(
   claim has_heard_only_feed(known, old known) and known.query.follows(old known.query)
   claim if (old known).has_only_asked_within(radius) { known.has_only_asked_within(radius) }
   claim known.is_complete_within(radius)
-  claim if result is some(choices) { later.are_settled(choices, known, radius) }
+  claim if result is some(choices) { later.are_ready_to_give(choices, known, radius) }
   claim (result is not none) == (is_last or known.is_full_by(radius))
 
   loop {
@@ -447,7 +447,7 @@ fn check_circle(
     if known.query.wait is none { return [] }
 
     ranked = later.ranked_within(known, radius)
-    if later.settled(ranked, known) is some(choices) { return choices }
+    if later.ready_to_give(ranked, known) is some(choices) { return choices }
 
     // If the servers are slow, a suggestion that lapses during these calls could be too late to
     // replace, so its stand-in is found first.

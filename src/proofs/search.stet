@@ -29,7 +29,7 @@ proof fn later_choices_are_right(
   choices: List<Choice>,
   known: Shortlist,
 ) {
-  spec is_from_known = later.are_settled(choices, known, findings.searched)
+  spec is_from_known = later.are_ready_to_give(choices, known, findings.searched)
     and known.is_complete_within(findings.searched)
     and identical(findings.later_choices, choices)
     and identical(findings.listed, known.listed)
@@ -44,7 +44,7 @@ proof fn later_choices_are_right(
   }
 
   if is_from_known {
-    later.settled_choices_are_right(choices, findings.choices, known, findings.searched)
+    later.ready_choices_are_right(choices, findings.choices, known, findings.searched)
     later.copies_are_right(
       choices, findings.later_choices, findings.choices, known.listed, findings.listed,
       known.reported, findings.reported, known.query, query, findings.searched,
