@@ -2,8 +2,8 @@
 import format { Flat }
 import json { Json }
 import ./feed { Report }
+import ./findings { Findings }
 import ./pharmacy { Pharmacy, ZoneName }
-import ./search { Findings }
 import ./travel { Meters, Place }
 import ./trip { Choice, Query }
 

@@ -14,6 +14,7 @@ import ./availability { Change }
 import ./directory { Directory }
 import ./display
 import ./feed { Feed }
+import ./replies { feed_had_problem, feed_reported }
 import ./search
 import ./service
 import ./timeline { Span }
@@ -102,7 +103,7 @@ spec fn is_safe(suggestion: answer.Suggestion, query: Query) -> Bool {
 
   stay.start + query.visit_length <= (suggestion.service_until else stay.end) <= stay.end
     and every change: Change {
-      if change.disruption is :closure and search.feed_reported(suggestion.id, change) {
+      if change.disruption is :closure and feed_reported(suggestion.id, change) {
         min(change.span.end, stay.end) <= max(change.span.start, stay.start)
       }
     }
@@ -129,12 +130,11 @@ fn main() -> u8 {
   }
 
   claim every answer.of(_, _, _) returned reply {
-    not search.feed_had_problem() or reply.suggestions.all(each => each.status == :unconfirmed)
+    not feed_had_problem() or reply.suggestions.all(each => each.status == :unconfirmed)
   }
 
   claim every answer.of(_, _, _) returned reply {
-    reply.outcome != :none_available
-      or (Directory.circle never failed and not search.feed_had_problem())
+    reply.outcome != :none_available or (Directory.circle never failed and not feed_had_problem())
   }
 
   claim every answer.of(_, query, _) returned reply {
@@ -142,7 +142,7 @@ fn main() -> u8 {
       every choice in later {
         details = choice.details.value
         is_safe(details, query)
-          and (not search.feed_had_problem() or details.status == :unconfirmed)
+          and (not feed_had_problem() or details.status == :unconfirmed)
           and query.wait is some(wait)
           and query.departure <= choice.leaves_at <= query.departure + wait
       }
@@ -151,7 +151,7 @@ fn main() -> u8 {
 
   // A short answer is written from the same answer as a full one, which says if the feed failed.
   claim before display.short_text(shown) {
-    shown.feed_was_read == not search.feed_had_problem()
+    shown.feed_was_read == not feed_had_problem()
       and any answer.of(_, _, _) returned reply { identical(reply, shown) }
   }
 

@@ -4,87 +4,21 @@ import ./availability { Change }
 import ./catalog { Catalog }
 import ./circles { Circles, with_slack }
 import ./directory { Circle, Directory }
-import ./feed { Feed, Report }
+import ./feed { Feed }
+import ./findings { Findings }
 import ./later
-import ./pharmacy { Pharmacy }
+import ./passes { may_start_over }
+import ./replies {
+  directory_cast_doubt_on, directory_contradicted, directory_listed, directory_was_read_within,
+  feed_had_problem, feed_reported, feed_was_asked_about, has_every_listing, has_heard_feed,
+  has_heard_only_feed,
+}
 import ./shortlist { Shortlist }
 import ./travel { Meters }
 import ./trip { Choice, Query }
+import ./pharmacy
 
 part proofs/search
-
-pub data Findings {
-  choices: List<Choice> = [],
-  later_choices: List<Choice> = [],
-  searched: Meters = 0,             // the radius of the widest circle that was read in full
-  service_is_listed: Bool = false,  // whether any pharmacy in it offers the service at all
-  listed: Catalog = Catalog(),      // all that the directory said
-  reported: Report = Report {},     // all that the feed said
-  directory_problem: Text? = none,
-}
-
-spec fn Findings.has_right_later_choices(self, query: Query) -> Bool {
-  opaque
-  later.are_right(@later_choices, @choices, @listed, @reported, query, @searched)
-}
-
-// ## What the servers have said so far
-
-spec fn feed_was_asked_about(id: Str, query: Query) -> Bool {
-  any Feed.report(_, ids, since) returned _ { ids.has(id) and since <= query.departure }
-}
-
-pub spec fn feed_reported(id: Str, change: Change) -> Bool {
-  any Feed.report(_, _, _) returned report { report.has(id, change) }
-}
-
-pub spec fn feed_had_problem() -> Bool {
-  any Feed.report(_, _, _) returned report { report.problem is not none }
-}
-
-spec fn directory_listed(pharmacy: Pharmacy) -> Bool {
-  any Directory.circle(_, _, _) returned circle {
-    any listing in circle.pharmacies { identical(listing, pharmacy) }
-  }
-}
-
-spec fn directory_was_read_within(distance: Meters, query: Query) -> Bool {
-  distance == 0
-    or any Directory.circle(_, center, radius) returned _ {
-      identical(center, query.place) and radius >= distance
-    }
-}
-
-// Only a search that may start over can leave out a circle, and only one beyond those it searched.
-spec fn has_every_listing(listed: Catalog, searched: Meters, query: Query) -> Bool {
-  every Directory.circle(_, _, radius) returned circle {
-    (may_start_over(query) and radius > with_slack(searched))
-      or ((circle.damaged.is_empty() or not listed.problems.is_empty())
-        and every listing in circle.pharmacies { listed.accounts_for(listing) })
-  }
-}
-
-// The directory's failure is only left out if the search had enough choices without that circle.
-spec fn Findings.tells_of_directory_failure(self, query: Query) -> Bool {
-  (@directory_problem is not none) == (Directory.circle failed _)
-    or (@directory_problem is none and may_start_over(query) and @choices.size == query.count)
-}
-
-// One of this pharmacy's own listings was damaged, or two of them disagreed.
-spec fn directory_cast_doubt_on(id: Str) -> Bool {
-  any Directory.circle(_, _, _) returned circle {
-    (any damage in circle.damaged { damage.id == id })
-      or any listing in circle.pharmacies { directory_contradicted(id, listing) }
-  }
-}
-
-spec fn directory_contradicted(id: Str, listing: Pharmacy) -> Bool {
-  any Directory.circle(_, _, _) returned circle {
-    any other in circle.pharmacies { catalog.disagree_about(id, other, listing) }
-  }
-}
-
-// ## The search
 
 // Both count from the start of the search. The directory's is shorter, which leaves time to ask the
 // feed about the last circle.
@@ -93,11 +27,6 @@ const directory_time_limit: Duration = 45s
 
 // Once someone who leaves now has waited this long, later choices make way for their suggestions.
 const slow_after: Duration = 1s
-
-// Someone who leaves now and could wait may have had circles read that their final departure
-// doesn't need, such as for a stand-in, and those mustn't count. So their search starts over, from
-// what the servers have said, until it gets through with nothing more to ask.
-fn may_start_over(query: Query) -> Bool { query.leaves_now and query.wait is not none }
 
 // The deadline ends any wait in the search, wherever it is.
 pub fn find_in_time(listings: Directory, take changes: Feed, edit query: Query) -> Findings {
@@ -111,7 +40,8 @@ pub fn find_in_time(listings: Directory, take changes: Feed, edit query: Query) 
 pub fn find(listings: Directory, take changes: Feed, edit query: Query) -> Findings {
   claim query.follows(old query)
 
-  // The findings hold what the servers said, no more and no less.
+  // The findings hold just what the feed said, and what the directory said in the circles that
+  // count.
   claim every id: Text, change: Change {
     result.reported.has(id, change) == feed_reported(id, change)
   }
@@ -122,7 +52,7 @@ pub fn find(listings: Directory, take changes: Feed, edit query: Query) -> Findi
   // A pharmacy is never left out because of another's listing.
   claim every id in result.listed.left_out { directory_cast_doubt_on(id) }
 
-  // No failure is forgotten, even if later calls succeed.
+  // A failure counts even if later calls succeed, unless it's of a circle that wasn't needed.
   claim (result.reported.problem is not none) == feed_had_problem()
   claim result.tells_of_directory_failure(query)
 
@@ -276,7 +206,7 @@ fn settle(edit known: Shortlist, listings: Directory, edit changes: Feed) -> Rea
 
     prove every circle in circles.given {
       every other in circle.pharmacies {
-        every id: Text, listing: Pharmacy {
+        every id: Text, listing: pharmacy.Pharmacy {
           if catalog.disagree_about(id, other, listing) { directory_contradicted(id, listing) }
         }
       }
@@ -395,26 +325,6 @@ fn add_circle(edit known: Shortlist, edit circles: Circles, listings: Directory,
   }
 
   true
-}
-
-// It has all that the earlier shortlist and the feed have said, and nothing else.
-spec fn has_heard_feed(known: Shortlist, earlier: Shortlist) -> Bool {
-  (known.reported.problem is not none)
-      == (earlier.reported.problem is not none or feed_had_problem())
-    and (every id: Text, change: Change {
-      known.reported.has(id, change)
-        == (earlier.reported.has(id, change) or feed_reported(id, change))
-    })
-    and every id: Text {
-      if known.has_ever_asked(id) {
-        earlier.has_ever_asked(id) or feed_was_asked_about(id, known.query)
-      }
-    }
-}
-
-// It has heard the feed, and nothing from the directory.
-spec fn has_heard_only_feed(known: Shortlist, earlier: Shortlist) -> Bool {
-  identical(known.listed, earlier.listed) and has_heard_feed(known, earlier)
 }
 
 // Time passes while the feed is asked, so this goes on until there's nothing more to ask it. That
