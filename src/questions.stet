@@ -19,17 +19,20 @@ pub fn check_circle(
   is_last: Bool,
 ) -> List<Choice>? {
   claim has_heard_only_feed(known, old known) and known.query.follows(old known.query)
-  claim if (old known).has_only_asked_within(radius) { known.has_only_asked_within(radius) }
+  claim if (old known).has_only_chosen_within(radius) { known.has_only_chosen_within(radius) }
   claim known.is_complete_within(radius)
   claim if result is some(choices) { later.are_ready_to_give(choices, known, radius) }
   claim (result is not none) == (is_last or known.is_full_by(radius))
 
   loop {
     invariant has_heard_only_feed(known, old known) and known.query.follows(old known.query)
-    invariant if (old known).has_only_asked_within(radius) { known.has_only_asked_within(radius) }
+    invariant if (old known).has_only_chosen_within(radius) { known.has_only_chosen_within(radius) }
 
     // If the clock is set back, the feed hasn't been asked about that earlier time.
-    if known.query.leaves_now { known.leave_at(max(Clock.now(), known.query.departure)) }
+    if known.query.leaves_now {
+      known.leave_at(max(Clock.now(), known.query.departure), radius)
+    }
+
     already_asked = known.asked.size
     ask_feed(edit known, edit changes, radius)
     if known.asked.size != already_asked { continue }
@@ -53,7 +56,7 @@ pub fn check_circle(
 // Asks about the candidates in a circle, nearest first, until there are enough choices.
 fn ask_feed(edit known: Shortlist, edit changes: Feed, radius: Meters) {
   claim has_heard_only_feed(known, old known) and identical(known.query, old known.query)
-  claim if (old known).has_only_asked_within(radius) { known.has_only_asked_within(radius) }
+  claim if (old known).has_only_chosen_within(radius) { known.has_only_chosen_within(radius) }
   claim known.is_complete_within(radius)
 
   candidates = known.candidates_within(radius)
@@ -61,7 +64,7 @@ fn ask_feed(edit known: Shortlist, edit changes: Feed, radius: Meters) {
   while next < candidates.size and not known.is_full_before(candidates[next]) {
     // Each batch adds only what the feed said, about candidates inside the circle.
     invariant has_heard_only_feed(known, old known)
-      and if (old known).has_only_asked_within(radius) { known.has_only_asked_within(radius) }
+      and if (old known).has_only_chosen_within(radius) { known.has_only_chosen_within(radius) }
 
     invariant every i in 0..next { known.has_decided(candidates[i].id) }
     invariant every id, pharmacy in known.listed.pharmacies {
@@ -91,6 +94,8 @@ fn ask_about_later(edit known: Shortlist, edit changes: Feed, take ranked: List<
     if known.asked.has(id) { (old known.asked).has(id) or later.has(old ranked, id) }
   }
 
+  claim every id, _ in known.usable { (old known.usable).has(id) or later.has(old ranked, id) }
+
   recheck_at = Clock.monotonic() + slow_after
   usable_count = known.usable.size
   loop {
@@ -101,6 +106,10 @@ fn ask_about_later(edit known: Shortlist, edit changes: Feed, take ranked: List<
 
     invariant every id: Text {
       if known.asked.has(id) { (old known.asked).has(id) or later.has(old ranked, id) }
+    }
+
+    invariant every id, _ in known.usable {
+      (old known.usable).has(id) or later.has(old ranked, id)
     }
 
     ids = later.next_batch(ranked, known)

@@ -34,8 +34,8 @@ pub spec fn has_heard_feed(known: Shortlist, earlier: Shortlist) -> Bool {
         == (earlier.reported.has(id, change) or feed_reported(id, change))
     })
     and every id: Text {
-      if known.has_ever_asked(id) {
-        earlier.has_ever_asked(id) or feed_was_asked_about(id, known.query)
+      if known.asked.has(id) {
+        earlier.asked.has(id) or feed_was_asked_about(id, known.query)
       }
     }
 }

@@ -16,11 +16,9 @@ pub type Shortlist {
   pub readonly ruled_out: Set<Text> = Set(),
   pub readonly margin: Duration = 0s,  // the time to spare that a full list needs
   pub readonly has_had_margin: Bool = false,
-  pub readonly asked_earlier: Set<Text> = Set(),  // before the search started over
   first_departure: Moment,
 }
   claim every id, _ in @usable { @asked.has(id) }
-  claim every id in @asked { @listed.pharmacies.has(id) or @listed.left_out.has(id) }
 
   // Each choice is a listed pharmacy, and is up to date with that pharmacy's own changes.
   claim every id, choice in @usable {
@@ -44,17 +42,13 @@ pub spec fn is_usable(pharmacy: Pharmacy, reported: Report, query: Query) -> Boo
 
 pub spec fn Shortlist.has_decided(self, id: Str) -> Bool { @usable.has(id) or @ruled_out.has(id) }
 
-pub spec fn Shortlist.has_ever_asked(self, id: Str) -> Bool {
-  @asked.has(id) or @asked_earlier.has(id)
-}
-
-pub spec fn Shortlist.is_within(self, id: Str, radius: Meters) -> Bool {
+pub fn Shortlist.is_within(self, id: Str, radius: Meters) -> Bool {
   @listed.pharmacies.get(id) is some(pharmacy) and @query.distance_to(pharmacy) <= radius
 }
 
-pub spec fn Shortlist.has_only_asked_within(self, radius: Meters) -> Bool {
+pub spec fn Shortlist.has_only_chosen_within(self, radius: Meters) -> Bool {
   every id, pharmacy in @listed.pharmacies {
-    if @asked.has(id) { @query.distance_to(pharmacy) <= radius }
+    if @usable.has(id) { @query.distance_to(pharmacy) <= radius }
   }
 }
 
@@ -73,36 +67,16 @@ pub fn Shortlist.set_margin(edit self, margin: Duration) {
   @has_had_margin = true
 }
 
-// Forgets the circles and the margin, but not what the feed has said.
+// Forgets the circles and the margin, but not what the feed was asked, or what it said.
 pub fn Shortlist.start_over(edit self) {
-  claim @listed.is_empty() and @asked.is_empty()
+  claim @listed.is_empty()
   claim identical(@query, old @query) and identical(@reported, old @reported)
-  claim every id: Text { @has_ever_asked(id) == (old self).has_ever_asked(id) }
+  claim identical(@asked, old @asked)
 
-  @asked_earlier.add_all(@asked)
   @listed = Catalog()
-  @asked.clear()
   @usable.clear()
   @ruled_out.clear()
   @margin = 0s
-}
-
-// Those in this circle that the feed was asked about earlier needn't be asked about again.
-pub fn Shortlist.recall_within(edit self, radius: Meters) {
-  claim identical(self, Shortlist { ..old self, asked: @asked })
-  claim every id: Text { @has_ever_asked(id) == (old self).has_ever_asked(id) }
-  claim if (old self).has_only_asked_within(radius) { @has_only_asked_within(radius) }
-
-  for id in @asked_earlier {
-    if @listed.pharmacies.get(id) is some(pharmacy) and @query.distance_to(pharmacy) <= radius {
-      @asked.add(id)
-    }
-  }
-}
-
-// Whether it has neither asked the feed nor looked for a stand-in since it started over.
-pub fn Shortlist.has_only_recalled(self) -> Bool {
-  @margin == 0s and @asked_earlier.has_all(@asked)
 }
 
 pub fn Shortlist.add_circle(edit self, take circle: Circle) {
@@ -114,8 +88,10 @@ pub fn Shortlist.add_circle(edit self, take circle: Circle) {
   @usable.retain((id, _) => @listed.pharmacies.has(id))
 }
 
-// Judges every pharmacy afresh, since a later arrival may find it shut, or find it open.
-pub fn Shortlist.leave_at(edit self, departure: Moment) {
+// Judges every pharmacy afresh, since a later arrival may find it shut, or find it open. Those in
+// this circle that the feed has been asked about are judged at once, and needn't be asked again.
+pub fn Shortlist.leave_at(edit self, departure: Moment, radius: Meters) {
+  claim @has_only_chosen_within(radius)
   claim identical(@query, Query { ..old @query, departure })
   claim identical(@listed, old @listed)
   claim every id: Text { @asked.has(id) == (old @asked).has(id) }
@@ -127,7 +103,7 @@ pub fn Shortlist.leave_at(edit self, departure: Moment) {
   @query.departure = departure
   @usable.clear()
   @ruled_out.clear()
-  @add_report(@asked.keys().filter(id => @listed.pharmacies.has(id)), Report {})
+  @add_report(@asked.keys().filter(id => @is_within(id, radius)), Report {})
 }
 
 // Returns those that the feed has yet to be asked about, nearest first.
@@ -187,6 +163,7 @@ pub fn Shortlist.add_report(edit self, asked: [Text], report: Report) {
   }
 
   claim every id: Text { @asked.has(id) == (asked.has(id) or (old @asked).has(id)) }
+  claim every id, _ in @usable { asked.has(id) or (old @usable).has(id) }
 
   claim identical(@listed, old @listed) and identical(@query, old @query)
   claim (@reported.problem is none) == (old @reported.problem is none and report.problem is none)
@@ -329,7 +306,7 @@ pub fn Shortlist.nearest(self) -> List<Choice> {
   }
 
   claim every radius: Meters {
-    if @has_only_asked_within(radius) {
+    if @has_only_chosen_within(radius) {
       every choice in result { choice.distance <= radius }
     }
   }

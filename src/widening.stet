@@ -28,7 +28,7 @@ pub data Reach {
 }
 
 pub spec fn Reach.is_settled(self, known: Shortlist) -> Bool {
-  known.has_only_asked_within(@radius)
+  known.has_only_chosen_within(@radius)
     and known.is_complete_within(@radius)
     and later.are_ready_to_give(@later_choices, known, @radius)
 }
@@ -134,7 +134,7 @@ fn widen(
   claim circles.are_kept or (result.problem is none) == (circles.problem is none)
 
   known.start_over()
-  already_asked = circles.asked_count()
+  already_asked = circles.asked_count() + known.asked.size
   var count: Size = 0, searched: Meters = 0
   loop {
     invariant circles.has_heard_directory(old circles) and has_heard_feed(known, old known)
@@ -142,7 +142,7 @@ fn widen(
     invariant count < circles.radii.size and count <= circles.given.size
     invariant searched == if count == 0 { 0 } else { circles.radii[count - 1] }
     invariant known.listed.is_made_of(circles.given, count)
-    invariant known.has_only_asked_within(searched)
+    invariant known.has_only_chosen_within(searched)
 
     narrower = searched  // the circle before this one
     var problem: Text? = none
@@ -153,12 +153,12 @@ fn widen(
       problem = circles.problem
     }
 
-    prove known.has_only_asked_within(searched)
+    prove known.has_only_chosen_within(searched)
 
     // A failure takes time too, so the last circle is checked again after one.
     is_last = problem is not none or count == circles.radii.size
     later_choices = check_circle(edit known, edit changes, searched, is_last) else continue
-    is_replay = circles.asked_count() == already_asked and known.has_only_recalled()
+    is_replay = circles.asked_count() + known.asked.size == already_asked and known.margin == 0s
     may_be_too_wide = not is_replay and known.might_do_with(narrower)
     return Reach { count, radius: searched, problem, later_choices, may_be_too_wide }
   }
@@ -181,8 +181,8 @@ fn add_circle(edit known: Shortlist, edit circles: Circles, listings: Directory,
   }
 
   claim every radius: Meters {
-    if radius <= circles.radii[at] and (old known).has_only_asked_within(radius) {
-      known.has_only_asked_within(circles.radii[at])
+    if radius <= circles.radii[at] and (old known).has_only_chosen_within(radius) {
+      known.has_only_chosen_within(circles.radii[at])
     }
   }
 
@@ -194,7 +194,6 @@ fn add_circle(edit known: Shortlist, edit circles: Circles, listings: Directory,
 
   circle = next else return false
   known.add_circle(circle)
-  known.recall_within(circles.radii[at])
   prove if earlier.is_made_of(given, at) { known.listed.is_made_of(circles.given, at + 1) } by {
     is_made_of_one_more(known.listed, earlier, circles.given, at, circle)
   }
