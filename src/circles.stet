@@ -1,4 +1,4 @@
-// One search's circles. The directory is asked for each just once, even if the search starts over.
+// One search's circles. The directory is asked for each just once.
 import tasks
 import ./directory { Circle, Directory }
 import ./travel { Meters, Place }
@@ -30,7 +30,7 @@ fn radii(limit: Meters) -> List<Meters> {
 pub type Circles {
   pub readonly center: Place,
   pub readonly radii: List<Meters>,
-  pub readonly are_kept: Bool,  // only a search that may start over needs that
+  pub readonly are_kept: Bool,  // If not, which saves a copy of each, each can only be had once.
   pub readonly given: ProofOnly<List<Circle>> = proof_only([]),
   pub readonly problem: Text? = none,
   read_count: Int = 0,

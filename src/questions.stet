@@ -2,9 +2,10 @@
 // first, and then later choices.
 import ./feed { Feed }
 import ./later
+import ./passes { Passes }
 import ./replies { has_heard_only_feed }
 import ./shortlist { Shortlist }
-import ./time_limits { slow_after }
+import ./time_limits
 import ./travel { Meters }
 import ./trip { Choice }
 
@@ -15,6 +16,7 @@ import ./trip { Choice }
 pub fn check_circle(
   edit known: Shortlist,
   edit changes: Feed,
+  edit passes: Passes,
   radius: Meters,
   is_last: Bool,
 ) -> List<Choice>? {
@@ -22,7 +24,8 @@ pub fn check_circle(
   claim if (old known).has_only_chosen_within(radius) { known.has_only_chosen_within(radius) }
   claim known.is_complete_within(radius)
   claim if result is some(choices) { later.are_ready_to_give(choices, known, radius) }
-  claim (result is not none) == (is_last or known.is_full_by(radius))
+  claim (result is not none)
+    == (is_last or (known.is_full_by(radius) and not passes.lacks_stand_ins(known)))
 
   loop {
     invariant has_heard_only_feed(known, old known) and known.query.follows(old known.query)
@@ -34,34 +37,32 @@ pub fn check_circle(
     }
 
     already_asked = known.asked.size
-    ask_feed(edit known, edit changes, radius)
+    ask_feed(edit known, edit changes, passes, radius)
     if known.asked.size != already_asked { continue }
-    if not (is_last or known.is_full_by(radius)) { return none }
+    has_enough = known.is_full_by(radius) and not passes.lacks_stand_ins(known)
+    if not (is_last or has_enough) { return none }
     proof later.none_without_a_wait(known, radius)
     if known.query.wait is none { return [] }
 
     ranked = later.ranked_within(known, radius)
     if later.ready_to_give(ranked, known) is some(choices) { return choices }
 
-    // If the servers are slow, a suggestion that lapses during these calls could be too late to
-    // replace, so its stand-in is found first.
-    if known.delay() >= slow_after and not known.has_had_margin {
-      known.set_margin(time_limits.whole_search)
-    } else {
-      ask_about_later(edit known, edit changes, ranked)
-    }
+    // Any stand-ins have to be found before time is spent on later choices.
+    if passes.start_seeking_stand_ins(known.query) { continue }
+    ask_about_later(edit known, edit changes, ranked)
   }
 }
 
 // Asks about the candidates in a circle, nearest first, until there are enough choices.
-fn ask_feed(edit known: Shortlist, edit changes: Feed, radius: Meters) {
+fn ask_feed(edit known: Shortlist, edit changes: Feed, passes: Passes, radius: Meters) {
   claim has_heard_only_feed(known, old known) and identical(known.query, old known.query)
   claim if (old known).has_only_chosen_within(radius) { known.has_only_chosen_within(radius) }
   claim known.is_complete_within(radius)
 
   candidates = known.candidates_within(radius)
   var next = 0
-  while next < candidates.size and not known.is_full_before(candidates[next]) {
+  while next < candidates.size
+      and (not known.is_full_before(candidates[next]) or passes.lacks_stand_ins(known)) {
     // Each batch adds only what the feed said, about candidates inside the circle.
     invariant has_heard_only_feed(known, old known)
       and if (old known).has_only_chosen_within(radius) { known.has_only_chosen_within(radius) }
@@ -96,7 +97,7 @@ fn ask_about_later(edit known: Shortlist, edit changes: Feed, take ranked: List<
 
   claim every id, _ in known.usable { (old known.usable).has(id) or later.has(old ranked, id) }
 
-  recheck_at = Clock.monotonic() + slow_after
+  recheck_at = Clock.monotonic() + time_limits.slow_after
   usable_count = known.usable.size
   loop {
     invariant has_heard_only_feed(known, old known) and identical(known.query, old known.query)

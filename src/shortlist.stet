@@ -14,9 +14,6 @@ pub type Shortlist {
   pub readonly asked: Set<Text> = Set(),           // those that the feed has been asked about
   pub readonly usable: Map<Text, Choice> = Map(),  // by id
   pub readonly ruled_out: Set<Text> = Set(),
-  pub readonly margin: Duration = 0s,  // the time to spare that a full list needs
-  pub readonly has_had_margin: Bool = false,
-  first_departure: Moment,
 }
   claim every id, _ in @usable { @asked.has(id) }
 
@@ -55,20 +52,10 @@ pub spec fn Shortlist.has_only_chosen_within(self, radius: Meters) -> Bool {
 // A pharmacy that will do, unless the feed says otherwise.
 pub data Candidate { distance: Meters, id: Text }
 
-pub fn Shortlist.new(take query: Query) -> Shortlist {
-  Shortlist { first_departure: query.departure, query }
-}
+pub fn Shortlist.new(take query: Query) -> Shortlist { Shortlist { query } }
 
-// How long the search has kept someone who leaves now waiting.
-pub fn Shortlist.delay(self) -> Duration { @query.departure - @first_departure }
-
-pub fn Shortlist.set_margin(edit self, margin: Duration) {
-  @margin = margin
-  @has_had_margin = true
-}
-
-// Forgets the circles and the margin, but not what the feed was asked, or what it said.
-pub fn Shortlist.start_over(edit self) {
+// Forgets what the directory said, but not what the feed was asked, or what it said.
+pub fn Shortlist.forget_circles(edit self) {
   claim @listed.is_empty()
   claim identical(@query, old @query) and identical(@reported, old @reported)
   claim identical(@asked, old @asked)
@@ -76,7 +63,6 @@ pub fn Shortlist.start_over(edit self) {
   @listed = Catalog()
   @usable.clear()
   @ruled_out.clear()
-  @margin = 0s
 }
 
 pub fn Shortlist.add_circle(edit self, take circle: Circle) {
@@ -240,20 +226,7 @@ pub fn Shortlist.add_report(edit self, asked: [Text], report: Report) {
 
 // Whether the search can do without any pharmacy that's further away than this.
 pub fn Shortlist.is_full_by(self, distance: Meters) -> Bool {
-  @usable.size >= @query.count
-    and @usable.all((_, choice) => choice.distance <= distance)
-    and @lasting_count() >= @query.count
-}
-
-// Whether this circle might have enough choices, if it weren't for what wider ones left out.
-pub fn Shortlist.might_do_with(self, radius: Meters) -> Bool {
-  @usable.count((_, choice) => choice.distance <= radius) + @listed.left_out.size >= @query.count
-}
-
-fn Shortlist.lasting_count(self) -> Int {
-  @usable.count(
-    (_, choice) => choice.arrival + @query.visit_length + @margin <= choice.opening.service_ends
-  )
+  @usable.size >= @query.count and @usable.all((_, choice) => choice.distance <= distance)
 }
 
 // Whether there are enough choices, and they all rank ahead of this candidate.

@@ -4,7 +4,7 @@ import ./circles { Circles, with_slack }
 import ./directory { Circle, Directory }
 import ./feed { Feed }
 import ./later
-import ./passes { may_start_over }
+import ./passes { Passes, may_start_over }
 import ./questions { check_circle }
 import ./replies {
   directory_cast_doubt_on, directory_contradicted, directory_listed, directory_was_read_within,
@@ -22,9 +22,9 @@ part proofs/widening
 pub data Reach {
   count: Size,  // of the circles that were read
   radius: Meters,
-  problem: Text?,  // with the next one
+  narrower: Meters,  // the radius of the circle before the one that it stopped at
+  problem: Text?,    // with the next one
   later_choices: List<Choice>,
-  may_be_too_wide: Bool,  // for the departure that it ended with
 }
 
 pub spec fn Reach.is_settled(self, known: Shortlist) -> Bool {
@@ -44,8 +44,7 @@ spec fn Reach.is_right(self, known: Shortlist, circles: Circles) -> Bool {
     }
 }
 
-// Widens the circles, and starts over for as long as it may have gone too far. That comes to an
-// end, since no circle or pharmacy is asked about twice, and stand-ins are only looked for once.
+// Returns the last pass through the circles. passes.stet says why there may be several.
 pub fn settle(edit known: Shortlist, listings: Directory, edit changes: Feed) -> Reach {
   claim has_heard_feed(known, old known) and known.query.follows(old known.query)
   claim result.is_settled(known)
@@ -66,13 +65,14 @@ pub fn settle(edit known: Shortlist, listings: Directory, edit changes: Feed) ->
     time_limits.directory,
     are_kept: may_start_over(known.query),
   )
+  var passes = Passes(known.query)
   spec unread = circles
   loop {
     invariant circles.has_heard_directory(unread) and has_heard_feed(known, old known)
     invariant known.query.follows(old known.query)
 
-    reach = widen(edit known, edit circles, listings, edit changes)
-    if circles.are_kept and reach.may_be_too_wide { continue }
+    reach = widen(edit known, edit circles, listings, edit changes, edit passes)
+    if passes.needs_another(known, circles, reach.narrower) { continue }
 
     // What holds of the circles that were given holds of the directory's replies.
     prove every circle in circles.given {
@@ -119,13 +119,13 @@ pub fn settle(edit known: Shortlist, listings: Directory, edit changes: Feed) ->
   }
 }
 
-// Takes in one circle after another, from the first, until there are enough choices or no more
-// circles.
+// Makes one pass, from the first circle until there are enough choices or no more circles.
 fn widen(
   edit known: Shortlist,
   edit circles: Circles,
   listings: Directory,
   edit changes: Feed,
+  edit passes: Passes,
 ) -> Reach {
   claim circles.has_heard_directory(old circles) and has_heard_feed(known, old known)
   claim known.query.follows(old known.query) and result.is_right(known, circles)
@@ -133,8 +133,7 @@ fn widen(
   claim circles.are_kept or result.count == circles.given.size
   claim circles.are_kept or (result.problem is none) == (circles.problem is none)
 
-  known.start_over()
-  already_asked = circles.asked_count() + known.asked.size
+  passes.begin(edit known, circles)
   var count: Size = 0, searched: Meters = 0
   loop {
     invariant circles.has_heard_directory(old circles) and has_heard_feed(known, old known)
@@ -144,7 +143,7 @@ fn widen(
     invariant known.listed.is_made_of(circles.given, count)
     invariant known.has_only_chosen_within(searched)
 
-    narrower = searched  // the circle before this one
+    narrower = searched
     var problem: Text? = none
     if add_circle(edit known, edit circles, listings, count) {
       searched = circles.radii[count]
@@ -157,10 +156,9 @@ fn widen(
 
     // A failure takes time too, so the last circle is checked again after one.
     is_last = problem is not none or count == circles.radii.size
-    later_choices = check_circle(edit known, edit changes, searched, is_last) else continue
-    is_replay = circles.asked_count() + known.asked.size == already_asked and known.margin == 0s
-    may_be_too_wide = not is_replay and known.might_do_with(narrower)
-    return Reach { count, radius: searched, problem, later_choices, may_be_too_wide }
+    later_choices =
+      check_circle(edit known, edit changes, edit passes, searched, is_last) else continue
+    return Reach { count, radius: searched, narrower, problem, later_choices }
   }
 }
 
