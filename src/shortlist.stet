@@ -39,14 +39,12 @@ pub spec fn is_usable(pharmacy: Pharmacy, reported: Report, query: Query) -> Boo
 
 pub spec fn Shortlist.has_decided(self, id: Str) -> Bool { @usable.has(id) or @ruled_out.has(id) }
 
-pub fn Shortlist.is_within(self, id: Str, radius: Meters) -> Bool {
+pub spec fn Shortlist.is_within(self, id: Str, radius: Meters) -> Bool {
   @listed.pharmacies.get(id) is some(pharmacy) and @query.distance_to(pharmacy) <= radius
 }
 
 pub spec fn Shortlist.has_only_chosen_within(self, radius: Meters) -> Bool {
-  every id, pharmacy in @listed.pharmacies {
-    if @usable.has(id) { @query.distance_to(pharmacy) <= radius }
-  }
+  every _, choice in @usable { choice.distance <= radius }
 }
 
 // A pharmacy that will do, unless the feed says otherwise.
@@ -69,6 +67,9 @@ pub fn Shortlist.add_circle(edit self, take circle: Circle) {
   claim @listed.follows(old @listed)
   claim @listed.adds(old circle, old @listed)
   claim @listed.has_cause_in(old circle, old @listed)
+  claim every radius: Meters {
+    if (old self).has_only_chosen_within(radius) { @has_only_chosen_within(radius) }
+  }
 
   @listed.add_circle(circle)
   @usable.retain((id, _) => @listed.pharmacies.has(id))
@@ -89,7 +90,11 @@ pub fn Shortlist.leave_at(edit self, departure: Moment, radius: Meters) {
   @query.departure = departure
   @usable.clear()
   @ruled_out.clear()
-  @add_report(@asked.keys().filter(id => @is_within(id, radius)), Report {})
+  inside = @asked.keys().filter(id => {
+    @listed.pharmacies.get(id) is some(pharmacy) and @query.distance_to(pharmacy) <= radius
+  })
+
+  @add_report(inside, Report {})
 }
 
 // Returns those that the feed has yet to be asked about, nearest first.

@@ -74,6 +74,7 @@ pub proof fn ready_choices_are_right(
     first_visit_is_harmless(choice, known.reported, known.query)
   }
 
+  prove known.usable.size == 0 or any _, choice in known.usable { choice.distance >= 0 }
   prove every _, choice in known.usable {
     any other in suggested { other.distance <= choice.distance }
   }
