@@ -86,21 +86,3 @@ pub proof fn ready_choices_are_right(
     }
   }
 }
-
-pub proof fn copies_are_right(
-  choices: List<Choice>,
-  same_choices: List<Choice>,
-  suggested: List<Choice>,
-  listed: Catalog,
-  same_listed: Catalog,
-  reported: Report,
-  same_reported: Report,
-  query: Query,
-  same_query: Query,
-  radius: Meters,
-) {
-  require identical(choices, same_choices), identical(listed, same_listed)
-  require identical(reported, same_reported), identical(query, same_query)
-  require are_right(choices, suggested, listed, reported, query, radius)
-  claim are_right(same_choices, suggested, same_listed, same_reported, same_query, radius)
-}
