@@ -55,6 +55,15 @@ pub spec fn disagree_about(id: Str, one: Pharmacy, other: Pharmacy) -> Bool {
     and not one.agrees_with(other)
 }
 
+// The first circle has a listing of this pharmacy that's damaged, or that disagrees with one in the
+// second, which may be the same circle.
+pub spec fn cast_doubt_on(id: Str, one: Circle, other: Circle) -> Bool {
+  opaque
+  (any damage in one.damaged { damage.id == id }) or any listing in one.pharmacies {
+    any rival in other.pharmacies { disagree_about(id, rival, listing) }
+  }
+}
+
 // Whoever this circle newly leaves out has a listing in it that's damaged, or that disagrees with
 // another of their own.
 pub spec fn Catalog.has_cause_in(self, circle: Circle, earlier: Catalog) -> Bool {

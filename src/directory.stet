@@ -23,6 +23,11 @@ pub data Damage { id: Text?, reason: Text }
 
 pub data Circle { pharmacies: List<Pharmacy> = [], damaged: List<Damage> = [] }
 
+pub spec fn Circle.lists(self, pharmacy: Pharmacy) -> Bool {
+  opaque
+  any listing in @pharmacies { identical(listing, pharmacy) }
+}
+
 // A sound listing is kept, and a damaged one doesn't go unnoticed.
 spec fn Circle.keeps(self, listing: RawJson) -> Bool {
   if from_listing(listing) returns pharmacy {

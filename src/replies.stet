@@ -3,7 +3,7 @@
 import ./availability { Change }
 import ./catalog { Catalog }
 import ./circles { with_slack }
-import ./directory { Directory }
+import ./directory { Circle, Directory }
 import ./feed { Feed }
 import ./passes { may_start_over }
 import ./pharmacy { Pharmacy }
@@ -47,10 +47,12 @@ pub spec fn has_heard_only_feed(known: Shortlist, earlier: Shortlist) -> Bool {
 
 // ## The directory
 
+pub spec fn directory_gave(circle: Circle) -> Bool {
+  any Directory.circle(_, _, _) returned reply { identical(reply, circle) }
+}
+
 pub spec fn directory_listed(pharmacy: Pharmacy) -> Bool {
-  any Directory.circle(_, _, _) returned circle {
-    any listing in circle.pharmacies { identical(listing, pharmacy) }
-  }
+  any circle: Circle { directory_gave(circle) and circle.lists(pharmacy) }
 }
 
 pub spec fn directory_was_read_within(distance: Meters, query: Query) -> Bool {
@@ -71,14 +73,7 @@ pub spec fn has_every_listing(listed: Catalog, searched: Meters, query: Query) -
 
 // One of this pharmacy's own listings was damaged, or two of them disagreed.
 pub spec fn directory_cast_doubt_on(id: Str) -> Bool {
-  any Directory.circle(_, _, _) returned circle {
-    (any damage in circle.damaged { damage.id == id })
-      or any listing in circle.pharmacies { directory_contradicted(id, listing) }
-  }
-}
-
-pub spec fn directory_contradicted(id: Str, listing: Pharmacy) -> Bool {
-  any Directory.circle(_, _, _) returned circle {
-    any other in circle.pharmacies { catalog.disagree_about(id, other, listing) }
+  any one: Circle, other: Circle {
+    directory_gave(one) and directory_gave(other) and catalog.cast_doubt_on(id, one, other)
   }
 }

@@ -7,14 +7,13 @@ import ./later
 import ./passes { Passes, may_start_over }
 import ./questions { check_circle }
 import ./replies {
-  directory_cast_doubt_on, directory_contradicted, directory_listed, directory_was_read_within,
+  directory_cast_doubt_on, directory_gave, directory_listed, directory_was_read_within,
   has_every_listing, has_heard_feed,
 }
 import ./shortlist { Shortlist }
 import ./time_limits
 import ./travel { Meters }
 import ./trip { Choice }
-import ./pharmacy
 
 part proofs/widening
 
@@ -74,47 +73,10 @@ pub fn settle(edit known: Shortlist, listings: Directory, edit changes: Feed) ->
     reach = widen(edit known, edit circles, listings, edit changes, edit passes)
     if passes.needs_another(known, circles, reach.narrower) { continue }
 
-    // What holds of the circles that were given holds of the directory's replies.
-    prove every circle in circles.given {
-      every listing in circle.pharmacies { directory_listed(listing) }
-    }
-
-    prove every circle in circles.given {
-      every other in circle.pharmacies {
-        every id: Text, listing: pharmacy.Pharmacy {
-          if catalog.disagree_about(id, other, listing) { directory_contradicted(id, listing) }
-        }
-      }
-    }
-
-    prove every circle in circles.given {
-      every id: Text {
-        if (any damage in circle.damaged { damage.id == id })
-            or any listing in circle.pharmacies { directory_contradicted(id, listing) } {
-          directory_cast_doubt_on(id)
-        }
-      }
-    }
-
-    prove every _, pharmacy in known.listed.pharmacies { directory_listed(pharmacy) } by {
-      unfold known.listed.is_made_of(circles.given, reach.count)
-    }
-
-    prove every id in known.listed.left_out { directory_cast_doubt_on(id) } by {
-      unfold known.listed.is_made_of(circles.given, reach.count)
-    }
-
-    prove every at in reach.count..circles.given.size {
-      with_slack(circles.radii[at]) > with_slack(reach.radius)
-    } by {
-      slack_keeps_order(reach.radius, circles.radii[at])
-    }
-
-    prove every Directory.circle(_, _, radius) returned circle {
-      (circles.are_kept and radius > with_slack(reach.radius))
-        or any at in 0..reach.count { identical(circle, circles.given[at]) }
-    }
-
+    // A lemma can't speak of calls, so the last step ties the circles to the directory's replies.
+    proof each_has_a_source(known.listed, circles.given, reach.count)
+    proof unused_circles_are_wider(circles, reach)
+    prove every circle in circles.given { directory_gave(circle) }
     return reach
   }
 }
