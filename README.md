@@ -1,15 +1,26 @@
 # Open When You Arrive
-Finds the nearest pharmacies that will be open, and offering the service that you need, for the whole
-of your visit. It searches a directory in widening circles, adds travel time, and checks weekly hours,
-holidays and breaks, and then a separate feed of closures and pharmacist absences.
+This command tells you where to find a pharmacy tonight. You give it a place, a time and the service that
+you need, and it lists the nearest pharmacies that will be open, and offering that service, for the whole
+of your visit. It's meant for a health service's app to run, and it can print for a person, for a program
+or for a text message.
+
+It asks two servers. A directory lists the pharmacies, with their weekly hours, holidays and breaks, and
+a separate feed reports changes at short notice, such as closures and pharmacists' absences. The command
+searches the directory in widening circles, adds your travel time, and checks each candidate with the feed.
 
 ## Running it
-Build it with `stet build`, and try it against the demo's made-up pharmacies:
+`DIRECTORY_URL` and `CHANGES_URL` say where the two servers are. To try it, run these lines in the
+project's folder. They build the command, start a demo that plays both servers for ten minutes, with
+made-up pharmacies in Leeds, and ask where to take a prescription at 22:00 on a Friday.
 
+    stet build
     python3 demo/servers.py 8080 &
     sleep 1
     export DIRECTORY_URL=http://127.0.0.1:8080 CHANGES_URL=http://127.0.0.1:8080
     tmp/main --lat 53.7997 --lon -1.5492 --service prescriptions --at 2027-03-05T22:00:00Z
+
+It prints the two that will do. Of the two that are nearer, one is shut by then, and the feed has closed
+the other.
 
 ```
 1. Late Night Pharmacy, 40 Otley Road
@@ -25,6 +36,9 @@ Build it with `stet build`, and try it against the demo's made-up pharmacies:
 
 | Option | Meaning | Default |
 |-|-|-|
+| `--lat` | where you are, in degrees north | required |
+| `--lon` | where you are, in degrees east | required |
+| `--service` | what you need, as the directory names it | required |
 | `--at` | when you leave, with an offset from UTC | as soon as the answer comes |
 | `--by` | `walk`, `bike` or `drive` | `drive` |
 | `--visit` | how long you need there, from `1m` to `24h` | `15m` |
@@ -63,9 +77,10 @@ If you can wait:
    Confirmed 12 minutes ago.
 ```
 
-Each is at the first whole minute that works for your whole visit. One is dropped if a suggestion or
-another later choice is as near and as soon, so each is further and sooner than the one before. They
-aren't suggestions: `--count` doesn't limit them, and they never make the exit 0.
+These are called later choices. Each is at the first whole minute that works for your whole visit, and
+they come nearest first. One is dropped if a suggestion or another later choice is as near and as soon,
+so each is further and sooner than the one before. They aren't suggestions, so `--count` doesn't limit
+them, and they never make the exit 0.
 
 ## For a text message
 With `--short`, each pharmacy takes one line, which says how long the service lasts:
@@ -118,8 +133,9 @@ Two come from the printing:
 
 [API.md](API.md) gives the limits on what the servers may send.
 
-## What's proved, and what's tested
-These are proved of the answer before it's printed, for every search that ends without a crash:
+## What's proved
+`stet prove` proves these rules of the answer, before it's printed, for every search that ends without a
+crash:
 - **You're never sent into a reported closure.** No closure that was read from the feed falls between
   your arrival and the closing time that you're given, or in the next 7 days if there's none.
 - **The service lasts for your visit,** which starts after the journey. Each suggestion comes from the
@@ -131,9 +147,9 @@ These are proved of the answer before it's printed, for every search that ends w
 - **A pharmacy is never left out because of another's listing.** It's only left out if one of its own
   listings is damaged, or two of them disagree.
 - **You're shown the latest confirmation that the search kept** from the feed, or a later one, unless it's
-  from the future. That it keeps those of every reply is only tested.
-- **You're never told that nothing is available** if either server couldn't be read in time, or a
-  listing was left out.
+  from the future.
+- **You're never told that nothing is available** if a call that the search needed failed or ran out of
+  time, or a listing was left out.
 - **A later choice works if you leave when it says.** The service lasts for your visit, and no reported
   closure comes before the closing time that you're given. The feed was asked about it, or else it's
   unconfirmed.
@@ -142,43 +158,45 @@ These are proved of the answer before it's printed, for every search that ends w
   other later choice is as near and as soon.
 - **Nothing that's worth waiting for is missed.** A pharmacy that would do within the wait is only passed
   over for a suggestion that's as near, or a later choice that's as near and as soon.
+- **The servers are only called during the one search,** which is where the time limit is set.
 
-Those rules share two gaps:
-- A reply is lost whole if it's over 16 MiB, or isn't JSON in UTF-8 of the shape that API.md gives, even
-  if one listing or change is to blame. That counts as a failed call, so none of its pharmacies or
-  closures are used.
-- "Nearest" and "nothing is missed" are about the pharmacies within the distance searched that weren't
-  left out. If the directory fails partway, it's only tested that this distance takes in every circle
-  that was read. With `--wait` and no `--at`, wider circles may have been read and not counted.
-
-The proofs also rely on these, which are only tested:
-- reading the options and both servers' JSON, including what counts as damage, which pharmacy a damaged
-  part names, and what each kind of change means
-- asking the directory for the right place and radius, and following its pages
-- turning local hours, holidays, breaks and clock changes into spans of time
-- that a phone or a confirmation time that can't be read isn't damage
-- distances, how far `--within` reaches, travel times, and which service names match
-- that with no `--at`, the journey begins just as the answer is ready
-- whether two listings disagree, and that a damaged listing always leaves its pharmacy out
-
-A little of the printing is proved. Short and full answers are built from one list, which has each
+A little of the printing is proved too. Short and full answers are built from one list, which has each
 pharmacy once and in order. A pharmacy's short line has no line feed or carriage return inside it, and
 ends with `UNCONFIRMED.` if the feed can't be read.
 
-These are only tested:
-- the rest of the printing, including Unicode's other line breaks, the warnings and the distance searched
-- the exit code, with or without `--short`
-- ties, and the rest of when each pharmacy was last confirmed
-- that a brief outage changes nothing
-- the time limits, though it's proved that the servers are only called during the one search
-- that `--wait` changes no suggestion, whatever the wider circles say, takes none of the suggestions'
-  time, and makes few calls
+The rules cover only what was read. A reply that's lost whole, as API.md describes, counts as a failed
+call, so none of its pharmacies or closures are used. "Nearest" and "nothing is missed" are about the
+pharmacies within the distance searched that weren't left out. With `--wait` and no `--at`, wider circles
+may have been read and not counted.
 
-A few assumptions are checked as it runs, and it would crash if one were false: a zone exists, a distance
-fits on Earth, a date is in the calendar, the feed is only asked about listed pharmacies, and the circles
-are read in order, and no further than the last.
+A few assumptions are checked as it runs, and it would crash if one were false. It checks that a zone
+exists, that a distance fits on Earth, that a date is in the calendar, that the feed is only asked about
+listed pharmacies, and that the circles are read in order, and no further than the last.
 
-The whole command is compared with a minute-by-minute model, on generated towns in five zones around
-their clock changes, by each way of travel, with and without a wait. It's also run against slow servers,
-under simulated network faults, and over real sockets on 20,000 pharmacies. slow/time_limits.py tries the
-time limits on the real clock, and is run by hand since it takes a minute.
+## What's only tested
+The proofs rely on some of these, so a mistake here could still give a wrong answer.
+- **Reading the options and the servers' JSON is only tested.** That includes what counts as damage, which
+  pharmacy a damaged part names, what each kind of change means, and that a phone or a confirmation time
+  that can't be read isn't damage.
+- **Gathering the listings is only tested.** Tests check that the directory is asked for the right place
+  and radius, that its pages are followed, whether two listings disagree, and that a damaged listing
+  always leaves its pharmacy out. If the directory fails partway, they check that the distance searched
+  takes in every circle that was read.
+- **Working out hours and journeys is only tested.** That covers turning local hours, holidays, breaks and
+  clock changes into spans of time. It also covers distances, how far `--within` reaches, travel times,
+  and that with no `--at` the journey begins just as the answer is ready.
+- **Which service names match is only tested,** and so is how a tie is broken.
+- **Finding the confirmations is only tested.** Tests check that the search keeps those of every reply,
+  and that the time you're shown is exactly the latest from either server.
+- **The time limits are only tested,** and so is that a brief outage changes nothing.
+- **That asking to wait costs you nothing is only tested.** Tests check that `--wait` changes no suggestion,
+  whatever the wider circles say, that it takes none of the suggestions' time, and that it makes few calls.
+- **The exit code and the rest of the printing are only tested,** with or without `--short`. That includes
+  the warnings, the distance searched and Unicode's other line breaks.
+
+`stet test --scripts` runs the tests. Those of the whole command are in src/command_tests/, which has a
+file for each subject. They compare it with a minute-by-minute model, on generated towns in five zones
+around their clock changes, by each way of travel, with and without a wait. They also run it against slow
+servers and under simulated network faults, and test/over_http.py runs it over real sockets on 20,000
+pharmacies. slow/time_limits.py tries the time limits on the real clock, and is run by hand since it takes
+a minute.
