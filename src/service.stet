@@ -62,7 +62,10 @@ pub fn find(listed: [Service], name: Str) -> Service? {
         == listed.any(each => each.is_named(name) and each.needs_pharmacist)
   }
 
-  Service { name, needs_pharmacist: try needs_by_key(listed).get(key(name)) }
+  // Filtering first is quicker than making a map of every service.
+  wanted = key(name)
+  entries = listed.filter(entry => key(entry.name) == wanted)
+  Service { name, needs_pharmacist: try needs_by_key(entries).get(wanted) }
 }
 
 // Whether both lists offer the same services on the same terms, however they're written.
