@@ -9,6 +9,11 @@ import ./time_limits
 import ./travel { Meters }
 import ./trip { Choice }
 
+// Each pharmacy that the feed has been asked about since then is listed, and inside this circle.
+spec fn has_only_asked_within(known: Shortlist, earlier: Shortlist, radius: Meters) -> Bool {
+  every id in known.asked { earlier.asked.has(id) or known.is_within(id, radius) }
+}
+
 // Time passes while the feed is asked, so this goes on until there's nothing more to ask it. That
 // comes to an end, since no pharmacy is asked about twice.
 //
@@ -22,6 +27,7 @@ pub fn check_circle(
 ) -> List<Choice>? {
   claim has_heard_only_feed(known, old known) and known.query.follows(old known.query)
   claim if (old known).has_only_chosen_within(radius) { known.has_only_chosen_within(radius) }
+  claim has_only_asked_within(known, old known, radius)
   claim known.is_complete_within(radius)
   claim if result is some(choices) { later.are_ready_to_give(choices, known, radius) }
   claim (result is not none)
@@ -30,6 +36,7 @@ pub fn check_circle(
   loop {
     invariant has_heard_only_feed(known, old known) and known.query.follows(old known.query)
     invariant if (old known).has_only_chosen_within(radius) { known.has_only_chosen_within(radius) }
+    invariant has_only_asked_within(known, old known, radius)
 
     // If the clock is set back, the feed hasn't been asked about that earlier time.
     if known.query.leaves_now {
@@ -57,6 +64,7 @@ pub fn check_circle(
 fn ask_feed(edit known: Shortlist, edit changes: Feed, passes: Passes, radius: Meters) {
   claim has_heard_only_feed(known, old known) and identical(known.query, old known.query)
   claim if (old known).has_only_chosen_within(radius) { known.has_only_chosen_within(radius) }
+  claim has_only_asked_within(known, old known, radius)
   claim known.is_complete_within(radius)
 
   candidates = known.candidates_within(radius)
@@ -67,6 +75,7 @@ fn ask_feed(edit known: Shortlist, edit changes: Feed, passes: Passes, radius: M
     invariant has_heard_only_feed(known, old known)
       and if (old known).has_only_chosen_within(radius) { known.has_only_chosen_within(radius) }
 
+    invariant has_only_asked_within(known, old known, radius)
     invariant every i in 0..next { known.has_decided(candidates[i].id) }
     invariant every id, pharmacy in known.listed.pharmacies {
       known.query.distance_to(pharmacy) > radius

@@ -11,7 +11,7 @@ pub type Shortlist {
   pub readonly query: Query,
   pub readonly listed: Catalog = Catalog(),
   pub readonly reported: Report = Report {},
-  pub readonly asked: Set<Text> = Set(),           // those that the feed has been asked about
+  pub readonly asked: Set<Text> = Set(),           // all that the feed was asked about, in any pass
   pub readonly usable: Map<Text, Choice> = Map(),  // by id
   pub readonly ruled_out: Set<Text> = Set(),
 }
