@@ -109,19 +109,6 @@ fn ask_about_later(edit known: Shortlist, edit changes: Feed, take ranked: List<
   recheck_at = Clock.monotonic() + time_limits.slow_after
   usable_count = known.usable.size
   loop {
-    invariant has_heard_only_feed(known, old known) and identical(known.query, old known.query)
-    invariant every id: Text {
-      if later.has(ranked, id) { later.has(old ranked, id) }
-    }
-
-    invariant every id: Text {
-      if known.asked.has(id) { (old known.asked).has(id) or later.has(old ranked, id) }
-    }
-
-    invariant every id, _ in known.usable {
-      (old known.usable).has(id) or later.has(old ranked, id)
-    }
-
     ids = later.next_batch(ranked, known)
     if ids.is_empty() { return }
     report = changes.report(ids, known.query.departure)

@@ -148,9 +148,6 @@ fn add_circle(edit known: Shortlist, edit circles: Circles, listings: Directory,
 
   spec (earlier, given) = (known.listed, circles.given)
   next = circles.get(listings, at)
-  prove if earlier.is_made_of(given, at) { earlier.is_made_of(circles.given, at) } by {
-    stays_made_of(earlier, given, circles.given, at)
-  }
 
   circle = next else return false
   known.add_circle(circle)

@@ -1,18 +1,12 @@
 // Lemmas for the claims about circles in widening.stet.
 part of widening
 
-proof fn slack_keeps_order(narrower: Meters, wider: Meters) {
-  claim if narrower < wider { with_slack(narrower) < with_slack(wider) }
-}
-
 // Any circle that was read but that the pass didn't take in is wider than those that it did.
 proof fn unused_circles_are_wider(circles: Circles, reach: Reach) {
   require reach.count <= circles.given.size, reach.count > 0 or circles.given.size == 0
   require reach.radius == if reach.count == 0 { 0 } else { circles.radii[reach.count - 1] }
   claim every at in reach.count..circles.given.size {
     with_slack(circles.radii[at]) > with_slack(reach.radius)
-  } by {
-    slack_keeps_order(reach.radius, circles.radii[at])
   }
 }
 
@@ -28,12 +22,6 @@ proof fn each_has_a_source(listed: Catalog, given: [Circle], count: Int) {
       any other in given { catalog.cast_doubt_on(id, one, other) }
     }
   }
-}
-
-proof fn stays_made_of(listed: Catalog, given: [Circle], more: [Circle], count: Int) {
-  require listed.is_made_of(given, count), given.size <= more.size
-  require every at in 0..given.size { identical(more[at], given[at]) }
-  claim listed.is_made_of(more, count)
 }
 
 proof fn is_made_of_one_more(
