@@ -148,8 +148,8 @@ crash:
   listings is damaged, or two of them disagree.
 - **You're shown the latest confirmation that the search kept** from the feed, or a later one, unless it's
   from the future.
-- **You're never told that nothing is available** if a call that the search needed failed or ran out of
-  time, or a listing was left out.
+- **You're never told that nothing is available** if either server couldn't be read in time, or a
+  listing was left out.
 - **A later choice works if you leave when it says.** The service lasts for your visit, and no reported
   closure comes before the closing time that you're given. The feed was asked about it, or else it's
   unconfirmed.
