@@ -102,7 +102,6 @@ pub fn find(listings: Directory, take changes: Feed, edit query: Query) -> Findi
   })
 
   choices = known.nearest()
-
   prove every choice in choices {
     choice.avoids_closures(known.reported.changes_to(choice.pharmacy.id))
   } by {

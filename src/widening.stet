@@ -148,7 +148,6 @@ fn add_circle(edit known: Shortlist, edit circles: Circles, listings: Directory,
 
   spec (earlier, given) = (known.listed, circles.given)
   next = circles.get(listings, at)
-
   circle = next else return false
   known.add_circle(circle)
   prove if earlier.is_made_of(given, at) { known.listed.is_made_of(circles.given, at + 1) } by {

@@ -27,6 +27,12 @@ proof fn copies_are_right(
     choices, findings.choices, known.listed, known.reported, known.query, findings.searched,
   )
   claim findings.has_right_later_choices(query)
+
+  // Without this step, only the prover's longer search succeeds.
+  prove later.are_right(
+    findings.later_choices, findings.choices, findings.listed, findings.reported, query,
+    findings.searched,
+  )
 }
 
 proof fn later_choices_are_right(
