@@ -11,7 +11,9 @@ import ./trip { Choice }
 
 // Each pharmacy that the feed has been asked about since then is listed, and inside this circle.
 spec fn has_only_asked_within(known: Shortlist, earlier: Shortlist, radius: Meters) -> Bool {
-  every id in known.asked { earlier.asked.has(id) or known.is_within(id, radius) }
+  every id: Text {
+    if known.asked.has(id) { earlier.asked.has(id) or known.is_within(id, radius) }
+  }
 }
 
 // Time passes while the feed is asked, so this goes on until there's nothing more to ask it. That
@@ -42,6 +44,9 @@ pub fn check_circle(
     if known.query.leaves_now {
       known.leave_at(max(Clock.now(), known.query.departure), radius)
     }
+
+    // The new departure changes no distance.
+    prove has_only_asked_within(known, old known, radius)
 
     already_asked = known.asked.size
     ask_feed(edit known, edit changes, passes, radius)
